@@ -1,0 +1,129 @@
+// The layout of a pack file: entries that start at the margin, each with indented fields.
+//
+//     recipe: smelt bronze
+//       makes: bronze ingot
+//       from: 3 copper ore, tin ore
+//
+// This module knows which fields an entry may have, and nothing of what the names refer to.
+import unicode
+
+// Something in a pack file that can't be understood.
+pub data Mistake { line: Int, message: Text }
+
+pub type Field =
+  | items
+  | members
+  | makes
+  | from
+  | tools
+  | requires
+  | after
+  | stage
+  | needs
+  | rewards
+  | unlocks
+
+pub type Heading = stage | group | gather | recipe | quest
+
+fn Heading.fields(self) -> List<Field> {
+  match self {
+    :stage => [:items]
+    :group => [:members]
+    :gather => [:tools, :requires, :after]
+    :recipe => [:makes, :from, :tools, :requires, :after, :unlocks]
+    :quest => [:stage, :needs, :requires, :after, :rewards, :unlocks]
+  }
+}
+
+// One of the names that a field lists.
+pub data Mention { field: Field, name: Text, line: Int }
+
+pub data Entry { heading: Heading, name: Text, line: Int, mentions: List<Mention> = [] }
+
+// A heading such as `gather: log, sand` gives an entry for each name, all with the same fields.
+pub fn read(file: [u8]) -> List<Entry> {
+  var entries = List<Entry>(), latest_start = 0
+  for index, raw_line in as_text(file).lines() {
+    line = index + 1
+    content = without_comment(raw_line)
+    if content.is_empty() { continue }
+
+    (word, some(list)) = content.cut(':')
+      else fail Mistake { line, message: "expected a word and a colon, as in \"gather: log\"" }
+
+    names = split_names(list, line)
+    keyword = unicode.name_key(word)
+    if raw_line.starts_with(content) {
+      heading = read_heading(keyword, names, line)
+      latest_start = entries.size
+      for name in names { entries.push(Entry { heading, name, line }) }
+    } else {
+      latest = entries.last()
+        else fail Mistake { line, message: "this line is indented, but there's no entry above it" }
+
+      field = read_field(keyword, latest.heading, line)
+      for edit entry in entries[latest_start..] {
+        for name in names { entry.mentions.push(Mention { field, name, line }) }
+      }
+    }
+  }
+
+  entries
+}
+
+// Names are printed in the report, so a character that could garble a terminal is refused.
+fn as_text(file: [u8]) -> Str {
+  var line = 0
+  for bytes in file.split('\n') {
+    line += 1
+    text = (bytes.strip_suffix("\r") else bytes).utf8()
+      else fail Mistake { line, message: "this line isn't UTF-8 text" }
+
+    if text.chars.any(char => char.is_unsafe_to_print() and char != '\t') {
+      fail Mistake { line, message: "this line has a control character in it" }
+    }
+  }
+
+  file.utf8() else panic("every line is UTF-8")
+}
+
+// After other text, a # needs a space on both sides, so that "Chest #2" can be a name.
+fn without_comment(line: Str) -> Str {
+  content = unicode.trim(line)
+  if content.starts_with("#") { "" } else { content.cut_text(" # ").0 }
+}
+
+fn split_names(list: Str, line: Int) -> List<Text> {
+  names = list.split(',').map(name => unicode.words(name).join(" "))
+  if names.any(name => name.is_empty()) {
+    fail Mistake { line, message: "a name is missing after a colon or beside a comma" }
+  }
+
+  names
+}
+
+fn read_heading(keyword: Str, names: [Text], line: Int) -> Heading {
+  heading = Heading.from_name(keyword) else {
+    choices = Heading.all.map(each => each.name).join(", ")
+    fail Mistake {
+      line,
+      message: "\"{keyword}\" can't start an entry. Indent it, or use one of: {choices}",
+    }
+  }
+
+  if names.size > 1 and heading is not :gather {
+    fail Mistake { line, message: "a {heading.name}'s name can't have a comma in it" }
+  }
+
+  heading
+}
+
+fn read_field(keyword: Str, heading: Heading, line: Int) -> Field {
+  if Field.from_name(keyword) is some(field) and heading.fields().has(field) { return field }
+
+  choices = heading.fields().map(field => field.name).join(", ")
+  fail Mistake {
+    line,
+    message: "a {heading.name} entry has no field \"{keyword}\". It can have: {choices}",
+  }
+}
