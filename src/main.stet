@@ -2,7 +2,7 @@
 import cli
 import io
 import system
-import ./outline
+import ./load
 
 // Plays through a mod pack on paper, to find what nobody can make and what can be made too soon.
 data Options { pack: cli.FileOrDash }
@@ -17,11 +17,11 @@ fn main() -> u8 {
     return io.report(could_not_check, "packcheck: {e}")
   }
 
-  entries = outline.read(file) catch mistake {
+  pack = load.read(file) catch mistake {
     message = system.unquoted_line(mistake.message)
     return io.report(could_not_check, "packcheck: line {mistake.line}: {message}")
   }
 
-  Console.print(entries.size.with_noun("entry", "entries"))
+  Console.print(pack.actions.size.with_noun("action"))
   0
 }

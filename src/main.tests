@@ -7,8 +7,8 @@ fn with_pack(pack: Str, scene: fn()) {
 
 test "a pack is read from a file or from standard input" with scenarios {
   with_pack("gather: log, sand", () => {
-    expect run_command("my.pack") == CommandResult { stdout: "2 entries\n" }
-    expect run_command("-", input: "gather: log") == CommandResult { stdout: "1 entry\n" }
+    expect run_command("my.pack") == CommandResult { stdout: "2 actions\n" }
+    expect run_command("-", input: "gather: log") == CommandResult { stdout: "1 action\n" }
   })
 }
 

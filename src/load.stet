@@ -1,0 +1,178 @@
+// Turns a pack file into a Pack, by resolving its names.
+//
+// Stages, groups and quests have to be declared, anywhere in the file. Items and unlocks exist by
+// being mentioned, since one that nothing provides is just what the report is there to find.
+import unicode
+import ./outline { Entry, Heading, Mention, Mistake }
+import ./pack {
+  Action, ActionKind, Group, Input, Need, NeedId, Pack, Stage, StageId, Thing, ThingId, ThingKind,
+}
+
+pub fn read(file: [u8]) -> Pack {
+  entries = outline.read(file)
+  var loader = Loader {}
+  for entry in entries { loader.declare(entry) }
+  for entry in entries { loader.define(entry) }
+
+  take loader.pack
+}
+
+// The maps are keyed by `unicode.name_key`, so that case doesn't matter.
+type Loader {
+  pack: Pack = Pack {},
+  stages: Map<Text, StageId> = Map(),
+  groups: Map<Text, NeedId> = Map(),
+  things: Map<(ThingKind, Text), ThingId> = Map(),
+  single_needs: Map<ThingId, NeedId> = Map(),
+}
+
+fn Loader.declare(edit self, entry: Entry) {
+  key = unicode.name_key(entry.name)
+  match entry.heading {
+    :stage => {
+      if @stages.get(key) is some(stage) { fail repeated(entry, @pack.stages[stage].line) }
+      @stages[key] = StageId(@pack.stages.size)
+      @pack.stages.push(Stage { name: entry.name, line: entry.line })
+    }
+    :group => {
+      if @groups.get(key) is some(need) and @pack.needs[need].group is some(group) {
+        fail repeated(entry, group.line)
+      }
+
+      @groups[key] = NeedId(@pack.needs.size)
+      @pack.needs.push(Need { options: [], group: Group { name: entry.name, line: entry.line } })
+    }
+    :quest => {
+      first_line = @pack.things[@thing(:quest, entry.name, entry.line)].line
+      if first_line != entry.line { fail repeated(entry, first_line) }
+    }
+    :gather | :recipe => {}
+  }
+}
+
+fn repeated(entry: Entry, first_line: Int) -> Mistake {
+  Mistake {
+    line: entry.line,
+    message: "the {entry.heading.name} \"{entry.name}\" is already on line {first_line}",
+  }
+}
+
+fn undeclared(heading: Heading, name: Str, line: Int) -> Mistake {
+  Mistake { line, message: "there's no {heading.name} named \"{name}\"" }
+}
+
+fn Loader.define(edit self, entry: Entry) {
+  match entry.heading {
+    :stage => for mention in entry.mentions { _ = @item(mention.name, mention.line) }
+    :group => {
+      members = entry.mentions.map(mention => @item(mention.name, mention.line))
+      @pack.needs[@group(entry.name, entry.line)].options = members
+    }
+    :gather => {
+      material = @item(entry.name, entry.line)
+      @add_action(entry, :gather, [material])
+    }
+    :recipe => @add_action(entry, :recipe, [])
+    :quest => {
+      finished = @quest(entry.name, entry.line)
+      @add_action(entry, :quest(@stage_of(entry), finished), [finished])
+    }
+  }
+}
+
+fn Loader.add_action(edit self, entry: Entry, kind: ActionKind, take gives: List<ThingId>) {
+  var inputs = List<Input>()
+  for Mention { field, name, line } in entry.mentions {
+    match field {
+      :from | :needs => inputs.push(Input { need: @item_or_group(name, line) })
+      :tools => inputs.push(Input { need: @item_or_group(name, line), is_tool: true })
+      :requires => inputs.push(Input { need: @need_for(@thing(:unlock, name, line)) })
+      :after => inputs.push(Input { need: @need_for(@quest(name, line)) })
+      :makes | :rewards => gives.push(@item(name, line))
+      :unlocks => gives.push(@thing(:unlock, name, line))
+      :stage => {}  // This is already in `kind`.
+      :items | :members => panic("the outline gives an action no such field")
+    }
+  }
+
+  if gives.is_empty() {
+    fail Mistake { line: entry.line, message: "this recipe makes nothing and unlocks nothing" }
+  }
+
+  // A shaped recipe may list one ingredient for each slot that it fills.
+  @pack.actions.push(Action {
+    kind,
+    name: entry.name,
+    line: entry.line,
+    inputs: Set.of(inputs).keys(),
+    gives: Set.of(gives).keys(),
+  })
+}
+
+fn Loader.stage_of(self, quest: Entry) -> StageId {
+  [stage] = quest.mentions.filter(mention => mention.field is :stage)
+    else fail Mistake { line: quest.line, message: "a quest needs exactly one stage" }
+
+  @stages.get(unicode.name_key(stage.name)) else fail undeclared(:stage, stage.name, stage.line)
+}
+
+fn Loader.quest(self, name: Str, line: Int) -> ThingId {
+  @things.get((:quest, unicode.name_key(name))) else fail undeclared(:quest, name, line)
+}
+
+fn Loader.group(self, name: Str, line: Int) -> NeedId {
+  @groups.get(unicode.name_key(name)) else fail undeclared(:group, name, line)
+}
+
+// Finds a thing, or adds it with the spelling and the line of this first mention.
+fn Loader.thing(edit self, kind: ThingKind, name: Str, line: Int) -> ThingId {
+  key = (kind, unicode.name_key(name))
+  if @things.get(key) is some(known) { return known }
+
+  added = ThingId(@pack.things.size)
+  @pack.things.push(Thing { kind, name, line })
+  @things[key] = added
+  added
+}
+
+fn Loader.need_for(edit self, thing: ThingId) -> NeedId {
+  if @single_needs.get(thing) is some(known) { return known }
+
+  added = NeedId(@pack.needs.size)
+  @pack.needs.push(Need { options: [thing] })
+  @single_needs[thing] = added
+  added
+}
+
+fn Loader.item(edit self, written: Str, line: Int) -> ThingId {
+  name = without_quantity(written, line)
+  if group_name(name) is not none {
+    fail Mistake { line, message: "\"{name}\" stands for a group, and only an item can go here" }
+  }
+
+  if name.starts_with("#") {
+    fail Mistake { line, message: "for a group, write \"any {name[1..]}\" and not \"{name}\"" }
+  }
+
+  @thing(:item, name, line)
+}
+
+fn Loader.item_or_group(edit self, written: Str, line: Int) -> NeedId {
+  if group_name(without_quantity(written, line)) is some(name) { return @group(name, line) }
+  @need_for(@item(written, line))
+}
+
+fn group_name(name: Str) -> Str? {
+  (word, rest) = name.cut(' ')
+  if word.equals_no_case_ascii("any") { rest } else { none }
+}
+
+// Only a plain number is a quantity, since "4x copper wire" is an item of its own in some mods.
+fn without_quantity(written: Str, line: Int) -> Str {
+  (word, some(name)) = written.cut(' ') else return written
+  if not word.bytes.all(byte => byte.is_digit()) { return written }
+
+  // Ignoring this one would count something that isn't there.
+  if word.bytes.all(byte => byte == '0') { fail Mistake { line, message: "a quantity can't be 0" } }
+  name
+}

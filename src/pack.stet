@@ -1,0 +1,41 @@
+// A mod pack, with every name resolved. Gathering, recipes and quests all have one shape here: an
+// action that has some needs and gives some things.
+
+pub type StageId = index of Pack.stages
+pub type ThingId = index of Pack.things
+pub type NeedId = index of Pack.needs
+pub type ActionId = index of Pack.actions
+
+// Stages are in the order that they're meant to be played.
+pub data Pack {
+  stages: List<Stage> = [],
+  things: List<Thing> = [],
+  needs: List<Need> = [],
+  actions: List<Action> = [],
+}
+
+pub data Stage { name: Text, line: Int }
+
+// What a player can come to have. Having a quest means having finished it.
+pub data Thing { kind: ThingKind, name: Text, line: Int }
+
+pub type ThingKind = item | unlock | quest
+
+// Any one of its options meets a need. Unless it's an ingredient group, it has exactly one.
+pub data Need { options: List<ThingId>, group: Group? = none }
+
+pub data Group { name: Text, line: Int }
+
+pub data Action {
+  kind: ActionKind,
+  name: Text,
+  line: Int,
+  inputs: List<Input>,
+  gives: List<ThingId>,
+}
+
+pub type ActionKind = gather | recipe | quest(stage: StageId, finished: ThingId)
+
+// Nothing is used up, since quantities are ignored. So a tool differs from an ingredient only in
+// how it's reported.
+pub data Input { need: NeedId, is_tool: Bool = false }
