@@ -1,11 +1,15 @@
-// packcheck PACK
+// packcheck [--rounds] PACK
 import cli
 import io
 import system
 import ./load
+import ./report
 
 // Plays through a mod pack on paper, to find what nobody can make and what can be made too soon.
-data Options { pack: cli.FileOrDash }
+data Options {
+  pack: cli.FileOrDash,  // the pack's file, or - for standard input
+  rounds: Bool,          // also list what a player gains in each round
+}
 
 Options is cli.Cli { pack as "PACK" }
 
@@ -22,6 +26,9 @@ fn main() -> u8 {
     return io.report(could_not_check, "packcheck: line {mistake.line}: {message}")
   }
 
-  Console.print(pack.actions.size.with_noun("action"))
+  io.with_stdout(add => add(report.write(pack, options.rounds))) catch e {
+    return io.report(could_not_check, "packcheck: the report is incomplete: {e}")
+  }
+
   0
 }

@@ -7,8 +7,13 @@ fn with_pack(pack: Str, scene: fn()) {
 
 test "a pack is read from a file or from standard input" with scenarios {
   with_pack("gather: log, sand", () => {
-    expect run_command("my.pack") == CommandResult { stdout: "2 actions\n" }
-    expect run_command("-", input: "gather: log") == CommandResult { stdout: "1 action\n" }
+    expect run_command("my.pack") == CommandResult {
+      stdout: "In 1 round, a new player can obtain 2 of 2 items and finish 0 of 0 quests.\n",
+    }
+
+    expect run_command("-", input: "gather: log") == CommandResult {
+      stdout: "In 1 round, a new player can obtain 1 of 1 item and finish 0 of 0 quests.\n",
+    }
   })
 }
 
@@ -25,5 +30,37 @@ test "a pack that can't be checked exits with 2" with scenarios {
     }
 
     expect run_command("").exit_code == 2
+  })
+}
+
+test "--rounds lists what each round adds" with scenarios {
+  pack = """
+    stage: Wood
+    gather: log, sand
+    quest: Timber
+      stage: Wood
+      needs: log
+      unlocks: sawing
+    recipe: melt
+      makes: glass
+      from: sand
+      tools: kiln
+    """
+  expected = """
+    In 2 rounds, a new player can obtain 2 of 4 items and finish 1 of 1 quest.
+
+    ROUNDS
+
+    Round 1: log, sand
+    Round 2: the quest "Timber", the unlock "sawing"
+
+    ITEMS NOBODY CAN MAKE
+
+    glass (line 8)
+    kiln (line 10)
+
+    """
+  with_pack(pack, () => {
+    expect run_command("--rounds my.pack") == CommandResult { stdout: expected }
   })
 }

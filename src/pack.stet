@@ -39,3 +39,7 @@ pub type ActionKind = gather | recipe | quest(stage: StageId, finished: ThingId)
 // Nothing is used up, since quantities are ignored. So a tool differs from an ingredient only in
 // how it's reported.
 pub data Input { need: NeedId, is_tool: Bool = false }
+
+pub fn Pack.things_of_kind(self, kind: ThingKind) -> List<ThingId> {
+  List.filled_by(@things.size, index => ThingId(index)).filter(thing => thing.kind == kind)
+}

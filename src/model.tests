@@ -1,0 +1,113 @@
+// Small random packs, and a slow model of what they mean. The model works on names, and calls
+// nothing of the program's.
+import random
+
+pub const stage_count = 4
+
+const item_count = 12
+const unlock_count = 2
+const group_count = 3
+const recipe_count = 14
+const quest_count = 5
+
+// A way to gather, a recipe or a quest. One name from each of its needs is enough.
+pub data Card {
+  name: Text,
+  needs: List<List<Text>> = [],
+  gives: List<Text>,
+  stage: Int? = none,  // Only a quest has one.
+}
+
+pub data World { file: Text = "", cards: List<Card> = [] }
+
+pub fn World.from_seed(seed: u64) -> World {
+  var dealer = Dealer { rng: random.new(seed) }
+  for stage in 0..stage_count { dealer.write("stage: stage{stage}") }
+  for _ in 0..group_count { dealer.deal_group() }
+  for item in 0..3 { dealer.deal_gathering("item{item}") }
+  for recipe in 0..recipe_count { dealer.deal_recipe("recipe{recipe}") }
+  for quest in 0..quest_count { dealer.deal_quest("quest{quest}") }
+
+  take dealer.world
+}
+
+// The round in which each name is first obtained.
+pub fn World.rounds(self) -> Map<Text, Int> {
+  var rounds = Map<Text, Int>(), round = 0
+  loop {
+    round += 1
+    had = rounds.keys()
+    for card in @cards {
+      if not card.needs.all(options => options.any(name => had.has(name))) { continue }
+      for name in card.gives { _ = rounds.get_or_insert(name, round) }
+    }
+
+    if rounds.size == had.size { return rounds }
+  }
+}
+
+// Writes each random choice twice: as a line of the file, and on a card.
+type Dealer { rng: random.Rng, world: World = World {}, groups: List<List<Text>> = [] }
+
+fn Dealer.write(edit self, line: Str) { @world.file.add("{line}\n") }
+
+fn Dealer.one_in(edit self, odds: Int) -> Bool { @rng.below(odds) == 0 }
+
+// Picks a name, and writes it as a field of the latest entry.
+fn Dealer.field(edit self, field: Str, prefix: Str, count: Int) -> Text {
+  name = "{prefix}{@rng.below(count)}"
+  @write("  {field}: {name}")
+  name
+}
+
+fn Dealer.item_or_group(edit self, field: Str) -> List<Text> {
+  if not @one_in(4) { return [@field(field, "item", item_count)] }
+
+  group = @rng.below(group_count)
+  @write("  {field}: any group{group}")
+  @groups[group]
+}
+
+fn Dealer.deal_group(edit self) {
+  @write("group: group{@groups.size}")
+  size = @rng.below(4)
+  members = List.filled_by(size, _ => @field("members", "item", item_count))
+  @groups.push(members)
+}
+
+fn Dealer.deal_gathering(edit self, item: Str) {
+  @write("gather: {item}")
+  var card = Card { name: item, gives: [item] }
+  if @one_in(5) { card.needs.push(@item_or_group("tools")) }
+  @finish(card)
+}
+
+fn Dealer.deal_recipe(edit self, name: Str) {
+  @write("recipe: {name}")
+  var card = Card { name, gives: [@field("makes", "item", item_count)] }
+  if @one_in(4) { card.gives.push(@field("makes", "item", item_count)) }
+  if @one_in(12) { card.gives.push(@field("unlocks", "unlock", unlock_count)) }
+  card.needs.push(@item_or_group("from"))
+  if @one_in(4) { card.needs.push(@item_or_group("from")) }
+  if @one_in(4) { card.needs.push(@item_or_group("tools")) }
+  @finish(card)
+}
+
+fn Dealer.deal_quest(edit self, name: Str) {
+  stage = @rng.below(stage_count)
+  @write("quest: {name}\n  stage: stage{stage}")
+  var card = Card { name, gives: [name], stage }
+  if @one_in(4) { card.gives.push(@field("rewards", "item", item_count)) }
+  if @one_in(2) { card.gives.push(@field("unlocks", "unlock", unlock_count)) }
+  for _ in 0..@rng.below(3) { card.needs.push(@item_or_group("needs")) }
+  @finish(card)
+}
+
+fn Dealer.finish(edit self, take card: Card) {
+  if @one_in(8) {
+    card.needs.push([@field("requires", "unlock", unlock_count)])
+  }
+
+  if @one_in(8) { card.needs.push([@field("after", "quest", quest_count)]) }
+  @world.cards.push(card)
+}

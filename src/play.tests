@@ -1,0 +1,62 @@
+import ./load
+import ./model { World }
+
+fn names_by_round(file: Str) -> List<Text> {
+  pack = load.read(file)
+  play_through(pack).rounds().map(things => things.map(id => pack.things[id].name).join(", "))
+}
+
+test "a recipe waits for all of its ingredients, tools and unlocks" {
+  file = """
+    stage: Stone
+    recipe: smelt
+      makes: iron
+      from: ore
+      tools: furnace
+      requires: smelting
+    recipe: build
+      makes: furnace
+      from: stone
+    quest: Warmth
+      stage: Stone
+      needs: furnace
+      unlocks: smelting
+    gather: ore, stone
+    """
+  expect names_by_round(file) == ["ore, stone", "furnace", "Warmth, smelting", "iron"]
+  expect names_by_round(file.replace("gather: ore, ", "gather: "))
+    == ["stone", "furnace", "Warmth, smelting"]
+  expect names_by_round(file.replace("tools: furnace", "tools: forge"))
+    == ["ore, stone", "furnace", "Warmth, smelting"]
+  expect names_by_round(file.replace("unlocks: smelting", ""))
+    == ["ore, stone", "furnace", "Warmth"]
+}
+
+test "two recipes don't pool their ingredients" {
+  expect names_by_round(
+    "gather: a, b\nrecipe: r\n makes: c\n from: a, x\nrecipe: s\n makes: c\n from: y, b"
+  ) == ["a, b"]
+}
+
+test "any one member meets a group, and nothing meets an empty one" {
+  recipe = "gather: birch\nrecipe: r\n makes: stick\n from: any wood\ngroup: wood"
+  expect names_by_round("{recipe}\n members: oak, birch") == ["birch", "stick"]
+  expect names_by_round("{recipe}\n members: oak") == ["birch"]
+  expect names_by_round(recipe) == ["birch"]
+}
+
+test "nothing comes from itself, or from an empty pack" {
+  expect names_by_round("recipe: grow\n makes: seed\n from: seed").is_empty()
+  expect names_by_round("").is_empty()
+}
+
+test "everything is obtained in the round that the model says" (seed: u64) {
+  world = World.from_seed(seed)
+  pack = load.read(world.file)
+  var rounds = Map<Text, Int>()
+  for index, things in play_through(pack).rounds() {
+    for thing in things { rounds[pack.things[thing].name] = index + 1 }
+  }
+
+  expect rounds == world.rounds()
+}
