@@ -13,6 +13,7 @@ data Options {
 
 Options is cli.Cli { pack as "PACK" }
 
+const found_faults: u8 = 1
 const could_not_check: u8 = 2
 
 fn main() -> u8 {
@@ -26,9 +27,10 @@ fn main() -> u8 {
     return io.report(could_not_check, "packcheck: line {mistake.line}: {message}")
   }
 
-  io.with_stdout(add => add(report.write(pack, options.rounds))) catch e {
+  findings = report.write(pack, options.rounds)
+  io.with_stdout(add => add(findings.text)) catch e {
     return io.report(could_not_check, "packcheck: the report is incomplete: {e}")
   }
 
-  0
+  if findings.has_faults { found_faults } else { 0 }
 }

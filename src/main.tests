@@ -64,3 +64,9 @@ test "--rounds lists what each round adds" with scenarios {
     expect run_command("--rounds my.pack") == CommandResult { stdout: expected }
   })
 }
+
+test "an impossible quest exits with 1" with scenarios {
+  with_pack("stage: s\nquest: q\n stage: s\n needs: gem", () => {
+    expect run_command("my.pack").exit_code == 1
+  })
+}

@@ -43,3 +43,25 @@ pub data Input { need: NeedId, is_tool: Bool = false }
 pub fn Pack.things_of_kind(self, kind: ThingKind) -> List<ThingId> {
   List.filled_by(@things.size, index => ThingId(index)).filter(thing => thing.kind == kind)
 }
+
+// The actions that give each thing.
+pub fn Pack.providers(self) -> SideTable<ThingId, List<ActionId>> {
+  var providers = SideTable<ThingId, List<ActionId>>.filled(@things, [])
+  for id: ActionId, action in @actions {
+    for thing in action.gives { providers[thing].push(id) }
+  }
+
+  providers
+}
+
+pub data Quest { action: ActionId, stage: StageId, finished: ThingId }
+
+// Earlier stages come first, and each one's quests are in the order of the file.
+pub fn Pack.quests(self) -> List<Quest> {
+  var quests = List<Quest>()
+  for id: ActionId, action in @actions {
+    if action.kind is :quest(stage, finished) { quests.push(Quest { action: id, stage, finished }) }
+  }
+
+  quests.sorted_by(quest => Int(quest.stage))
+}

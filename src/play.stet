@@ -1,6 +1,6 @@
 // Expands everything that a new player could obtain, round by round. In each round, the player
 // takes every action whose needs were met by the end of the round before.
-import ./pack { Action, ActionId, NeedId, Pack, ThingId }
+import ./pack { ActionId, Input, NeedId, Pack, ThingId }
 
 // How a thing was first obtained. Rounds count from 1.
 pub data Source { action: ActionId, round: Int }
@@ -13,6 +13,10 @@ pub data Play {
 pub fn Play.has(self, thing: ThingId) -> Bool { @sources[thing] is not none }
 
 pub fn Play.meets(self, need: NeedId) -> Bool { @picks[need] is not none }
+
+pub fn Play.unmet_inputs(self, pack: Pack, action: ActionId) -> List<Input> {
+  action.inputs.filter(input => not @meets(input.need))
+}
 
 // What's new in each round, up to the last one that has anything.
 pub fn Play.rounds(self) -> List<List<ThingId>> {
