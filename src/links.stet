@@ -1,0 +1,198 @@
+// Finds the missing links: the few faults from which everything else that's unobtainable follows.
+//
+// It works on a graph of what's blocked. A thing points to each action that would give it, an
+// action to each of its unmet needs, and a need to each of its options. A strongly connected part
+// that points to nothing else can't blame anything else, so it's a missing link.
+import graph { Components, Graph }
+import ./pack { ActionId, Input, NeedId, Pack, Quest, ThingId }
+import ./play { Play }
+
+// `quests` are the ones that it stands behind.
+pub data Link { fault: Fault, quests: List<Quest> = [] }
+
+pub type Fault = no_provider(ThingId) | empty_group(NeedId) | circular(Loop)
+
+// Every way to get one of `members` needs one of them. `hops` is one way around.
+pub data Loop { members: List<ThingId>, hops: List<Hop> }
+
+// `action` would give `thing`, but wants `input`, which the next hop's thing would meet.
+pub data Hop { thing: ThingId, action: ActionId, input: Input }
+
+// The links behind the most quests come first.
+pub fn find(pack: Pack, play: Play) -> List<Link> {
+  blocked = blocked_graph(pack, play)
+  var is_stuck = List.filled_by(blocked.node_count, node => is_blocked(pack, play, node))
+  var remaining = copy blocked, links = List<Link>()
+
+  // A loop that also lacks something else may be harmless, as ingots and blocks are when their ore
+  // is missing. So supply what each part lacks from outside, and look again at what's still stuck.
+  while is_stuck.has(true) {
+    parts = remaining.strongly_connected_components()
+    for members in parts.to_lists() {
+      if not is_stuck[members[0]] or members.any(node => leads_out(remaining, parts, node)) {
+        continue
+      }
+
+      links.push(Link { fault: fault_of(pack, remaining, members) })
+      for node in members { is_stuck[node] = false }
+    }
+
+    supply_from_outside(pack, remaining, parts, edit is_stuck)
+    remaining = remaining.filter_edges((node, edge) => {
+      is_stuck[node] and is_stuck[edge.target] and parts.labels[node] == parts.labels[edge.target]
+    })
+  }
+
+  add_quests(pack, play, blocked, edit links)
+  links.sorted_by(link => (-link.quests.size, link.fault.line(pack)))
+}
+
+pub fn Fault.line(self, pack: Pack) -> Int {
+  match self {
+    :no_provider(thing) => thing.line
+    :empty_group(need) => need.group?.line else panic("only a group can have no options")
+    :circular(cycle) => cycle.hops[0].action.line
+  }
+}
+
+// The graph numbers the things first, then the needs, and then the actions.
+type Node = thing(ThingId) | need(NeedId) | action(ActionId)
+
+fn Node.number(self, pack: Pack) -> Int {
+  match self {
+    :thing(thing) => Int(thing)
+    :need(need) => pack.things.size + Int(need)
+    :action(action) => pack.things.size + pack.needs.size + Int(action)
+  }
+}
+
+fn node_at(pack: Pack, number: Int) -> Node {
+  past_things = number - pack.things.size
+  past_needs = past_things - pack.needs.size
+  if past_things < 0 { return :thing(ThingId(number)) }
+  if past_needs < 0 { :need(NeedId(past_things)) } else { :action(ActionId(past_needs)) }
+}
+
+fn is_blocked(pack: Pack, play: Play, node: Int) -> Bool {
+  match node_at(pack, node) {
+    :thing(thing) => not play.has(thing)
+    :need(need) => not play.meets(need)
+    :action(action) => action.inputs.any(input => not play.meets(input.need))
+  }
+}
+
+fn blocked_graph(pack: Pack, play: Play) -> Graph {
+  providers = pack.providers()
+  node_count = pack.things.size + pack.needs.size + pack.actions.size
+  Graph.filled_by(node_count, (edges, node) => {
+    if not is_blocked(pack, play, node) { return }
+    causes = match node_at(pack, node) {
+      :thing(thing) => providers[thing].map(action => Node.action(action))
+      :need(need) => need.options.map(option => Node.thing(option))
+      :action(action) => play.unmet_inputs(pack, action).map(input => Node.need(input.need))
+    }
+
+    for cause in causes { edges.add(cause.number(pack)) }
+  })
+}
+
+fn leads_out(blocked: Graph, parts: Components, node: Int) -> Bool {
+  blocked.successors(node).any(cause => parts.labels[cause] != parts.labels[node])
+}
+
+// Frees the nodes that would be fine if all that's outside their own part were.
+fn supply_from_outside(pack: Pack, blocked: Graph, parts: Components, edit is_stuck: List<Bool>) {
+  // How many more of each node's causes have to be freed: all for an action, and otherwise one.
+  var wanted = List.filled_by(blocked.node_count, node => {
+    if node_at(pack, node) is :action(_) { blocked.successors(node).size } else { 1 }
+  })
+
+  var relieved = List<Int>()  // A node is pushed each time that one of its causes is freed.
+  for node in 0..blocked.node_count {
+    for cause in blocked.successors(node) {
+      if parts.labels[cause] != parts.labels[node] { relieved.push(node) }
+    }
+  }
+
+  effects = blocked.reversed()
+  while relieved.pop() is some(node) {
+    wanted[node] -= 1
+    if wanted[node] != 0 { continue }
+    is_stuck[node] = false
+    for effect in effects.successors(node) {
+      if parts.labels[effect] == parts.labels[node] { relieved.push(effect) }
+    }
+  }
+}
+
+fn fault_of(pack: Pack, blocked: Graph, members: [Int]) -> Fault {
+  match members.sorted().map(member => node_at(pack, member)) {
+    [:thing(thing)] => :no_provider(thing)
+    [:need(need)] => :empty_group(need)
+    nodes => :circular(loop_of(pack, blocked, nodes))
+  }
+}
+
+// Starts from a tool if there is one, since a machine that needs its own product is what a curator
+// is looking for, and not an ingot that can be made from its own block.
+fn loop_of(pack: Pack, blocked: Graph, nodes: [Node]) -> Loop {
+  inside = Set.of(nodes)
+  actions = nodes.filter_map(node => if node is :action(action) { action } else { none })
+  wants = actions.flat_map(action => {
+    action.inputs.filter(input => inside.has(:need(input.need))).map(input => (action, input))
+  })
+
+  (last_action, last_input) = wants.first_where(((_, input)) => input.is_tool) else wants[0]
+
+  goal = Node.action(last_action).number(pack)
+  path = blocked.shortest_path(Node.need(last_input.need).number(pack), node => node == goal)
+    else panic("a loop is strongly connected")
+  around = path.map(node => node_at(pack, node))
+
+  var hops = List<Hop>()
+  for at in 0..around.size by 3 {
+    (:thing(thing), :action(action)) = (around[at + 1], around[at + 2])
+      else panic("a need points to a thing, and a thing to an action")
+    input = if action == last_action {
+      last_input
+    } else {
+      action.inputs.first_where(input => around[at + 3] == :need(input.need))
+        else panic("an action points to its own needs")
+    }
+
+    hops.push(Hop { thing, action, input })
+  }
+
+  members = nodes.filter_map(node => if node is :thing(thing) { thing } else { none })
+  Loop { members, hops }
+}
+
+// Follows 64 quests at a time, with a bit for each, since thousands can be blocked at once.
+fn add_quests(pack: Pack, play: Play, blocked: Graph, edit links: List<Link>) {
+  effects = blocked.reversed()
+  parts = effects.strongly_connected_components()
+  impossible = pack.quests().filter(quest => not play.has(quest.finished))
+  for batch in impossible.chunks(64) {
+    var own_bits = List.filled(blocked.node_count, u64(0))
+    for bit, quest in batch {
+      own_bits[Node.thing(quest.finished).number(pack)] = u64(1) << bit
+    }
+
+    quest_bits = effects.gather_bits(parts, own_bits)
+    for edit link in links {
+      bits = quest_bits[link.fault.node().number(pack)]
+      for bit, quest in batch {
+        if ((bits >> bit) & 1) == 1 { link.quests.push(quest) }
+      }
+    }
+  }
+}
+
+// Whatever leads to one member of a loop leads to them all.
+fn Fault.node(self) -> Node {
+  match self {
+    :no_provider(thing) => :thing(thing)
+    :empty_group(need) => :need(need)
+    :circular(cycle) => :thing(cycle.members[0])
+  }
+}
