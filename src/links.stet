@@ -55,6 +55,9 @@ pub fn Fault.line(self, pack: Pack) -> Int {
   }
 }
 
+// Whether the first hop's thing is a tool that's needed to come back around to it.
+pub fn Loop.starts_with_tool(self) -> Bool { @hops[@hops.size - 1].input.is_tool }
+
 // The graph numbers the things first, then the needs, and then the actions.
 type Node = thing(ThingId) | need(NeedId) | action(ActionId)
 

@@ -54,6 +54,11 @@ test "--rounds lists what each round adds" with scenarios {
     Round 1: log, sand
     Round 2: the quest "Timber", the unlock "sawing"
 
+    MISSING LINKS
+
+    [1] nothing provides kiln (line 10)
+      It stands behind 0 impossible quests.
+
     ITEMS NOBODY CAN MAKE
 
     glass (line 8)

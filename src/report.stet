@@ -1,6 +1,7 @@
 // Writes what was found, for a curator to read.
 import ./impossible { Clue, Impossible }
-import ./pack { ActionId, Pack, ThingKind }
+import ./links { Fault, Link, Loop }
+import ./pack { ActionId, Pack, Quest, ThingKind }
 import ./play { Play, play_through }
 import ./wording
 
@@ -8,6 +9,7 @@ pub data Report { text: Text, has_faults: Bool }
 
 pub fn write(pack: Pack, shows_rounds: Bool) -> Report {
   play = play_through(pack)
+  missing = links.find(pack, play)
   quests = impossible.find(pack, play)
 
   var blocks: List<Text> = [summary(pack, play)]
@@ -15,10 +17,12 @@ pub fn write(pack: Pack, shows_rounds: Bool) -> Report {
     blocks += section("ROUNDS", [lines(round_lines(pack, play))])
   }
 
-  blocks += section("IMPOSSIBLE QUESTS", quests.map(quest => quest_block(pack, play, quest)))
+  blocks += section("MISSING LINKS", link_blocks(pack, missing))
+  blocks += section("IMPOSSIBLE QUESTS", quest_blocks(pack, play, quests, missing))
   blocks += section("ITEMS NOBODY CAN MAKE", [lines(unobtainable_lines(pack, play))])
 
-  Report { text: blocks.join("\n"), has_faults: not quests.is_empty() }
+  has_loop = missing.any(link => link.fault is :circular(_))
+  Report { text: blocks.join("\n"), has_faults: has_loop or not quests.is_empty() }
 }
 
 // A section with nothing in it is left out.
@@ -56,11 +60,61 @@ fn unobtainable_lines(pack: Pack, play: Play) -> List<Text> {
   items.map(item => "{item.name} (line {item.line})")
 }
 
-fn quest_block(pack: Pack, play: Play, found: Impossible) -> Text {
-  quest = found.quest
-  title = "\"{quest.action.name}\" ({quest.stage.name}, line {quest.action.line})"
-  trail = found.trail.map(clue => clue_line(pack, play, clue))
-  "{title} lacks {lacking(pack, play, quest.action)}\n{lines(trail, "  ")}"
+fn link_blocks(pack: Pack, missing: [Link]) -> List<Text> {
+  List.filled_by(missing.size, index => {
+    link = missing[index]
+    var details = if link.fault is :circular(cycle) { loop_lines(pack, cycle) } else { [] }
+    details.push("It stands behind {link.quests.size.with_noun("impossible quest")}.")
+    "[{index + 1}] {headline(pack, link.fault)}\n{lines(details, "  ")}"
+  })
+}
+
+fn headline(pack: Pack, fault: Fault) -> Text {
+  name = link_name(pack, fault)
+  match fault {
+    :no_provider(_) => "nothing provides {name} (line {fault.line(pack)})"
+    :empty_group(_) => "{name} is an empty group (line {fault.line(pack)})"
+    :circular(cycle) if cycle.starts_with_tool() => "{name} needs its own product"
+    :circular(_) => "{name} needs itself"
+  }
+}
+
+fn link_name(pack: Pack, fault: Fault) -> Text {
+  match fault {
+    :no_provider(thing) => wording.thing(pack, thing)
+    :empty_group(group) => wording.need(pack, group)
+    :circular(cycle) => wording.thing(pack, cycle.hops[0].thing)
+  }
+}
+
+fn loop_lines(pack: Pack, cycle: Loop) -> List<Text> {
+  var texts = cycle.hops.map(hop => {
+    provider = wording.action(pack, hop.action)
+    "{wording.thing(pack, hop.thing)}: {provider} needs {wording.input(pack, hop.input)}"
+  })
+
+  shown = Set.of(cycle.hops.map(hop => hop.thing))
+  others = cycle.members.filter(member => not shown.has(member))
+  if not others.is_empty() {
+    texts.push("Also in the loop: {wording.list(others.map(other => wording.thing(pack, other)))}.")
+  }
+
+  texts
+}
+
+fn quest_blocks(pack: Pack, play: Play, quests: [Impossible], missing: [Link]) -> List<Text> {
+  var links_behind = Map<Quest, List<Text>>()
+  for index, link in missing {
+    label = "[{index + 1}] {link_name(pack, link.fault)}"
+    for quest in link.quests { links_behind.get_or_insert(quest, []).push(label) }
+  }
+
+  quests.map((Impossible { quest, trail }) => {
+    title = "\"{quest.action.name}\" ({quest.stage.name}, line {quest.action.line})"
+    var details = trail.map(clue => clue_line(pack, play, clue))
+    details.push("Missing links: {links_behind[quest].join(", ")}")
+    "{title} lacks {lacking(pack, play, quest.action)}\n{lines(details, "  ")}"
+  })
 }
 
 fn lacking(pack: Pack, play: Play, action: ActionId) -> Text {

@@ -46,10 +46,12 @@ test "an impossible quest is traced through every way to get what it lacks" {
       the unlock "smelting": nothing provides it
       plate: the recipe "press" (line 23) lacks iron
       pick: nothing provides it
+      Missing links: [1] pick, [2] ore, [3] the unlock "smelting"
 
     "Armor" (Late, line 3) lacks plate, any gem and the quest "Metal"
       plate: see "Metal" above
       any gem: the group is empty
+      Missing links: [1] pick, [2] ore, [3] the unlock "smelting", [4] any gem
     """
 }
 
@@ -59,4 +61,63 @@ test "a group member that nobody can make is listed, but isn't a fault" {
   expect section_of(file, "IMPOSSIBLE QUESTS") is none
   expect section_of(file, "ITEMS NOBODY CAN MAKE") == "elm (line 4)"
   expect not write(load.read(file), false).has_faults
+}
+
+test "a furnace that needs its own metal is a fault, even if no quest asks for it" {
+  file = """
+    recipe: unpack
+      makes: steel
+      from: steel block
+    recipe: pack
+      makes: steel block
+      from: steel
+    recipe: blast
+      makes: steel
+      from: iron
+      tools: furnace
+    recipe: build
+      makes: furnace
+      from: iron, steel
+    gather: iron
+    """
+  expect section_of(file, "MISSING LINKS") == """
+    [1] furnace needs its own product
+      furnace: the recipe "build" (line 11) needs steel
+      steel: the recipe "blast" (line 7) needs furnace as a tool
+      Also in the loop: steel block.
+      It stands behind 0 impossible quests.
+    """
+  expect write(load.read(file), false).has_faults
+}
+
+test "each kind of missing link is named, with those behind the most quests first" {
+  file = """
+    stage: s
+    group: gem
+    gather: ore
+      tools: pick
+    quest: Learn
+      stage: s
+      needs: potion
+      unlocks: brewing
+    quest: Boast
+      stage: s
+      needs: any gem
+      after: Learn
+    recipe: brew
+      makes: potion
+      requires: brewing
+    """
+  expect section_of(file, "MISSING LINKS") == """
+    [1] potion needs itself
+      potion: the recipe "brew" (line 13) needs the unlock "brewing"
+      the unlock "brewing": the quest "Learn" (line 5) needs potion
+      It stands behind 2 impossible quests.
+
+    [2] any gem is an empty group (line 2)
+      It stands behind 1 impossible quest.
+
+    [3] nothing provides pick (line 4)
+      It stands behind 0 impossible quests.
+    """
 }
