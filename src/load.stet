@@ -13,8 +13,25 @@ pub fn read(file: [u8]) -> Pack {
   var loader = Loader {}
   for entry in entries { loader.declare(entry) }
   for entry in entries { loader.define(entry) }
+  place_quest_items(edit loader.pack)
 
   take loader.pack
+}
+
+// An item that no stage lists is meant for the earliest stage whose quests ask for it. Asking by
+// name comes first, or an early quest for "any pickaxe" would make the best pickaxe an early item.
+fn place_quest_items(edit pack: Pack) {
+  for through_group in [false, true] {
+    for quest in pack.quests() {
+      for input in copy quest.action.inputs {
+        if (input.need.group is not none) != through_group { continue }
+        for id in copy input.need.options {
+          edit thing = pack.things[id]
+          if thing.kind is :item and thing.stage is none { thing.stage = quest.stage }
+        }
+      }
+    }
+  }
 }
 
 // The maps are keyed by `unicode.name_key`, so that case doesn't matter.
@@ -63,7 +80,7 @@ fn undeclared(heading: Heading, name: Str, line: Int) -> Mistake {
 
 fn Loader.define(edit self, entry: Entry) {
   match entry.heading {
-    :stage => for mention in entry.mentions { _ = @item(mention.name, mention.line) }
+    :stage => for mention in entry.mentions { @place(mention, @stage(entry.name, entry.line)) }
     :group => {
       members = entry.mentions.map(mention => @item(mention.name, mention.line))
       @pack.needs[@group(entry.name, entry.line)].options = members
@@ -113,7 +130,23 @@ fn Loader.stage_of(self, quest: Entry) -> StageId {
   [stage] = quest.mentions.filter(mention => mention.field is :stage)
     else fail Mistake { line: quest.line, message: "a quest needs exactly one stage" }
 
-  @stages.get(unicode.name_key(stage.name)) else fail undeclared(:stage, stage.name, stage.line)
+  @stage(stage.name, stage.line)
+}
+
+fn Loader.place(edit self, mention: Mention, stage: StageId) {
+  item = @item(mention.name, mention.line)
+  if item.stage is some(other) and other != stage {
+    fail Mistake {
+      line: mention.line,
+      message: "\"{item.name}\" is already in the stage \"{other.name}\"",
+    }
+  }
+
+  @pack.things[item].stage = stage
+}
+
+fn Loader.stage(self, name: Str, line: Int) -> StageId {
+  @stages.get(unicode.name_key(name)) else fail undeclared(:stage, name, line)
 }
 
 fn Loader.quest(self, name: Str, line: Int) -> ThingId {

@@ -79,3 +79,27 @@ test "an entry that makes no sense is refused" {
   expect mistake_in("gather: a\n tools: #axes")
     == `2: for a group, write "any axes" and not "#axes"`
 }
+
+test "an item's stage is where it's listed, or else first named, or else first in a group" {
+  pack = read("""
+    stage: early
+      items: sand
+    stage: late
+      items: gem
+    group: pick
+      members: stone pick, steel pick
+    quest: Late
+      stage: late
+      needs: steel pick, log, sand, any pick
+      requires: alloying
+    quest: Early
+      stage: early
+      needs: any pick, log, gem
+      rewards: cake
+    """)
+  placed = pack.things.filter_map(thing => "{thing.name}: {pack.stages[try thing.stage].name}")
+  expect placed
+    == ["sand: early", "gem: late", "stone pick: early", "steel pick: late", "log: early"]
+  expect mistake_in("stage: a\n items: x\nstage: b\n items: X")
+    == `4: "x" is already in the stage "a"`
+}

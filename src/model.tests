@@ -18,11 +18,17 @@ pub data Card {
   stage: Int? = none,  // Only a quest has one.
 }
 
-pub data World { file: Text = "", cards: List<Card> = [] }
+pub data World {
+  file: Text = "",
+  cards: List<Card> = [],
+  listed: List<(Text, Int)> = [],   // Items that a stage lists.
+  named: List<(Text, Int)> = [],    // Items that a stage's quests ask for by name.
+  grouped: List<(Text, Int)> = [],  // Items in groups that a stage's quests ask for.
+}
 
 pub fn World.from_seed(seed: u64) -> World {
   var dealer = Dealer { rng: random.new(seed) }
-  for stage in 0..stage_count { dealer.write("stage: stage{stage}") }
+  for stage in 0..stage_count { dealer.deal_stage(stage) }
   for _ in 0..group_count { dealer.deal_group() }
   for item in 0..3 { dealer.deal_gathering("item{item}") }
   for recipe in 0..recipe_count { dealer.deal_recipe("recipe{recipe}") }
@@ -31,14 +37,24 @@ pub fn World.from_seed(seed: u64) -> World {
   take dealer.world
 }
 
-// The round in which each name is first obtained.
-pub fn World.rounds(self) -> Map<Text, Int> {
+pub fn World.stage_of(self, item: Str) -> Int? {
+  earliest(@listed, item) else earliest(@named, item) else earliest(@grouped, item)
+}
+
+fn earliest(placings: [(Text, Int)], item: Str) -> Int? {
+  placings.filter(placing => placing.0 == item).map(placing => placing.1).min()
+}
+
+// The round in which each name is first obtained, by a player who may be skipping a stage.
+pub fn World.rounds(self, skipped: Int? = none) -> Map<Text, Int> {
   var rounds = Map<Text, Int>(), round = 0
   loop {
     round += 1
     had = rounds.keys()
+    usable = had.filter(name => skipped is none or @stage_of(name) != skipped)
     for card in @cards {
-      if not card.needs.all(options => options.any(name => had.has(name))) { continue }
+      if skipped is not none and card.stage == skipped { continue }
+      if not card.needs.all(options => options.any(name => usable.has(name))) { continue }
       for name in card.gives { _ = rounds.get_or_insert(name, round) }
     }
 
@@ -61,11 +77,22 @@ fn Dealer.field(edit self, field: Str, prefix: Str, count: Int) -> Text {
 }
 
 fn Dealer.item_or_group(edit self, field: Str) -> List<Text> {
-  if not @one_in(4) { return [@field(field, "item", item_count)] }
+  if @one_in(4) { @group(field) } else { [@field(field, "item", item_count)] }
+}
 
+fn Dealer.group(edit self, field: Str) -> List<Text> {
   group = @rng.below(group_count)
   @write("  {field}: any group{group}")
   @groups[group]
+}
+
+fn Dealer.deal_stage(edit self, stage: Int) {
+  @write("stage: stage{stage}")
+  item = "item{@rng.below(item_count)}"
+  if @one_in(3) and @world.stage_of(item) is none {
+    @write("  items: {item}")
+    @world.listed.push((item, stage))
+  }
 }
 
 fn Dealer.deal_group(edit self) {
@@ -99,7 +126,14 @@ fn Dealer.deal_quest(edit self, name: Str) {
   var card = Card { name, gives: [name], stage }
   if @one_in(4) { card.gives.push(@field("rewards", "item", item_count)) }
   if @one_in(2) { card.gives.push(@field("unlocks", "unlock", unlock_count)) }
-  for _ in 0..@rng.below(3) { card.needs.push(@item_or_group("needs")) }
+  for _ in 0..@rng.below(3) {
+    is_group = @one_in(4)
+    options = if is_group { @group("needs") } else { [@field("needs", "item", item_count)] }
+    edit placings = if is_group { @world.grouped } else { @world.named }
+    for item in options { placings.push((item, stage)) }
+    card.needs.push(options)
+  }
+
   @finish(card)
 }
 

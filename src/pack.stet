@@ -17,7 +17,12 @@ pub data Pack {
 pub data Stage { name: Text, line: Int }
 
 // What a player can come to have. Having a quest means having finished it.
-pub data Thing { kind: ThingKind, name: Text, line: Int }
+pub data Thing {
+  kind: ThingKind,
+  name: Text,
+  line: Int,
+  stage: StageId? = none,  // The stage that an item is meant for, if the pack says.
+}
 
 pub type ThingKind = item | unlock | quest
 
@@ -64,4 +69,14 @@ pub fn Pack.quests(self) -> List<Quest> {
   }
 
   quests.sorted_by(quest => Int(quest.stage))
+}
+
+// A player who skips a stage finishes none of its quests, and uses none of its items. Being handed
+// one, as a by-product or a reward, doesn't count as using it.
+pub fn Pack.may_take(self, action: ActionId, skipped: StageId?) -> Bool {
+  not (@actions[action].kind is :quest(stage, _) and skipped == stage)
+}
+
+pub fn Pack.may_use(self, thing: ThingId, skipped: StageId?) -> Bool {
+  skipped is none or @things[thing].stage != skipped
 }

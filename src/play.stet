@@ -1,11 +1,12 @@
 // Expands everything that a new player could obtain, round by round. In each round, the player
 // takes every action whose needs were met by the end of the round before.
-import ./pack { ActionId, Input, NeedId, Pack, ThingId }
+import ./pack { ActionId, Input, NeedId, Pack, StageId, ThingId }
 
 // How a thing was first obtained. Rounds count from 1.
 pub data Source { action: ActionId, round: Int }
 
 pub data Play {
+  skipped: StageId?,  // The stage that this player keeps out of, if any.
   sources: SideTable<ThingId, Source?>,
   picks: SideTable<NeedId, ThingId?>,  // The first thing that met each need.
 }
@@ -32,12 +33,13 @@ pub fn Play.rounds(self) -> List<List<ThingId>> {
 
 // An action that can't be taken yet waits on one of its unmet needs, and is only looked at again
 // once that's met. So a pack with many rounds takes no longer than one with a few.
-pub fn play_through(pack: Pack) -> Play {
-  needs_met_by = needs_by_option(pack)
+pub fn play_through(pack: Pack, skipped: StageId? = none) -> Play {
+  needs_met_by = needs_by_option(pack, skipped)
   var sources = SideTable<ThingId, Source?>.filled(pack.things, none)
   var picks = SideTable<NeedId, ThingId?>.filled(pack.needs, none)
   var waiting = SideTable<NeedId, List<ActionId>>.filled(pack.needs, [])
   var due = List.filled_by(pack.actions.size, index => ActionId(index)), round = 0
+  due.retain(action => pack.may_take(action, skipped))
 
   while not due.is_empty() {
     round += 1
@@ -47,13 +49,16 @@ pub fn play_through(pack: Pack) -> Play {
     due = new_needs.flat_map(need => waiting[need])
   }
 
-  Play { sources, picks }
+  Play { skipped, sources, picks }
 }
 
-fn needs_by_option(pack: Pack) -> SideTable<ThingId, List<NeedId>> {
+// The needs that each thing would meet.
+fn needs_by_option(pack: Pack, skipped: StageId?) -> SideTable<ThingId, List<NeedId>> {
   var needs = SideTable<ThingId, List<NeedId>>.filled(pack.things, [])
   for id: NeedId, need in pack.needs {
-    for option in need.options { needs[option].push(id) }
+    for option in need.options {
+      if pack.may_use(option, skipped) { needs[option].push(id) }
+    }
   }
 
   needs

@@ -1,5 +1,5 @@
 import ./load
-import ./model { World }
+import ./model { World, stage_count }
 
 fn names_by_round(file: Str) -> List<Text> {
   pack = load.read(file)
@@ -50,13 +50,39 @@ test "nothing comes from itself, or from an empty pack" {
   expect names_by_round("").is_empty()
 }
 
+test "a player who skips a stage can be handed its items, but can't use them" {
+  pack = load.read("""
+    stage: Bronze
+    quest: Alloy
+      stage: Bronze
+      needs: bronze
+    quest: Hello
+      stage: Bronze
+      rewards: cake
+    recipe: sift
+      makes: bronze, steel
+    recipe: cast
+      makes: bell
+      from: bronze
+    """)
+  [things] = play_through(pack, StageId(0)).rounds() else panic("there's one round")
+  expect things.map(thing => pack.things[thing].name) == ["bronze", "steel"]
+}
+
 test "everything is obtained in the round that the model says" (seed: u64) {
   world = World.from_seed(seed)
   pack = load.read(world.file)
+  expect rounds_by_name(pack, none) == world.rounds()
+  for stage in 0..stage_count {
+    expect rounds_by_name(pack, StageId(stage)) == world.rounds(stage)
+  }
+}
+
+fn rounds_by_name(pack: Pack, skipped: StageId?) -> Map<Text, Int> {
   var rounds = Map<Text, Int>()
-  for index, things in play_through(pack).rounds() {
-    for thing in things { rounds[pack.things[thing].name] = index + 1 }
+  for index, things in play_through(pack, skipped).rounds() {
+    for thing in things { rounds[thing.name] = index + 1 }
   }
 
-  expect rounds == world.rounds()
+  rounds
 }
