@@ -62,6 +62,20 @@ pub fn World.rounds(self, skipped: Int? = none) -> Map<Text, Int> {
   }
 }
 
+// Follows some steps with empty hands, and returns what's held at the end, or none if one of them
+// can't be taken. A step is a card's name, and the names that it's said to use.
+pub fn World.follow(self, steps: [(Text, List<Text>)]) -> List<Text>? {
+  var held = List<Text>()
+  for (name, uses) in steps {
+    card = try @cards.first_where(card => card.name == name)
+    if not uses.all(used => held.has(used)) { return none }
+    if not card.needs.all(options => options.any(option => uses.has(option))) { return none }
+    held.extend(card.gives)
+  }
+
+  held
+}
+
 // Writes each random choice twice: as a line of the file, and on a card.
 type Dealer { rng: random.Rng, world: World = World {}, groups: List<List<Text>> = [] }
 

@@ -1,0 +1,44 @@
+import ./load
+import ./model { World }
+import ./play { play_through }
+
+fn named_steps(pack: Pack, route: Route) -> List<(Text, List<Text>)> {
+  route.steps.map(step => (step.action.name, step.uses.map(used => used.name)))
+}
+
+test "a route has only the steps that it needs, each once, and the group member that came first" {
+  pack = load.read("""
+    recipe: tie
+      makes: axe
+      from: stick, any head
+    group: head
+      members: blade, flint
+    recipe: knap
+      makes: blade
+      from: flint, stick
+    recipe: split
+      makes: stick
+      from: log
+    gather: sand, flint, log
+    """)
+  play = play_through(pack)
+  var route = Route.new()
+  route.reach(pack, play, ThingId(0))
+  expect named_steps(pack, route)
+    == [("log", []), ("split", ["log"]), ("flint", []), ("tie", ["stick", "flint"])]
+
+  route.reach(pack, play, pack.actions[1].gives[0])
+  expect named_steps(pack, route)[4..] == [("knap", ["flint", "stick"])]
+}
+
+test "the model can follow a route to anything that's obtainable" (seed: u64) {
+  world = World.from_seed(seed)
+  pack = load.read(world.file)
+  play = play_through(pack)
+  for id: ThingId, thing in pack.things {
+    if not play.has(id) { continue }
+    var route = Route.new()
+    route.reach(pack, play, id)
+    expect world.follow(named_steps(pack, route)) is some(held) and held.has(thing.name)
+  }
+}
