@@ -80,3 +80,15 @@ pub fn Pack.may_take(self, action: ActionId, skipped: StageId?) -> Bool {
 pub fn Pack.may_use(self, thing: ThingId, skipped: StageId?) -> Bool {
   skipped is none or @things[thing].stage != skipped
 }
+
+// Whether a thing is meant for a later stage than this one.
+pub fn Pack.comes_after(self, thing: ThingId, stage: StageId) -> Bool {
+  @things[thing].stage is some(own) and own > stage
+}
+
+// A stage with no quests and no items has nothing in it to skip.
+pub fn Pack.skippable_stages(self) -> List<StageId> {
+  var in_use = Set.of(@quests().map(quest => quest.stage))
+  in_use.extend(@things.filter_map(thing => thing.stage))
+  in_use.keys().sorted()
+}

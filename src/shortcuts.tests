@@ -1,0 +1,122 @@
+import ./load
+import ./model { World, stage_count }
+
+// Writes each shortcut as its items, each with the stages that it skips.
+fn shortcuts_in(file: Str) -> List<Text> {
+  pack = load.read(file)
+  find(pack).map(shortcut => shortcut.items.map(early => sketch(pack, early)).join(", "))
+}
+
+fn sketch(pack: Pack, early: EarlyItem) -> Text {
+  "{early.item.name} skips {early.skips.map(stage => stage.name).join("+")}"
+}
+
+const ages = """
+  stage: Wood
+    items: log
+  stage: Bronze
+    items: bronze
+  stage: Steel
+    items: steel, rail
+  gather: log, dirt
+  recipe: alloy
+    makes: bronze
+    from: log
+  recipe: blast
+    makes: steel
+    from: bronze
+  recipe: roll
+    makes: rail
+    from: steel
+
+  """
+
+test "a pack that goes through every stage has no shortcuts" {
+  expect shortcuts_in(ages).is_empty() and shortcuts_in("").is_empty()
+}
+
+test "what follows from an early item is part of the same shortcut" {
+  expect shortcuts_in("{ages}recipe: leak\n makes: steel\n from: log")
+    == ["steel skips Bronze, rail skips Bronze"]
+}
+
+test "a route that skips two stages is shown once" {
+  expect shortcuts_in("{ages}recipe: leak\n makes: rail\n from: dirt") == ["rail skips Wood+Bronze"]
+}
+
+test "two faulty recipes are two shortcuts" {
+  expect shortcuts_in(
+    "{ages}recipe: a\n makes: rail\n from: log\nrecipe: b\n makes: steel\n from: log"
+  ) == ["steel skips Bronze", "rail skips Bronze"]
+}
+
+test "a shortcut is found even if it takes more rounds than the intended way" {
+  detour = List.filled_by(9, n => "recipe: r\n makes: x{n + 1}\n from: x{n}\n").join("")
+  expect shortcuts_in(
+    "{ages}{detour}gather: x0\n tools: log\nrecipe: leak\n makes: rail\n from: x9"
+  ) == ["rail skips Bronze"]
+}
+
+test "a reward, a by-product or one cheap member of a group can be a shortcut" {
+  expect shortcuts_in("{ages}quest: Hi\n stage: Wood\n rewards: rail") == ["rail skips Bronze"]
+  expect shortcuts_in("{ages}recipe: sift\n makes: bronze, rail\n from: log")
+    == ["rail skips Bronze"]
+  expect shortcuts_in(
+    "{ages}group: metal\n members: bronze, log\nrecipe: bend\n makes: rail\n from: any metal"
+  ) == ["rail skips Bronze"]
+}
+
+test "a stage with nothing in it can't be skipped" {
+  expect shortcuts_in("stage: Empty\n{ages}").is_empty()
+}
+
+test "the shortcuts show just the skips that the model finds" (seed: u64) {
+  world = World.from_seed(seed)
+  var expected = Set<(Text, Int)>()
+  for skipped in 0..stage_count {
+    has_quest = world.cards.any(card => card.stage == skipped)
+    if not has_quest and not world.listed.any(placing => placing.1 == skipped) { continue }
+    for name, _ in world.rounds(skipped) {
+      if world.stage_of(name) is some(stage) and stage > skipped { expected.add((name, skipped)) }
+    }
+  }
+
+  pack = load.read(world.file)
+  var shown = Set<(Text, Int)>()
+  for early in find(pack).flat_map(shortcut => shortcut.items) {
+    expect not early.skips.is_empty()
+    for stage in early.skips { shown.add((pack.things[early.item].name, Int(stage))) }
+  }
+
+  expect shown == expected
+}
+
+test "the model can follow every shortcut, without the stages that it skips" (seed: u64) {
+  world = World.from_seed(seed)
+  pack = load.read(world.file)
+  for shortcut in find(pack) {
+    for early in shortcut.items {
+      steps = shortcut.steps[..early.step_count].map(step => {
+        (pack.actions[step.action].name, step.uses.map(used => pack.things[used].name))
+      })
+
+      expect world.follow(steps) is some(held) and held.has(pack.things[early.item].name)
+      for stage in early.skips {
+        for (name, uses) in steps {
+          expect not world.cards.any(card => card.name == name and card.stage == Int(stage))
+          expect uses.all(used => world.stage_of(used) != Int(stage))
+        }
+      }
+    }
+  }
+}
+
+test "the random packs often have shortcuts of several steps" {
+  var count = 0
+  for seed in 0..100 {
+    shortcuts = find(load.read(World.from_seed(u64(seed)).file))
+    if shortcuts.any(shortcut => shortcut.steps.size >= 3) { count += 1 }
+  }
+
+  expect count >= 20
+}
