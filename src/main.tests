@@ -1,6 +1,8 @@
 // These tests run the real main on a simulated machine.
 import server/scenarios { CommandResult, run_command }
 
+const no_faults = "Found 0 impossible quests, 0 loops and 0 shortcuts.\n"
+
 fn with_pack(pack: Str, scene: fn()) {
   scenarios.run(main, autostart: false, files: [("my.pack", pack)], scene)
 }
@@ -8,11 +10,11 @@ fn with_pack(pack: Str, scene: fn()) {
 test "a pack is read from a file or from standard input" with scenarios {
   with_pack("gather: log, sand", () => {
     expect run_command("my.pack") == CommandResult {
-      stdout: "In 1 round, a new player can obtain 2 of 2 items and finish 0 of 0 quests.\n",
+      stdout: "In 1 round, a new player can obtain 2 of 2 items and finish 0 of 0 quests.\n{no_faults}",
     }
 
     expect run_command("-", input: "gather: log") == CommandResult {
-      stdout: "In 1 round, a new player can obtain 1 of 1 item and finish 0 of 0 quests.\n",
+      stdout: "In 1 round, a new player can obtain 1 of 1 item and finish 0 of 0 quests.\n{no_faults}",
     }
   })
 }
@@ -48,6 +50,7 @@ test "--rounds lists what each round adds" with scenarios {
     """
   expected = """
     In 2 rounds, a new player can obtain 2 of 4 items and finish 1 of 1 quest.
+    Found 0 impossible quests, 0 loops and 0 shortcuts.
 
     ROUNDS
 
@@ -72,6 +75,12 @@ test "--rounds lists what each round adds" with scenarios {
 
 test "an impossible quest exits with 1" with scenarios {
   with_pack("stage: s\nquest: q\n stage: s\n needs: gem", () => {
+    expect run_command("my.pack").exit_code == 1
+  })
+}
+
+test "a shortcut exits with 1" with scenarios {
+  with_pack("stage: a\n items: log\nstage: b\n items: gem\ngather: log, gem", () => {
     expect run_command("my.pack").exit_code == 1
   })
 }

@@ -3,6 +3,7 @@ import ./impossible { Clue, Impossible }
 import ./links { Fault, Link, Loop }
 import ./pack { ActionId, Pack, Quest, ThingKind }
 import ./play { Play, play_through }
+import ./shortcuts { EarlyItem, Shortcut }
 import ./wording
 
 pub data Report { text: Text, has_faults: Bool }
@@ -11,18 +12,20 @@ pub fn write(pack: Pack, shows_rounds: Bool) -> Report {
   play = play_through(pack)
   missing = links.find(pack, play)
   quests = impossible.find(pack, play)
+  leaks = shortcuts.find(pack)
+  loop_count = missing.count(link => link.fault is :circular(_))
 
-  var blocks: List<Text> = [summary(pack, play)]
+  var blocks: List<Text> = [summary(pack, play) + verdict(quests.size, loop_count, leaks.size)]
   if shows_rounds {
     blocks += section("ROUNDS", [lines(round_lines(pack, play))])
   }
 
   blocks += section("MISSING LINKS", link_blocks(pack, missing))
   blocks += section("IMPOSSIBLE QUESTS", quest_blocks(pack, play, quests, missing))
+  blocks += section("SHORTCUTS", leaks.map(shortcut => shortcut_block(pack, shortcut)))
   blocks += section("ITEMS NOBODY CAN MAKE", [lines(unobtainable_lines(pack, play))])
 
-  has_loop = missing.any(link => link.fault is :circular(_))
-  Report { text: blocks.join("\n"), has_faults: has_loop or not quests.is_empty() }
+  Report { text: blocks.join("\n"), has_faults: quests.size + loop_count + leaks.size > 0 }
 }
 
 // A section with nothing in it is left out.
@@ -39,6 +42,11 @@ fn summary(pack: Pack, play: Play) -> Text {
   items = share_obtained(pack, play, :item)
   quests = share_obtained(pack, play, :quest)
   "In {rounds}, a new player can obtain {items} and finish {quests}.\n"
+}
+
+fn verdict(quest_count: Int, loop_count: Int, shortcut_count: Int) -> Text {
+  quests = quest_count.with_noun("impossible quest")
+  "Found {quests}, {loop_count.with_noun("loop")} and {shortcut_count.with_noun("shortcut")}.\n"
 }
 
 fn share_obtained(pack: Pack, play: Play, kind: ThingKind) -> Text {
@@ -142,4 +150,26 @@ fn clue_line(pack: Pack, play: Play, clue: Clue) -> Text {
       "{name}: see \"{quest.action.name}\" above"
     }
   }
+}
+
+// The steps are numbered straight through, and each early item heads the ones that it adds.
+fn shortcut_block(pack: Pack, shortcut: Shortcut) -> Text {
+  var block = "", done = 0
+  for early in shortcut.items {
+    block.add(if done == 0 { "" } else { "  Then " })
+    block.add(early_line(pack, early))
+    for index in done..early.step_count {
+      block.add("    {index + 1}. {wording.step(pack, shortcut.steps[index])}\n")
+    }
+
+    done = early.step_count
+  }
+
+  block
+}
+
+fn early_line(pack: Pack, early: EarlyItem) -> Text {
+  stage = early.item.stage else panic("only an item with a stage can be early")
+  skips = wording.list(early.skips.map(skipped => skipped.name))
+  "{early.item.name} ({stage.name}) can be had by skipping {skips}\n"
 }

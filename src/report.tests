@@ -121,3 +121,42 @@ test "each kind of missing link is named, with those behind the most quests firs
       It stands behind 0 impossible quests.
     """
 }
+
+test "a shortcut reads as instructions, and carries on to the items that follow from it" {
+  file = """
+    stage: Stone
+    stage: Bronze
+      items: bronze
+    stage: Steel
+      items: steel, slag, rail
+    group: fuel
+      members: coal, log
+    gather: log
+    gather: sand
+      tools: spade
+    quest: Timber
+      stage: Stone
+      needs: log
+      rewards: spade
+      unlocks: sifting
+    recipe: sift
+      makes: steel, slag
+      from: sand, any fuel
+      tools: spade
+      requires: sifting
+      after: Timber
+    recipe: roll
+      makes: rail
+      from: steel
+    """
+  expect section_of(file, "SHORTCUTS") == """
+    steel (Steel) can be had by skipping Bronze
+        1. Gather log [line 8]
+        2. Finish the quest "Timber" with log, to get spade and the unlock "sifting" [line 11]
+        3. Gather sand using spade [line 9]
+        4. Make steel and slag from sand and log (for any fuel) using spade, given the unlock "sifting" and the quest "Timber" [recipe "sift", line 16]
+      Then slag (Steel) can be had by skipping Bronze
+      Then rail (Steel) can be had by skipping Bronze
+        5. Make rail from steel [recipe "roll", line 22]
+    """
+}

@@ -1,5 +1,6 @@
 // How the report names the parts of a pack.
 import ./pack { ActionId, Input, NeedId, Pack, ThingId }
+import ./route { Step }
 
 pub fn thing(pack: Pack, id: ThingId) -> Text {
   match id.kind {
@@ -23,6 +24,43 @@ pub fn action(pack: Pack, id: ActionId) -> Text {
     :recipe => "the recipe \"{id.name}\" (line {id.line})"
     :quest(_, _) => "the quest \"{id.name}\" (line {id.line})"
   }
+}
+
+// An instruction that a player could follow, with where the curator can find it.
+pub fn step(pack: Pack, taken: Step) -> Text {
+  var ingredients = List<Text>(), tools = List<Text>(), conditions = List<Text>()
+  for index, wanted in taken.action.inputs {
+    used = taken.uses[index]
+    edit role = if used.kind is not :item {
+      conditions
+    } else if wanted.is_tool {
+      tools
+    } else {
+      ingredients
+    }
+
+    group = if wanted.need.group is none { "" } else { " (for {need(pack, wanted.need)})" }
+    role.push("{thing(pack, used)}{group}")
+  }
+
+  id = taken.action
+  means = clause(" using ", tools) + clause(", given ", conditions)
+  gains = id.gives.filter(gain => gain.kind is not :quest).map(gain => thing(pack, gain))
+  match id.kind {
+    :gather => "Gather {list(gains)}{means} [line {id.line}]"
+    :recipe => {
+      source = clause(" from ", ingredients)
+      "Make {list(gains)}{source}{means} [recipe \"{id.name}\", line {id.line}]"
+    }
+    :quest(_, _) => {
+      price = clause(" with ", ingredients)
+      "Finish the quest \"{id.name}\"{price}{means}{clause(", to get ", gains)} [line {id.line}]"
+    }
+  }
+}
+
+fn clause(opening: Str, phrases: [Text]) -> Text {
+  if phrases.is_empty() { "" } else { "{opening}{list(phrases)}" }
 }
 
 // Joins phrases as in "a, b and c".
