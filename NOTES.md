@@ -4,9 +4,11 @@
 
 - **When is an item "early"?** The spec speaks of shortcuts that skip whole stages. So an item is
   early if a player can get it while finishing none of an earlier stage's quests and using none of
-  that stage's items. A route that only cuts a stage short isn't reported.
+  that stage's items. A route that only cuts a stage short isn't reported, unless the curator names
+  the stage's `gate`: the one quest that nobody should get past it without.
 - **Which stage is an item meant for?** The spec gives stages to quests alone. An item takes the
-  earliest stage whose quests ask for it.
+  earliest stage whose quests ask for it, unless a stage lists it. An item that no quest asks for
+  and no stage lists is never called early.
 
 ## Rules that must always hold
 

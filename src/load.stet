@@ -13,9 +13,23 @@ pub fn read(file: [u8]) -> Pack {
   var loader = Loader {}
   for entry in entries { loader.declare(entry) }
   for entry in entries { loader.define(entry) }
+  check_gates(loader.pack)
   place_quest_items(edit loader.pack)
 
   take loader.pack
+}
+
+fn check_gates(pack: Pack) {
+  quests = pack.quests()
+  for id: StageId, stage in pack.stages {
+    gate = stage.gate else continue
+    if not quests.any(quest => quest.finished == gate and quest.stage == id) {
+      fail Mistake {
+        line: stage.line,
+        message: "the gate \"{gate.name}\" isn't a quest of this stage",
+      }
+    }
+  }
 }
 
 // An item that no stage lists is meant for the earliest stage whose quests ask for it. Asking by
@@ -80,7 +94,12 @@ fn undeclared(heading: Heading, name: Str, line: Int) -> Mistake {
 
 fn Loader.define(edit self, entry: Entry) {
   match entry.heading {
-    :stage => for mention in entry.mentions { @place(mention, @stage(entry.name, entry.line)) }
+    :stage => {
+      stage = @stage(entry.name, entry.line)
+      for mention in entry.mentions {
+        if mention.field is :gate { @set_gate(mention, stage) } else { @place(mention, stage) }
+      }
+    }
     :group => {
       members = entry.mentions.map(mention => @item(mention.name, mention.line))
       @pack.needs[@group(entry.name, entry.line)].options = members
@@ -108,7 +127,7 @@ fn Loader.add_action(edit self, entry: Entry, kind: ActionKind, take gives: List
       :makes | :rewards => gives.push(@item(name, line))
       :unlocks => gives.push(@thing(:unlock, name, line))
       :stage => {}  // This is already in `kind`.
-      :items | :members => panic("the outline gives an action no such field")
+      :items | :gate | :members => panic("the outline gives an action no such field")
     }
   }
 
@@ -131,6 +150,14 @@ fn Loader.stage_of(self, quest: Entry) -> StageId {
     else fail Mistake { line: quest.line, message: "a quest needs exactly one stage" }
 
   @stage(stage.name, stage.line)
+}
+
+fn Loader.set_gate(edit self, mention: Mention, stage: StageId) {
+  if stage.gate is not none {
+    fail Mistake { line: mention.line, message: "a stage can only have one gate" }
+  }
+
+  @pack.stages[stage].gate = @quest(mention.name, mention.line)
 }
 
 fn Loader.place(edit self, mention: Mention, stage: StageId) {

@@ -103,3 +103,10 @@ test "an item's stage is where it's listed, or else first named, or else first i
   expect mistake_in("stage: a\n items: x\nstage: b\n items: X")
     == `4: "x" is already in the stage "a"`
 }
+
+test "a stage's gate is one quest of its own" {
+  quest = "\nstage: b\nquest: q\n stage: b"
+  expect mistake_in("stage: a\n gate: q{quest}") == `1: the gate "q" isn't a quest of this stage`
+  expect mistake_in("stage: a\n gate: q, q{quest}") == "2: a stage can only have one gate"
+  expect mistake_in("stage: a\n gate: r{quest}") == `2: there's no quest named "r"`
+}

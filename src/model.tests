@@ -21,6 +21,7 @@ pub data Card {
 pub data World {
   file: Text = "",
   cards: List<Card> = [],
+  gates: Map<Int, Text> = Map(),
   listed: List<(Text, Int)> = [],   // Items that a stage lists.
   named: List<(Text, Int)> = [],    // Items that a stage's quests ask for by name.
   grouped: List<(Text, Int)> = [],  // Items in groups that a stage's quests ask for.
@@ -28,11 +29,11 @@ pub data World {
 
 pub fn World.from_seed(seed: u64) -> World {
   var dealer = Dealer { rng: random.new(seed) }
-  for stage in 0..stage_count { dealer.deal_stage(stage) }
   for _ in 0..group_count { dealer.deal_group() }
   for item in 0..3 { dealer.deal_gathering("item{item}") }
   for recipe in 0..recipe_count { dealer.deal_recipe("recipe{recipe}") }
   for quest in 0..quest_count { dealer.deal_quest("quest{quest}") }
+  for stage in 0..stage_count { dealer.deal_stage(stage) }
 
   take dealer.world
 }
@@ -45,15 +46,26 @@ fn earliest(placings: [(Text, Int)], item: Str) -> Int? {
   placings.filter(placing => placing.0 == item).map(placing => placing.1).min()
 }
 
+// Whether using this item means that a player hasn't skipped the stage.
+pub fn World.item_enters(self, item: Str, stage: Int) -> Bool {
+  not @gates.has(stage) and @stage_of(item) == stage
+}
+
+// The same, for playing this card.
+pub fn World.card_enters(self, name: Str, stage: Int) -> Bool {
+  if @gates.get(stage) is some(gate) { return name == gate }
+  @cards.any(card => card.name == name and card.stage == stage)
+}
+
 // The round in which each name is first obtained, by a player who may be skipping a stage.
 pub fn World.rounds(self, skipped: Int? = none) -> Map<Text, Int> {
   var rounds = Map<Text, Int>(), round = 0
   loop {
     round += 1
     had = rounds.keys()
-    usable = had.filter(name => skipped is none or @stage_of(name) != skipped)
+    usable = had.filter(name => not (skipped is some(stage) and @item_enters(name, stage)))
     for card in @cards {
-      if skipped is not none and card.stage == skipped { continue }
+      if skipped is some(stage) and @card_enters(card.name, stage) { continue }
       if not card.needs.all(options => options.any(name => usable.has(name))) { continue }
       for name in card.gives { _ = rounds.get_or_insert(name, round) }
     }
@@ -103,9 +115,14 @@ fn Dealer.group(edit self, field: Str) -> List<Text> {
 fn Dealer.deal_stage(edit self, stage: Int) {
   @write("stage: stage{stage}")
   item = "item{@rng.below(item_count)}"
-  if @one_in(3) and @world.stage_of(item) is none {
+  if @one_in(3) and earliest(@world.listed, item) is none {
     @write("  items: {item}")
     @world.listed.push((item, stage))
+  }
+
+  if @one_in(4) and @world.cards.filter(card => card.stage == stage) is [gate, ..] {
+    @write("  gate: {gate.name}")
+    @world.gates[stage] = gate.name
   }
 }
 

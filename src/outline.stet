@@ -12,6 +12,7 @@ pub data Mistake { line: Int, message: Text }
 
 pub type Field =
   | items
+  | gate
   | members
   | makes
   | from
@@ -27,7 +28,7 @@ pub type Heading = stage | group | gather | recipe | quest
 
 fn Heading.fields(self) -> List<Field> {
   match self {
-    :stage => [:items]
+    :stage => [:items, :gate]
     :group => [:members]
     :gather => [:tools, :requires, :after]
     :recipe => [:makes, :from, :tools, :requires, :after, :unlocks]

@@ -14,7 +14,8 @@ pub data Pack {
   actions: List<Action> = [],
 }
 
-pub data Stage { name: Text, line: Int }
+// `gate` is one of its quests, which every later stage's items are meant to need.
+pub data Stage { name: Text, line: Int, gate: ThingId? = none }
 
 // What a player can come to have. Having a quest means having finished it.
 pub data Thing {
@@ -72,13 +73,17 @@ pub fn Pack.quests(self) -> List<Quest> {
 }
 
 // A player who skips a stage finishes none of its quests, and uses none of its items. Being handed
-// one, as a by-product or a reward, doesn't count as using it.
+// one, as a by-product or a reward, doesn't count as using it. But if the stage has a gate,
+// leaving that one quest unfinished is enough to skip it.
 pub fn Pack.may_take(self, action: ActionId, skipped: StageId?) -> Bool {
-  not (@actions[action].kind is :quest(stage, _) and skipped == stage)
+  stage = skipped else return true
+  :quest(own_stage, finished) = @actions[action].kind else return true
+  if @stages[stage].gate is some(gate) { finished != gate } else { own_stage != stage }
 }
 
 pub fn Pack.may_use(self, thing: ThingId, skipped: StageId?) -> Bool {
-  skipped is none or @things[thing].stage != skipped
+  stage = skipped else return true
+  @stages[stage].gate is not none or @things[thing].stage != stage
 }
 
 // Whether a thing is meant for a later stage than this one.

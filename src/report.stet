@@ -170,6 +170,6 @@ fn shortcut_block(pack: Pack, shortcut: Shortcut) -> Text {
 
 fn early_line(pack: Pack, early: EarlyItem) -> Text {
   stage = early.item.stage else panic("only an item with a stage can be early")
-  skips = wording.list(early.skips.map(skipped => skipped.name))
+  skips = wording.list(early.skips.map(skipped => wording.skipped_stage(pack, skipped)))
   "{early.item.name} ({stage.name}) can be had by skipping {skips}\n"
 }

@@ -160,3 +160,30 @@ test "a shortcut reads as instructions, and carries on to the items that follow 
         5. Make rail from steel [recipe "roll", line 22]
     """
 }
+
+test "with a gate, it's a shortcut to get past a stage without finishing that quest" {
+  file = """
+    stage: Bronze
+      gate: Alloy
+    stage: Steel
+      items: steel
+    gather: bronze
+    quest: Alloy
+      stage: Bronze
+      needs: bronze
+      unlocks: steelmaking
+    recipe: blast
+      makes: steel
+      from: bronze
+      requires: steelmaking
+
+    """
+  leak = "recipe: leak\n makes: steel\n from: bronze"
+  expect section_of(file, "SHORTCUTS") is none
+  expect section_of(file.replace("gate: Alloy", "") + leak, "SHORTCUTS") is none
+  expect section_of(file + leak, "SHORTCUTS") == """
+    steel (Steel) can be had by skipping Bronze's gate "Alloy"
+        1. Gather bronze [line 5]
+        2. Make steel from bronze [recipe "leak", line 14]
+    """
+}

@@ -103,8 +103,8 @@ test "the model can follow every shortcut, without the stages that it skips" (se
       expect world.follow(steps) is some(held) and held.has(pack.things[early.item].name)
       for stage in early.skips {
         for (name, uses) in steps {
-          expect not world.cards.any(card => card.name == name and card.stage == Int(stage))
-          expect uses.all(used => world.stage_of(used) != Int(stage))
+          expect not world.card_enters(name, Int(stage))
+          expect not uses.any(used => world.item_enters(used, Int(stage)))
         }
       }
     }

@@ -1,5 +1,5 @@
 // How the report names the parts of a pack.
-import ./pack { ActionId, Input, NeedId, Pack, ThingId }
+import ./pack { ActionId, Input, NeedId, Pack, StageId, ThingId }
 import ./route { Step }
 
 pub fn thing(pack: Pack, id: ThingId) -> Text {
@@ -24,6 +24,10 @@ pub fn action(pack: Pack, id: ActionId) -> Text {
     :recipe => "the recipe \"{id.name}\" (line {id.line})"
     :quest(_, _) => "the quest \"{id.name}\" (line {id.line})"
   }
+}
+
+pub fn skipped_stage(pack: Pack, id: StageId) -> Text {
+  if id.gate is some(gate) { "{id.name}'s gate \"{gate.name}\"" } else { id.name }
 }
 
 // An instruction that a player could follow, with where the curator can find it.
