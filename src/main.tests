@@ -1,6 +1,8 @@
 // These tests run the real main on a simulated machine.
 import server/scenarios { CommandResult, run_command }
 
+const example_pack: [u8] = embed "../examples/ironworks.pack"
+const example_report: [u8] = embed "../examples/ironworks.report"
 const no_faults = "Found 0 impossible quests, 0 loops and 0 shortcuts.\n"
 
 fn with_pack(pack: Str, scene: fn()) {
@@ -82,5 +84,12 @@ test "an impossible quest exits with 1" with scenarios {
 test "a shortcut exits with 1" with scenarios {
   with_pack("stage: a\n items: log\nstage: b\n items: gem\ngather: log, gem", () => {
     expect run_command("my.pack").exit_code == 1
+  })
+}
+
+test "the example pack gives the example report" with scenarios {
+  with_pack("", () => {
+    expect run_command("-", input: example_pack)
+      == CommandResult { exit_code: 1, stdout: example_report.utf8_lossy() }
   })
 }

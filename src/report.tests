@@ -1,4 +1,6 @@
 import ./load
+import ./model { World }
+import ./outline { Mistake }
 
 // The text under one of the report's titles, or none if that section is left out.
 fn section_of(file: Str, title: Str) -> Text? {
@@ -186,4 +188,21 @@ test "with a gate, it's a shortcut to get past a stage without finishing that qu
         1. Gather bronze [line 5]
         2. Make steel from bronze [recipe "leak", line 14]
     """
+}
+
+test "a damaged pack is checked, or else refused at one of its lines" (
+  seed: u64,
+  position: u16,
+  byte: u8?,
+) {
+  var file = copy World.from_seed(seed).file.bytes
+  at = Int(position) % file.size
+  if byte is some(replacement) { file[at] = replacement } else { file.truncate(at) }
+
+  pack = load.read(file) catch Mistake { line, .. } {
+    expect 1 <= line <= file.split('\n').count()
+    return
+  }
+
+  expect write(pack, true).text.starts_with("In ")
 }

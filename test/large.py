@@ -1,0 +1,76 @@
+#!/usr/bin/env python3
+"""Runs the built program on packs that are larger and deeper than any real one."""
+import os
+import random
+import subprocess
+import time
+
+
+def check(name, lines, exit_code, *expected):
+    with open("large.pack", "w") as pack:
+        pack.write("\n".join(lines))
+    start = time.monotonic()
+    run = subprocess.run(
+        [os.environ["PROGRAM"], "--rounds", "large.pack"], capture_output=True, text=True, timeout=60
+    )
+    print(f"{name}: {time.monotonic() - start:.1f} s, {len(run.stdout):,} characters")
+    assert (run.returncode, run.stderr) == (exit_code, ""), (name, run.returncode, run.stderr)
+    for text in expected:
+        assert text in run.stdout, (name, text, run.stdout[:500])
+
+
+def chain(length):
+    """Each link is made from the one before. The last comes first, which is the slowest order."""
+    return [f"recipe: r{n}\n makes: link{n + 1}\n from: link{n}" for n in reversed(range(length))]
+
+
+def tiers(first_machine_from):
+    """20 stages, each with a machine, 2,500 items, a group of 500, 10,000 recipes and 200 quests."""
+    rng = random.Random(1)
+    lines = ["gather: base", f"recipe: start\n makes: machine0\n from: {first_machine_from}"]
+    for tier in range(20):
+        items = [f"item{tier}_{n}" for n in range(2500)]
+        lines.append(f"stage: tier{tier}\n items: machine{tier}")
+        lines.append(f"group: group{tier}\n members: {', '.join(items[:500])}")
+        lines.append(f"recipe: first\n makes: {items[0]}\n tools: machine{tier}")
+        lines.append(f"recipe: next\n makes: machine{tier + 1}\n from: {items[-1]}")
+        for n in range(1, 2500):
+            for _ in range(4):
+                parts = ", ".join(items[rng.randrange(n)] for _ in range(3))
+                lines.append(f"recipe: r\n makes: {items[n]}\n from: {parts}, any group{tier}")
+        for n in range(200):
+            lines.append(f"quest: q{tier}_{n}\n stage: tier{tier}\n needs: {rng.choice(items)}")
+    return lines
+
+
+check("a sound pack", tiers("base"), 0, "finish 4,000 of 4,000 quests", "0 loops and 0 shortcuts")
+check(
+    "a pack with one leak",
+    tiers("base") + ["recipe: leak\n makes: machine3\n from: base"],
+    1,
+    "0 loops and 1 shortcut.",
+    "machine3 (tier3) can be had by skipping tier0, tier1 and tier2\n",
+)
+check(
+    "a pack that's all blocked",
+    tiers("item19_2499"),
+    1,
+    "4,000 impossible quests, 1 loop and",
+    "[1] machine0 needs its own product",
+)
+
+goal = ["stage: a\n items: other", "stage: b", "quest: end\n stage: b\n needs: link200000"]
+check("a long shortcut", goal + chain(200_000) + ["gather: link0"], 1, "200001. Make link200000")
+check("a long trail", goal + chain(200_000), 1, "Missing links: [1] link0\n")
+check(
+    "a long loop",
+    goal + chain(200_000) + ["recipe: back\n makes: link0\n tools: link200000"],
+    1,
+    "[1] link200000 needs its own product",
+)
+check(
+    "many loops, each behind the next",
+    [f"recipe: r\n makes: seed{n + 1}\n from: seed{n + 1}, seed{n}" for n in range(50_000)],
+    1,
+    "50,000 loops",
+)
