@@ -1,5 +1,6 @@
 // A mod pack, with every name resolved. Gathering, recipes and quests all have one shape here: an
 // action that has some needs and gives some things.
+import ./meaning { is_allowed, is_usable }
 
 pub type StageId = index of Pack.stages
 pub type ThingId = index of Pack.things
@@ -76,12 +77,16 @@ pub fn Pack.quests(self) -> List<Quest> {
 // one, as a by-product or a reward, doesn't count as using it. But if the stage has a gate,
 // leaving that one quest unfinished is enough to skip it.
 pub fn Pack.may_take(self, action: ActionId, skipped: StageId?) -> Bool {
+  claim result == is_allowed(self, skipped, action)
+
   stage = skipped else return true
   :quest(own_stage, finished) = @actions[action].kind else return true
   if @stages[stage].gate is some(gate) { finished != gate } else { own_stage != stage }
 }
 
 pub fn Pack.may_use(self, thing: ThingId, skipped: StageId?) -> Bool {
+  claim result == is_usable(self, skipped, thing)
+
   stage = skipped else return true
   @stages[stage].gate is not none or @things[thing].stage != stage
 }

@@ -1,0 +1,102 @@
+// What a pack means, in the words of SPEC.md. Claims are stated in these terms, and the program
+// runs none of it.
+import ./pack { ActionId, Input, NeedId, Pack, StageId, ThingId }
+
+// A thing is obtainable within some rounds if one action gives it, and all that the action needs
+// is obtainable in fewer.
+pub spec fn is_obtainable(pack: Pack, skipped: StageId?, thing: ThingId, rounds: Int) -> Bool {
+  decreases (rounds, 1)
+
+  rounds > 0 and any action: ActionId {
+    gives(pack, action).has(thing)
+      and is_allowed(pack, skipped, action)
+      and every input in inputs(pack, action) { is_met(pack, skipped, input.need, rounds - 1) }
+  }
+}
+
+// Any one option meets a need.
+pub spec fn is_met(pack: Pack, skipped: StageId?, need: NeedId, rounds: Int) -> Bool {
+  decreases (rounds, 2)
+
+  any option in options(pack, need) {
+    is_usable(pack, skipped, option) and is_obtainable(pack, skipped, option, rounds)
+  }
+}
+
+pub spec fn would_meet(pack: Pack, skipped: StageId?, thing: ThingId, need: NeedId) -> Bool {
+  options(pack, need).has(thing) and is_usable(pack, skipped, thing)
+}
+
+// Skipping a stage rules out its gate, or else all of its quests.
+pub spec fn is_allowed(pack: Pack, skipped: StageId?, action: ActionId) -> Bool {
+  not (skipped is some(stage)
+    and pack.actions.get(Int(action))?.kind is some(:quest(quest_stage, quest))
+    and (gate(pack, stage) == quest or (gate(pack, stage) is none and quest_stage == stage)))
+}
+
+// Skipping a stage that has no gate rules out using its items.
+pub spec fn is_usable(pack: Pack, skipped: StageId?, thing: ThingId) -> Bool {
+  not (skipped is some(stage)
+    and gate(pack, stage) is none
+    and intended_stage(pack, thing) == stage)
+}
+
+// Nothing is ever lost by playing on.
+proof fn stays_obtainable(pack: Pack, skipped: StageId?, thing: ThingId, fewer: Int, more: Int) {
+  about is_obtainable(pack, skipped, thing, fewer), is_obtainable(pack, skipped, thing, more)
+  claim if fewer <= more and is_obtainable(pack, skipped, thing, fewer) {
+    is_obtainable(pack, skipped, thing, more)
+  }
+
+  all_stay_obtainable(pack, skipped, fewer, more)
+}
+
+proof fn all_stay_obtainable(pack: Pack, skipped: StageId?, fewer: Int, more: Int) {
+  claim every thing: ThingId {
+    if fewer <= more and is_obtainable(pack, skipped, thing, fewer) {
+      is_obtainable(pack, skipped, thing, more)
+    }
+  }
+
+  decreases fewer
+
+  if fewer > 0 { all_stay_obtainable(pack, skipped, fewer - 1, more - 1) }
+}
+
+// Once a round adds nothing, no number of rounds does.
+pub proof fn ends_when_nothing_is_new(pack: Pack, skipped: StageId?, last: Int, rounds: Int) {
+  require last >= 0
+  require every thing: ThingId {
+    if is_obtainable(pack, skipped, thing, last + 1) { is_obtainable(pack, skipped, thing, last) }
+  }
+
+  claim every thing: ThingId {
+    if is_obtainable(pack, skipped, thing, rounds) { is_obtainable(pack, skipped, thing, last) }
+  }
+
+  decreases rounds
+
+  if rounds > 0 { ends_when_nothing_is_new(pack, skipped, last, rounds - 1) }
+}
+
+// These lookups have an answer for any id, so that a claim doesn't have to say that it's in range.
+
+pub spec fn gives(pack: Pack, action: ActionId) -> [ThingId] {
+  if Int(action) < pack.actions.size { pack.actions[action].gives } else { [] }
+}
+
+pub spec fn inputs(pack: Pack, action: ActionId) -> [Input] {
+  if Int(action) < pack.actions.size { pack.actions[action].inputs } else { [] }
+}
+
+pub spec fn options(pack: Pack, need: NeedId) -> [ThingId] {
+  if Int(need) < pack.needs.size { pack.needs[need].options } else { [] }
+}
+
+pub spec fn intended_stage(pack: Pack, thing: ThingId) -> StageId? {
+  if Int(thing) < pack.things.size { pack.things[thing].stage } else { none }
+}
+
+spec fn gate(pack: Pack, stage: StageId) -> ThingId? {
+  if Int(stage) < pack.stages.size { pack.stages[stage].gate } else { none }
+}
