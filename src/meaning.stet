@@ -41,6 +41,10 @@ pub spec fn is_usable(pack: Pack, skipped: StageId?, thing: ThingId) -> Bool {
     and intended_stage(pack, thing) == stage)
 }
 
+pub spec fn is_later(pack: Pack, thing: ThingId, stage: StageId) -> Bool {
+  intended_stage(pack, thing) is some(intended) and Int(stage) < Int(intended)
+}
+
 // Nothing is ever lost by playing on.
 proof fn stays_obtainable(pack: Pack, skipped: StageId?, thing: ThingId, fewer: Int, more: Int) {
   about is_obtainable(pack, skipped, thing, fewer), is_obtainable(pack, skipped, thing, more)
@@ -93,7 +97,7 @@ pub spec fn options(pack: Pack, need: NeedId) -> [ThingId] {
   if Int(need) < pack.needs.size { pack.needs[need].options } else { [] }
 }
 
-pub spec fn intended_stage(pack: Pack, thing: ThingId) -> StageId? {
+spec fn intended_stage(pack: Pack, thing: ThingId) -> StageId? {
   if Int(thing) < pack.things.size { pack.things[thing].stage } else { none }
 }
 

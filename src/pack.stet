@@ -1,6 +1,6 @@
 // A mod pack, with every name resolved. Gathering, recipes and quests all have one shape here: an
 // action that has some needs and gives some things.
-import ./meaning { is_allowed, is_usable }
+import ./meaning { is_allowed, is_later, is_usable }
 
 pub type StageId = index of Pack.stages
 pub type ThingId = index of Pack.things
@@ -93,6 +93,8 @@ pub fn Pack.may_use(self, thing: ThingId, skipped: StageId?) -> Bool {
 
 // Whether a thing is meant for a later stage than this one.
 pub fn Pack.comes_after(self, thing: ThingId, stage: StageId) -> Bool {
+  claim result == is_later(self, thing, stage)
+
   @things[thing].stage is some(own) and own > stage
 }
 

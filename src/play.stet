@@ -34,6 +34,18 @@ pub fn Play.rounds(self) -> List<List<ThingId>> {
   rounds
 }
 
+// Every action that the play took and every option that it picked was within the rules.
+pub spec fn Play.is_fair(self, pack: Pack) -> Bool {
+  (every thing: ThingId {
+    if entry(@sources, thing) is some(source) {
+      gives(pack, source.action).has(thing) and is_allowed(pack, @skipped, source.action)
+    }
+  })
+    and (every need: NeedId {
+      if entry(@picks, need) is some(thing) { would_meet(pack, @skipped, thing, need) }
+    })
+}
+
 // The table's entry, or none if it has no room for one.
 pub spec fn entry<I: Index, T: Copy + Owned>(table: SideTable<I, T?>, id: I) -> T? {
   if Int(id) < table.items.size { table.items[Int(id)] } else { none }
@@ -54,6 +66,8 @@ pub fn play_through(pack: Pack, skipped: StageId? = none) -> Play {
     }
   }
 
+  claim result.skipped == skipped and result.is_fair(pack)
+
   needs_met_by = needs_by_option(pack, skipped)
   var sources = SideTable<ThingId, Source?>.filled(pack.things, none)
   var picks = SideTable<NeedId, ThingId?>.filled(pack.needs, none)
@@ -62,6 +76,7 @@ pub fn play_through(pack: Pack, skipped: StageId? = none) -> Play {
 
   while not due.is_empty() {
     invariant round >= 0
+    invariant Play { skipped, sources, picks }.is_fair(pack)
     invariant every thing: ThingId {
       (entry(sources, thing) is not none) == is_obtainable(pack, skipped, thing, round)
     }

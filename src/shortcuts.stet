@@ -1,7 +1,8 @@
 // Finds the items that can be had by skipping an earlier stage than their own.
+import ./meaning { is_later }
 import ./pack { ActionId, Pack, StageId, ThingId }
 import ./play { Play, play_through }
-import ./route { Route, Step, step_to }
+import ./route { Route, Step, can_follow, is_given_within, stays_out, step_to }
 
 // One faulty recipe can make many items early, so a shortcut carries on past its first item to
 // those that follow from it.
@@ -10,7 +11,24 @@ pub data Shortcut { steps: List<Step>, items: List<EarlyItem> }
 // The shortcut's first `step_count` steps obtain `item`, and keep out of every stage in `skips`.
 pub data EarlyItem { item: ThingId, step_count: Size, skips: List<StageId> }
 
+// A new player can follow the shortcut, and what it says of each item is true.
+spec fn is_real(pack: Pack, shortcut: Shortcut) -> Bool {
+  can_follow(pack, shortcut.steps)
+    and every early in shortcut.items { is_shown_by(pack, shortcut.steps, early) }
+}
+
+spec fn is_shown_by(pack: Pack, steps: [Step], early: EarlyItem) -> Bool {
+  early.step_count <= steps.size
+    and is_given_within(pack, steps, early.step_count, early.item)
+    and every stage in early.skips {
+      is_later(pack, early.item, stage)
+        and every at in 0..early.step_count { stays_out(pack, steps[at], stage) }
+    }
+}
+
 pub fn find(pack: Pack) -> List<Shortcut> {
+  claim every shortcut in result { is_real(pack, shortcut) }
+
   stages = pack.skippable_stages()
   var shortcuts = List<Shortcut>(), shown = Set<(ThingId, StageId)>()
   for stage in stages {
@@ -53,8 +71,17 @@ fn early_families(pack: Pack, play: Play, skipped: StageId) -> List<List<ThingId
 }
 
 fn shortcut_to(pack: Pack, play: Play, goals: [ThingId], stages: [StageId]) -> Shortcut {
+  proved require play.is_fair(pack)
+  claim is_real(pack, result)
+
   var route = Route.new(), items = List<EarlyItem>(), avoided = copy stages
   for item in goals {
+    invariant route.is_sound(pack, play.skipped)
+    invariant every early in items { is_shown_by(pack, route.steps, early) }
+    invariant every stage in avoided {
+      every step in route.steps { stays_out(pack, step, stage) }
+    }
+
     start = route.steps.size
     route.reach(pack, play, item)
     avoided.retain(stage => route.steps[start..].all(step => keeps_out(pack, step, stage)))
@@ -66,5 +93,7 @@ fn shortcut_to(pack: Pack, play: Play, goals: [ThingId], stages: [StageId]) -> S
 }
 
 fn keeps_out(pack: Pack, step: Step, stage: StageId) -> Bool {
+  claim result == stays_out(pack, step, stage)
+
   pack.may_take(step.action, stage) and step.uses.all(used => pack.may_use(used, stage))
 }
