@@ -45,6 +45,15 @@ pub spec fn is_later(pack: Pack, thing: ThingId, stage: StageId) -> Bool {
   intended_stage(pack, thing) is some(intended) and Int(stage) < Int(intended)
 }
 
+// The stage has an item or a quest.
+pub spec fn has_content(pack: Pack, stage: StageId) -> Bool {
+  Int(stage) < pack.stages.size
+    and ((any thing in pack.things { thing.stage == stage })
+      or (any action in pack.actions {
+        action.kind is :quest(quest_stage, _) and quest_stage == stage
+      }))
+}
+
 // Nothing is ever lost by playing on.
 proof fn stays_obtainable(pack: Pack, skipped: StageId?, thing: ThingId, fewer: Int, more: Int) {
   about is_obtainable(pack, skipped, thing, fewer), is_obtainable(pack, skipped, thing, more)

@@ -1,6 +1,6 @@
 // A mod pack, with every name resolved. Gathering, recipes and quests all have one shape here: an
 // action that has some needs and gives some things.
-import ./meaning { is_allowed, is_later, is_usable }
+import ./meaning { has_content, is_allowed, is_later, is_usable }
 
 pub type StageId = index of Pack.stages
 pub type ThingId = index of Pack.things
@@ -100,7 +100,10 @@ pub fn Pack.comes_after(self, thing: ThingId, stage: StageId) -> Bool {
 
 // A stage with no quests and no items has nothing in it to skip.
 pub fn Pack.skippable_stages(self) -> List<StageId> {
-  var in_use = Set.of(@quests().map(quest => quest.stage))
-  in_use.extend(@things.filter_map(thing => thing.stage))
-  in_use.keys().sorted()
+  claim every stage: StageId { result.has(stage) == has_content(self, stage) }
+
+  List.filled_by(@stages.size, index => StageId(index)).filter(stage => {
+    @things.any(thing => thing.stage == stage)
+      or @actions.any(action => action.kind is :quest(own_stage, _) and own_stage == stage)
+  })
 }

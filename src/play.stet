@@ -24,14 +24,28 @@ pub fn Play.unmet_inputs(self, pack: Pack, action: ActionId) -> List<Input> {
 
 // What's new in each round, up to the last one that has anything.
 pub fn Play.rounds(self) -> List<List<ThingId>> {
+  claim every thing: ThingId {
+    if entry(@sources, thing) is some(source) { listed_in(result, source.round - 1, thing) }
+  }
+
   var rounds = List<List<ThingId>>()
   for index, source in @sources.items {
+    invariant every thing: ThingId {
+      if Int(thing) < index and entry(@sources, thing) is some(source) {
+        listed_in(rounds, source.round - 1, thing)
+      }
+    }
+
     round = source?.round else continue
     rounds.grow_to(round, [])
     rounds[round - 1].push(ThingId(index))
   }
 
   rounds
+}
+
+pub spec fn listed_in(rounds: [List<ThingId>], index: Int, thing: ThingId) -> Bool {
+  0 <= index < rounds.size and rounds[index].has(thing)
 }
 
 // Every action that the play took and every option that it picked was within the rules.

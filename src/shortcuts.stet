@@ -1,7 +1,7 @@
 // Finds the items that can be had by skipping an earlier stage than their own.
-import ./meaning { is_later }
+import ./meaning { has_content, is_later, is_obtainable }
 import ./pack { ActionId, Pack, StageId, ThingId }
-import ./play { Play, play_through }
+import ./play { Play, entry, play_through }
 import ./route { Route, Step, can_follow, is_given_within, stays_out, step_to }
 
 // One faulty recipe can make many items early, so a shortcut carries on past its first item to
@@ -26,23 +26,54 @@ spec fn is_shown_by(pack: Pack, steps: [Step], early: EarlyItem) -> Bool {
     }
 }
 
+spec fn is_reported(shortcuts: [Shortcut], item: ThingId, skipped: StageId) -> Bool {
+  any shortcut in shortcuts { shows(shortcut.items, item, skipped) }
+}
+
+spec fn shows(items: [EarlyItem], item: ThingId, skipped: StageId) -> Bool {
+  any early in items { early.item == item and early.skips.has(skipped) }
+}
+
+// Every later item that can be had without the stage, in however many rounds, is reported.
+spec fn misses_nothing(pack: Pack, shortcuts: [Shortcut], skipped: StageId) -> Bool {
+  every item: ThingId {
+    every rounds: Int {
+      if is_later(pack, item, skipped) and is_obtainable(pack, skipped, item, rounds) {
+        is_reported(shortcuts, item, skipped)
+      }
+    }
+  }
+}
+
 pub fn find(pack: Pack) -> List<Shortcut> {
   claim every shortcut in result { is_real(pack, shortcut) }
+  claim every stage: StageId {
+    if has_content(pack, stage) { misses_nothing(pack, result, stage) }
+  }
 
   stages = pack.skippable_stages()
   var shortcuts = List<Shortcut>(), shown = Set<(ThingId, StageId)>()
-  for stage in stages {
+  for done, stage in stages {
+    invariant every pair in shown { is_reported(shortcuts, pair.0, pair.1) }
+    invariant every earlier in stages[..done] { misses_nothing(pack, shortcuts, earlier) }
+
     play = play_through(pack, stage)
-    for family in early_families(pack, play, stage) {
+    families = early_families(pack, play, stage)
+    for at, family in families {
+      invariant every pair in shown { is_reported(shortcuts, pair.0, pair.1) }
+      invariant every earlier in stages[..done] { misses_nothing(pack, shortcuts, earlier) }
+      invariant every seen in families[..at] {
+        every item in seen {
+          if is_later(pack, item, stage) { is_reported(shortcuts, item, stage) }
+        }
+      }
+
       // A route that was found for an earlier stage may have skipped this one too.
       items = family.filter(item => not shown.has((item, stage)))
       if items.is_empty() { continue }
 
       shortcut = shortcut_to(pack, play, items, stages)
-      for early in shortcut.items {
-        for skipped in early.skips { shown.add((early.item, skipped)) }
-      }
-
+      note_shown(shortcut.items, edit shown)
       shortcuts.push(shortcut)
     }
   }
@@ -50,13 +81,33 @@ pub fn find(pack: Pack) -> List<Shortcut> {
   shortcuts
 }
 
+fn note_shown(items: [EarlyItem], edit shown: Set<(ThingId, StageId)>) {
+  claim every pair in shown { (old shown).has(pair) or shows(items, pair.0, pair.1) }
+
+  for early in items {
+    for skipped in early.skips { shown.add((early.item, skipped)) }
+  }
+}
+
 // Groups the play's early items by the action that made the first early item on the way to each.
 // A family is in the order that its items were obtained.
 fn early_families(pack: Pack, play: Play, skipped: StageId) -> List<List<ThingId>> {
+  claim every item: ThingId {
+    if entry(play.sources, item) is not none and is_later(pack, item, skipped) {
+      any family in result { family.has(item) }
+    }
+  }
+
   var origins = SideTable<ThingId, ActionId?>.filled(pack.things, none)
   var families = Map<ActionId, List<ThingId>>()
-  for things in play.rounds() {
-    for thing in things {
+  rounds = play.rounds()
+  for round, things in rounds {
+    invariant every earlier in rounds[..round] { are_grouped(pack, skipped, earlier, families) }
+
+    for at, thing in things {
+      invariant every earlier in rounds[..round] { are_grouped(pack, skipped, earlier, families) }
+      invariant are_grouped(pack, skipped, things[..at], families)
+
       step = step_to(pack, play, thing)
       origins[thing] = step.uses.filter_map(used => origins[used]).first()
       if pack.comes_after(thing, skipped) {
@@ -70,12 +121,36 @@ fn early_families(pack: Pack, play: Play, skipped: StageId) -> List<List<ThingId
   families.values()
 }
 
+spec fn are_grouped(
+  pack: Pack,
+  skipped: StageId,
+  things: [ThingId],
+  families: Map<ActionId, List<ThingId>>,
+) -> Bool {
+  every thing in things {
+    if is_later(pack, thing, skipped) {
+      any origin: ActionId { families.get(origin) is some(family) and family.has(thing) }
+    }
+  }
+}
+
 fn shortcut_to(pack: Pack, play: Play, goals: [ThingId], stages: [StageId]) -> Shortcut {
   proved require play.is_fair(pack)
   claim is_real(pack, result)
+  claim if play.skipped is some(skipped) and stages.has(skipped) {
+    every goal in goals {
+      if is_later(pack, goal, skipped) { shows(result.items, goal, skipped) }
+    }
+  }
 
   var route = Route.new(), items = List<EarlyItem>(), avoided = copy stages
-  for item in goals {
+  for at, item in goals {
+    invariant if play.skipped is some(skipped) and stages.has(skipped) {
+      avoided.has(skipped) and every goal in goals[..at] {
+        if is_later(pack, goal, skipped) { shows(items, goal, skipped) }
+      }
+    }
+
     invariant route.is_sound(pack, play.skipped)
     invariant every early in items { is_shown_by(pack, route.steps, early) }
     invariant every stage in avoided {
