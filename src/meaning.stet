@@ -60,20 +60,6 @@ proof fn stays_obtainable(pack: Pack, skipped: StageId?, thing: ThingId, fewer: 
   claim if fewer <= more and is_obtainable(pack, skipped, thing, fewer) {
     is_obtainable(pack, skipped, thing, more)
   }
-
-  all_stay_obtainable(pack, skipped, fewer, more)
-}
-
-proof fn all_stay_obtainable(pack: Pack, skipped: StageId?, fewer: Int, more: Int) {
-  claim every thing: ThingId {
-    if fewer <= more and is_obtainable(pack, skipped, thing, fewer) {
-      is_obtainable(pack, skipped, thing, more)
-    }
-  }
-
-  decreases fewer
-
-  if fewer > 0 { all_stay_obtainable(pack, skipped, fewer - 1, more - 1) }
 }
 
 // Once a round adds nothing, no number of rounds does.

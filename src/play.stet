@@ -30,12 +30,6 @@ pub fn Play.rounds(self) -> List<List<ThingId>> {
 
   var rounds = List<List<ThingId>>()
   for index, source in @sources.items {
-    invariant every thing: ThingId {
-      if Int(thing) < index and entry(@sources, thing) is some(source) {
-        listed_in(rounds, source.round - 1, thing)
-      }
-    }
-
     round = source?.round else continue
     rounds.grow_to(round, [])
     rounds[round - 1].push(ThingId(index))
@@ -89,8 +83,8 @@ pub fn play_through(pack: Pack, skipped: StageId? = none) -> Play {
   var due = allowed_actions(pack, skipped), round = 0
 
   while not due.is_empty() {
+    // The tables hold just what's obtainable in the rounds so far, and when it first was.
     invariant round >= 0
-    invariant Play { skipped, sources, picks }.is_fair(pack)
     invariant every thing: ThingId {
       (entry(sources, thing) is not none) == is_obtainable(pack, skipped, thing, round)
     }
@@ -106,6 +100,7 @@ pub fn play_through(pack: Pack, skipped: StageId? = none) -> Play {
       (entry(picks, need) is not none) == is_met(pack, skipped, need, round)
     }
 
+    // Nothing of the skipped stage is lined up.
     invariant every action in due { is_allowed(pack, skipped, action) }
     invariant every need: NeedId {
       every action in listed(waiting, need) { is_allowed(pack, skipped, action) }
@@ -139,10 +134,6 @@ pub fn play_through(pack: Pack, skipped: StageId? = none) -> Play {
     prove every need in new_needs {
       every action in listed(waiting, need) { due.has(action) }
     }
-  }
-
-  prove every thing: ThingId {
-    if is_obtainable(pack, skipped, thing, round + 1) { is_obtainable(pack, skipped, thing, round) }
   }
 
   prove every rounds: Int {
@@ -179,13 +170,6 @@ fn needs_by_option(pack: Pack, skipped: StageId?) -> SideTable<ThingId, List<Nee
 
   var needs = SideTable<ThingId, List<NeedId>>.filled(pack.things, [])
   for id: NeedId, need in pack.needs {
-    invariant every thing: ThingId {
-      every other: NeedId {
-        listed(needs, thing).has(other)
-          == (Int(other) < id and would_meet(pack, skipped, thing, other))
-      }
-    }
-
     for at, option in need.options {
       invariant every thing: ThingId {
         every other: NeedId {

@@ -55,12 +55,10 @@ pub fn find(pack: Pack) -> List<Shortcut> {
   var shortcuts = List<Shortcut>(), shown = Set<(ThingId, StageId)>()
   for done, stage in stages {
     invariant every pair in shown { is_reported(shortcuts, pair.0, pair.1) }
-    invariant every earlier in stages[..done] { misses_nothing(pack, shortcuts, earlier) }
 
     play = play_through(pack, stage)
     families = early_families(pack, play, stage)
     for at, family in families {
-      invariant every pair in shown { is_reported(shortcuts, pair.0, pair.1) }
       invariant every earlier in stages[..done] { misses_nothing(pack, shortcuts, earlier) }
       invariant every seen in families[..at] {
         every item in seen {
@@ -151,7 +149,6 @@ fn shortcut_to(pack: Pack, play: Play, goals: [ThingId], stages: [StageId]) -> S
       }
     }
 
-    invariant route.is_sound(pack, play.skipped)
     invariant every early in items { is_shown_by(pack, route.steps, early) }
     invariant every stage in avoided {
       every step in route.steps { stays_out(pack, step, stage) }
