@@ -55,6 +55,26 @@ pub fn Fault.line(self, pack: Pack) -> Int {
   }
 }
 
+// Finds the machines that need their own product only because their other way in is blocked too,
+// as when the one other steel that would do comes from a mod that isn't installed. These aren't
+// missing links, but the curator may have counted on the loop and not on the other way.
+pub fn stranded_machines(pack: Pack, play: Play, links: [Link]) -> List<Loop> {
+  blocked = blocked_graph(pack, play)
+  parts = blocked.strongly_connected_components()
+  within_parts =
+    blocked.filter_edges((node, edge) => parts.labels[node] == parts.labels[edge.target])
+  reported = Set.of(links.map(link => parts.labels[link.fault.node().number(pack)]))
+
+  var loops = List<Loop>()
+  for members in parts.to_lists() {
+    if members.size == 1 or reported.has(parts.labels[members[0]]) { continue }
+    cycle = loop_of(pack, within_parts, nodes_at(pack, members))
+    if cycle.starts_with_tool() { loops.push(cycle) }
+  }
+
+  loops.sorted_by(cycle => cycle.hops[0].action.line)
+}
+
 // Whether the first hop's thing is a tool that's needed to come back around to it.
 pub fn Loop.starts_with_tool(self) -> Bool { @hops[@hops.size - 1].input.is_tool }
 
@@ -74,6 +94,11 @@ fn node_at(pack: Pack, number: Int) -> Node {
   past_needs = past_things - pack.needs.size
   if past_things < 0 { return :thing(ThingId(number)) }
   if past_needs < 0 { :need(NeedId(past_things)) } else { :action(ActionId(past_needs)) }
+}
+
+// They're sorted, so that the report follows the order of the file.
+fn nodes_at(pack: Pack, numbers: [Int]) -> List<Node> {
+  numbers.sorted().map(number => node_at(pack, number))
 }
 
 fn is_blocked(pack: Pack, play: Play, node: Int) -> Bool {
@@ -129,7 +154,7 @@ fn supply_from_outside(pack: Pack, blocked: Graph, parts: Components, edit is_st
 }
 
 fn fault_of(pack: Pack, blocked: Graph, members: [Int]) -> Fault {
-  match members.sorted().map(member => node_at(pack, member)) {
+  match nodes_at(pack, members) {
     [:thing(thing)] => :no_provider(thing)
     [:need(need)] => :empty_group(need)
     nodes => :circular(loop_of(pack, blocked, nodes))

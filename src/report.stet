@@ -11,9 +11,10 @@ pub data Report { text: Text, has_faults: Bool }
 pub fn write(pack: Pack, shows_rounds: Bool) -> Report {
   play = play_through(pack)
   missing = links.find(pack, play)
+  stranded = links.stranded_machines(pack, play, missing)
   quests = impossible.find(pack, play)
   leaks = shortcuts.find(pack)
-  loop_count = missing.count(link => link.fault is :circular(_))
+  loop_count = missing.count(link => link.fault is :circular(_)) + stranded.size
 
   var blocks: List<Text> = [summary(pack, play) + verdict(quests.size, loop_count, leaks.size)]
   if shows_rounds {
@@ -21,6 +22,10 @@ pub fn write(pack: Pack, shows_rounds: Bool) -> Report {
   }
 
   blocks += section("MISSING LINKS", link_blocks(pack, missing))
+  blocks += section(
+    "LOOPS WHOSE WAY IN IS BLOCKED",
+    stranded.map(cycle => stranded_block(pack, cycle)),
+  )
   blocks += section("IMPOSSIBLE QUESTS", quest_blocks(pack, play, quests, missing))
   blocks += section("SHORTCUTS", leaks.map(shortcut => shortcut_block(pack, shortcut)))
   blocks += section("ITEMS NOBODY CAN MAKE", [lines(unobtainable_lines(pack, play))])
@@ -93,6 +98,11 @@ fn link_name(pack: Pack, fault: Fault) -> Text {
     :empty_group(group) => wording.need(pack, group)
     :circular(cycle) => wording.thing(pack, cycle.hops[0].thing)
   }
+}
+
+fn stranded_block(pack: Pack, cycle: Loop) -> Text {
+  title = "{headline(pack, :circular(cycle))}, until the missing links are mended"
+  "{title}\n{lines(loop_lines(pack, cycle), "  ")}"
 }
 
 fn loop_lines(pack: Pack, cycle: Loop) -> List<Text> {

@@ -206,3 +206,31 @@ test "a damaged pack is checked, or else refused at one of its lines" (
 
   expect write(pack, true).text.starts_with("In ")
 }
+
+test "a machine's loop is still shown when its other way in is the missing link" {
+  file = """
+    group: steel
+      members: steel, other mod's steel
+    recipe: build
+      makes: furnace
+      from: any steel
+    recipe: blast
+      makes: steel
+      tools: furnace
+    """
+  title = "LOOPS WHOSE WAY IN IS BLOCKED"
+  expect section_of(file, "MISSING LINKS") == """
+    [1] nothing provides other mod's steel (line 2)
+      It stands behind 0 impossible quests.
+    """
+  expect section_of(file, title) == """
+    furnace needs its own product, until the missing links are mended
+      furnace: the recipe "build" (line 3) needs any steel
+      steel: the recipe "blast" (line 6) needs furnace as a tool
+    """
+  expect write(load.read(file), false).has_faults
+
+  // It isn't shown if there's no machine in it, or if it's a missing link itself.
+  expect section_of(file.replace("tools:", "from:"), title) is none
+  expect section_of(file.replace(", other mod's steel", ""), title) is none
+}
