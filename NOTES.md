@@ -21,3 +21,23 @@
 4. No item that can be had by skipping an earlier stage goes unreported.
 5. Every impossible quest is shown with a missing link behind it, and every missing link is real.
 6. A pack that can't be understood is refused, with the line at fault. No part of it is ignored.
+
+## Other rules
+
+- A player starts with nothing, and nothing is ever used up. Gathering takes a round, as a recipe or
+  a quest does. A group takes none.
+- A quest's stage doesn't lock it. Only its `needs`, `requires` and `after` do.
+- Items, unlocks, quests, groups and stages each have their own names. Two recipes may share a name.
+- A stage, group or quest that's undeclared or declared twice is a mistake in the file, and so is a
+  group inside a group. An item or an unlock that nothing provides is a missing link instead.
+- A quantity of 0, a name with a comma, a control character and a recipe that gives nothing are
+  refused. Only one mistake is reported at a time.
+- An unobtainable item that blocks no quest and is in no loop is listed, but the exit code stays 0.
+- A loop is a missing link only if it would stay stuck with everything outside it supplied. One that
+  would open is listed apart if it has a tool in it, and otherwise isn't listed.
+- A quest names every missing link behind any way to what it lacks, so mending some may be enough.
+  Each lack is traced under the first quest that leads to it, and later quests point there.
+- Being handed a skipped stage's item, as a by-product or a reward, doesn't count as using it.
+- For each early item and skipped stage, the route shown is one that's found in the fewest rounds.
+  If it skips several stages, it's shown once for them all. A second way to the same item shows up
+  once the first is mended.

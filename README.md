@@ -1,4 +1,96 @@
 # packcheck
 
-Plays through a mod pack's recipes and unlocks on paper, to find what nobody can make and what can
-be made too soon.
+Plays through a mod pack's recipes and unlocks on paper. It finds machines that need their own
+products, impossible quests with the missing links behind them, and shortcuts that skip whole stages.
+
+    stet build -o tmp/packcheck
+    tmp/packcheck examples/ironworks.pack
+    tmp/packcheck --rounds examples/ironworks.pack    # also lists what each round adds
+
+[examples/ironworks.report](examples/ironworks.report) is what the first run prints. Give `-` to read
+standard input. The exit code is 1 if there's an impossible quest, a loop or a shortcut, 2 if the
+pack couldn't be checked, and otherwise 0.
+
+## Writing a pack
+
+```
+# Stages are in the order that they're meant to be played. All else can be in any order.
+stage: Stone Age
+  gate: Fire It Up
+stage: Bronze Age
+
+group: fuel
+  members: coal, log
+
+gather: log, cobblestone
+gather: coal, copper ore, tin ore
+  tools: pickaxe
+
+recipe: stone pickaxe
+  makes: pickaxe
+  from: 3 cobblestone, log
+recipe: build a kiln
+  makes: kiln
+  from: 8 cobblestone
+recipe: alloy bronze
+  makes: 4 bronze ingot
+  from: 3 copper ore, tin ore, any fuel
+  tools: kiln
+  requires: alloying  # Without this line, bronze is a shortcut past the gate.
+
+quest: Fire It Up
+  stage: Stone Age
+  needs: kiln
+  unlocks: alloying
+quest: First Alloy
+  stage: Bronze Age
+  needs: bronze ingot
+```
+
+| Entry | Its indented fields |
+|-|-|
+| `stage: NAME` | `items` that are meant for it, and its `gate` quest |
+| `group: NAME` | `members`, which are items |
+| `gather: ITEMS` | `tools`, `requires`, `after` |
+| `recipe: NAME` | `makes`, `from`, `tools`, `unlocks`, `requires`, `after` |
+| `quest: NAME` | `stage`, which it has to have, `needs`, `rewards`, `unlocks`, `requires`, `after` |
+
+- `unlocks` grants unlocks, `requires` asks for them, and `after` asks for finished quests.
+- In `from`, `tools` and `needs`, `any fuel` means any one member of the group `fuel`.
+- Names are separated by commas, and a field can be repeated. Case doesn't matter. A name can have
+  spaces and colons in it, as in `minecraft:iron_ingot`.
+- A number before an item is a quantity, and is ignored. `4x` isn't a number, so it stays in the name.
+- A comment is a line that starts with `#`, or the rest of a line after a `#` between spaces.
+
+## What counts as a shortcut
+
+An item is meant for the stage that lists it under `items`. Failing that, it's the earliest stage
+with a quest that needs it by name, and failing that, the earliest with one that needs its group.
+
+A shortcut gets an item while skipping an earlier stage: it finishes none of that stage's quests
+and uses none of its items. If the stage has a `gate`, the check is stricter, and any way to a later
+item that leaves that one quest unfinished is a shortcut.
+
+If a late quest asks for something common, such as sand, it shows up as a shortcut. List it under
+an earlier stage's `items` to say that it's meant to be there.
+
+## What's proved, and what's only tested
+
+These are proved for every pack, as it stands once it has been read. src/meaning.stet has the terms.
+
+- The play-through obtains a thing exactly when one recipe, quest or way of gathering gives it and
+  has all its needs already obtainable, where any one member satisfies a group. It does so in the
+  earliest round possible.
+- A player with empty hands can follow every shortcut in the order given. It gets the items that it
+  names, and keeps out of the stages that it says it skips.
+- Every item that can be had by skipping an earlier stage is in a shortcut that names that stage.
+  A stage with no quests and no items doesn't count.
+
+The proofs are about runs that finish, and don't rule out a crash. These are only tested:
+
+- Reading the file, and working out which stage an item is meant for.
+- The missing links: that each is real, that every impossible quest has one, and that supplying a
+  quest's links makes it possible. These are tried against a slow model on random packs.
+- Listing and tracing the impossible quests, the loops whose way in is blocked, and turning all of
+  the findings into the report's text.
+- Size. A pack of 200,000 recipes, 20 stages and 4,000 quests takes about a second.
