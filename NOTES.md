@@ -20,7 +20,7 @@
    it says it does.
 4. No item that can be had by skipping an earlier stage goes unreported.
 5. Every impossible quest is shown with a missing link behind it, and every missing link is real.
-6. A pack that can't be understood is refused, with the line at fault. No part of it is ignored.
+6. A pack that can't be understood is refused, with the line at fault. It is never half checked.
 
 ## Other rules
 
