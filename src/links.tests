@@ -66,7 +66,7 @@ test "every missing link is real" (seed: u64) {
     for card in world.cards.filter(card => card.gives.any(name => names.has(name))) {
       expect link.fault is :circular(_)
       expect card.needs.any(
-        options => not options.is_empty() and options.all(name => names.has(name))
+        need => not need.options.is_empty() and need.options.all(name => names.has(name))
       )
     }
 
@@ -94,7 +94,7 @@ test "a quest has links just if it's impossible, and supplying them is enough" (
     var mended = copy world
     mended.cards.push(Card { name: "gift", gives: behind.flat_map(link => names_in(pack, link)) })
     if behind.any(link => link.fault is :empty_group(_)) {
-      for edit card in mended.cards { card.needs.retain(options => not options.is_empty()) }
+      for edit card in mended.cards { card.needs.retain(need => not need.options.is_empty()) }
     }
 
     expect mended.rounds().has(name)

@@ -4,16 +4,30 @@ import random
 
 pub const stage_count = 4
 
-const item_count = 12
 const unlock_count = 2
-const group_count = 3
-const recipe_count = 14
+
+// One kind of pack would hide whatever needs another: `wide` has long lists of needs and members,
+// `deep` has long routes with by-products, and `tangled` has several separate loops.
+table Shape | items: Int | gathered: Int | recipes: Int | groups: Int | longest_list: Int {
+  small     | 12         | 3             | 14           | 3           | 3
+  wide      | 14         | 7             | 14           | 3           | 6
+  deep      | 20         | 3             | 30           | 2           | 2
+  tangled   | 24         | 2             | 26           | 4           | 3
+}
+
 const quest_count = 5
 
-// A way to gather, a recipe or a quest. One name from each of its needs is enough.
+// `label` is how the file names it. One of its options is enough.
+pub data Want { label: Text, options: List<Text>, is_tool: Bool = false }
+
+pub fn Want.is_met_by(self, held: [Text]) -> Bool { @options.any(option => held.has(option)) }
+
+// A way to gather, a recipe or a quest. Every name starts with its kind, as in "unlock1", and a way
+// to gather is named for its item.
 pub data Card {
   name: Text,
-  needs: List<List<Text>> = [],
+  line: Int = 0,
+  needs: List<Want> = [],
   gives: List<Text>,
   stage: Int? = none,  // Only a quest has one.
 }
@@ -28,14 +42,26 @@ pub data World {
 }
 
 pub fn World.from_seed(seed: u64) -> World {
-  var dealer = Dealer { rng: random.new(seed) }
-  for _ in 0..group_count { dealer.deal_group() }
-  for item in 0..3 { dealer.deal_gathering("item{item}") }
-  for recipe in 0..recipe_count { dealer.deal_recipe("recipe{recipe}") }
+  var rng = random.new(seed)
+  shape = Shape.all[rng.below(Shape.all.size)]
+  var dealer = Dealer { rng, shape }
+  for _ in 0..shape.groups { dealer.deal_group() }
+  for item in 0..shape.gathered { dealer.deal_gathering("item{item}") }
+  for recipe in 0..shape.recipes { dealer.deal_recipe(recipe) }
   for quest in 0..quest_count { dealer.deal_quest("quest{quest}") }
   for stage in 0..stage_count { dealer.deal_stage(stage) }
 
   take dealer.world
+}
+
+// How many of a hundred random packs have something. A test of what's rare would show nothing.
+pub fn percent_of_worlds<E>(has_it: fn(World) -> Bool fails E) -> Int {
+  var count = 0
+  for seed in 0..100 {
+    if has_it(World.from_seed(u64(seed))) { count += 1 }
+  }
+
+  count
 }
 
 pub fn World.stage_of(self, item: Str) -> Int? {
@@ -66,7 +92,7 @@ pub fn World.rounds(self, skipped: Int? = none) -> Map<Text, Int> {
     usable = had.filter(name => not (skipped is some(stage) and @item_enters(name, stage)))
     for card in @cards {
       if skipped is some(stage) and @card_enters(card.name, stage) { continue }
-      if not card.needs.all(options => options.any(name => usable.has(name))) { continue }
+      if not card.needs.all(need => need.is_met_by(usable)) { continue }
       for name in card.gives { _ = rounds.get_or_insert(name, round) }
     }
 
@@ -81,7 +107,7 @@ pub fn World.follow(self, steps: [(Text, List<Text>)]) -> List<Text>? {
   for (name, uses) in steps {
     card = try @cards.first_where(card => card.name == name)
     if not uses.all(used => held.has(used)) { return none }
-    if not card.needs.all(options => options.any(option => uses.has(option))) { return none }
+    if not card.needs.all(need => need.is_met_by(uses)) { return none }
     held.extend(card.gives)
   }
 
@@ -89,35 +115,57 @@ pub fn World.follow(self, steps: [(Text, List<Text>)]) -> List<Text>? {
 }
 
 // Writes each random choice twice: as a line of the file, and on a card.
-type Dealer { rng: random.Rng, world: World = World {}, groups: List<List<Text>> = [] }
+type Dealer {
+  rng: random.Rng,
+  shape: Shape,
+  world: World = World {},
+  groups: List<List<Text>> = [],
+  line: Int = 0,
+}
 
-fn Dealer.write(edit self, line: Str) { @world.file.add("{line}\n") }
+fn Dealer.write(edit self, line: Str) {
+  @world.file.add("{line}\n")
+  @line += 1
+}
 
 fn Dealer.one_in(edit self, odds: Int) -> Bool { @rng.below(odds) == 0 }
 
-// Picks a name, and writes it as a field of the latest entry.
-fn Dealer.field(edit self, field: Str, prefix: Str, count: Int) -> Text {
-  name = "{prefix}{@rng.below(count)}"
+// Writes a name as a field of the latest entry.
+fn Dealer.field(edit self, field: Str, prefix: Str, number: Int) -> Text {
+  name = "{prefix}{number}"
   @write("  {field}: {name}")
   name
 }
 
-fn Dealer.item_or_group(edit self, field: Str) -> List<Text> {
-  if @one_in(4) { @group(field) } else { [@field(field, "item", item_count)] }
+fn Dealer.any_item(edit self) -> Int { @rng.below(@shape.items) }
+
+// An item to go with the one that a recipe makes, or with a group's first member.
+fn Dealer.item_near(edit self, item: Int) -> Int {
+  match @shape {
+    :small | :wide => @any_item()
+    :deep => max(item - 1 - @rng.below(4), 0)
+    :tangled => if @one_in(8) { @any_item() } else { item / 3 * 3 + @rng.below(3) }
+  }
 }
 
-fn Dealer.group(edit self, field: Str) -> List<Text> {
-  group = @rng.below(group_count)
-  @write("  {field}: any group{group}")
-  @groups[group]
+// Asks for this item, or sometimes for a group.
+fn Dealer.item_or_group(edit self, field: Str, item: Int) -> Want {
+  is_tool = field == "tools"
+  if @one_in(4) {
+    group = @rng.below(@shape.groups)
+    return Want { label: @field(field, "any group", group), options: @groups[group], is_tool }
+  }
+
+  name = @field(field, "item", item)
+  Want { label: name, options: [name], is_tool }
 }
 
 fn Dealer.deal_stage(edit self, stage: Int) {
   @write("stage: stage{stage}")
-  item = "item{@rng.below(item_count)}"
-  if @one_in(3) and earliest(@world.listed, item) is none {
-    @write("  items: {item}")
-    @world.listed.push((item, stage))
+  item = @any_item()
+  if @one_in(3) and earliest(@world.listed, "item{item}") is none {
+    name = @field("items", "item", item)
+    @world.listed.push((name, stage))
   }
 
   if @one_in(4) and @world.cards.filter(card => card.stage == stage) is [gate, ..] {
@@ -128,51 +176,91 @@ fn Dealer.deal_stage(edit self, stage: Int) {
 
 fn Dealer.deal_group(edit self) {
   @write("group: group{@groups.size}")
-  size = @rng.below(4)
-  members = List.filled_by(size, _ => @field("members", "item", item_count))
+  var members = List<Text>(), item = @any_item()
+  for _ in 0..@rng.below(@shape.longest_list + 1) {
+    members.push_unique(@field("members", "item", item))
+    item = @item_near(item)
+  }
+
   @groups.push(members)
 }
 
 fn Dealer.deal_gathering(edit self, item: Str) {
   @write("gather: {item}")
-  var card = Card { name: item, gives: [item] }
-  if @one_in(5) { card.needs.push(@item_or_group("tools")) }
+  var card = Card { name: item, line: @line, gives: [item] }
+  for _ in 0..2 {
+    if @one_in(8) { card.needs.push_unique(@item_or_group("tools", @any_item())) }
+  }
+
   @finish(card)
 }
 
-fn Dealer.deal_recipe(edit self, name: Str) {
+fn Dealer.deal_recipe(edit self, number: Int) {
+  name = "recipe{number}"
   @write("recipe: {name}")
-  var card = Card { name, gives: [@field("makes", "item", item_count)] }
-  if @one_in(4) { card.gives.push(@field("makes", "item", item_count)) }
-  if @one_in(12) { card.gives.push(@field("unlocks", "unlock", unlock_count)) }
-  card.needs.push(@item_or_group("from"))
-  if @one_in(4) { card.needs.push(@item_or_group("from")) }
-  if @one_in(4) { card.needs.push(@item_or_group("tools")) }
+  item = if @shape is :deep { number % @shape.items } else { @any_item() }
+  var card = Card { name, line: @line, gives: [] }
+  card.gives.push(@field("makes", "item", item))
+  for _ in 1..@shape.longest_list {
+    if @one_in(if @shape is :deep { 2 } else { 8 }) {
+      card.gives.push_unique(@field("makes", "item", @item_near(item)))
+    }
+  }
+
+  if @one_in(12) { card.gives.push(@unlock("unlocks")) }
+  for slot in 0..@shape.longest_list {
+    if slot == 0 or @one_in(5) {
+      card.needs.push_unique(@item_or_group("from", @item_near(item)))
+    }
+  }
+
+  if @one_in(if @shape is :tangled { 2 } else { 4 }) {
+    card.needs.push(@item_or_group("tools", @item_near(item)))
+  }
+
   @finish(card)
 }
 
 fn Dealer.deal_quest(edit self, name: Str) {
   stage = @rng.below(stage_count)
-  @write("quest: {name}\n  stage: stage{stage}")
-  var card = Card { name, gives: [name], stage }
-  if @one_in(4) { card.gives.push(@field("rewards", "item", item_count)) }
-  if @one_in(2) { card.gives.push(@field("unlocks", "unlock", unlock_count)) }
-  for _ in 0..@rng.below(3) {
-    is_group = @one_in(4)
-    options = if is_group { @group("needs") } else { [@field("needs", "item", item_count)] }
-    edit placings = if is_group { @world.grouped } else { @world.named }
-    for item in options { placings.push((item, stage)) }
-    card.needs.push(options)
+  @write("quest: {name}")
+  var card = Card { name, line: @line, gives: [name], stage }
+  @write("  stage: stage{stage}")
+  if @one_in(4) { card.gives.push(@field("rewards", "item", @any_item())) }
+  if @one_in(2) { card.gives.push(@unlock("unlocks")) }
+  for _ in 0..@rng.below(@shape.longest_list + 1) {
+    need = @item_or_group("needs", @any_item())
+    edit placings = if need.label.starts_with("any ") { @world.grouped } else { @world.named }
+    for item in need.options { placings.push((item, stage)) }
+    card.needs.push_unique(need)
   }
 
   @finish(card)
 }
 
+fn Dealer.unlock(edit self, field: Str) -> Text {
+  @field(field, "unlock", @rng.below(unlock_count))
+}
+
 fn Dealer.finish(edit self, take card: Card) {
+  var conditions = List<Text>()
+  if @one_in(8) { conditions.push(@unlock("requires")) }
   if @one_in(8) {
-    card.needs.push([@field("requires", "unlock", unlock_count)])
+    conditions.push(@field("after", "quest", @rng.below(quest_count)))
   }
 
-  if @one_in(8) { card.needs.push([@field("after", "quest", quest_count)]) }
+  for name in conditions { card.needs.push(Want { label: name, options: [name] }) }
   @world.cards.push(card)
+}
+
+test "the random packs often have long lists and long chains" {
+  expect percent_of_worlds(world => {
+    world.cards.any(card => card.stage is not none and card.needs.size >= 5)
+  }) >= 10
+
+  expect percent_of_worlds(world => {
+    world.cards.any(card => card.needs.any(need => need.options.size >= 4))
+  }) >= 10
+
+  expect percent_of_worlds(world => world.rounds().values().has(7)) >= 10
 }

@@ -1,5 +1,5 @@
 import ./load
-import ./model { World, stage_count }
+import ./model { World, percent_of_worlds, stage_count }
 
 // Writes each shortcut as its items, each with the stages that it skips.
 fn shortcuts_in(file: Str) -> List<Text> {
@@ -112,11 +112,7 @@ test "the model can follow every shortcut, without the stages that it skips" (se
 }
 
 test "the random packs often have shortcuts of several steps" {
-  var count = 0
-  for seed in 0..100 {
-    shortcuts = find(load.read(World.from_seed(u64(seed)).file))
-    if shortcuts.any(shortcut => shortcut.steps.size >= 3) { count += 1 }
-  }
-
-  expect count >= 20
+  expect percent_of_worlds(world => {
+    find(load.read(world.file)).any(shortcut => shortcut.steps.size >= 3)
+  }) >= 20
 }
