@@ -1,4 +1,5 @@
 // Finds the quests that nobody can finish, and traces each back through all that it lacks.
+import ./meaning { is_impossible }
 import ./pack { ActionId, Pack, Quest, ThingId, NeedId }
 import ./play { Play }
 
@@ -15,9 +16,30 @@ pub type Clue =
   | traced_above(Lack, Quest)
 
 pub fn find(pack: Pack, play: Play) -> List<Impossible> {
+  proved require play.is_complete(pack)
+
+  // Each impossible quest is listed once, and no other is.
+  claim every quest: Quest {
+    result.map(each => each.quest).count_of(quest) == Int(is_impossible(pack, quest))
+  }
+
   var tracer = Tracer { providers: pack.providers() }
-  quests = pack.quests().filter(quest => not play.has(quest.finished))
-  quests.map(quest => Impossible { quest, trail: tracer.trace(pack, play, quest) })
+  var found = List<Impossible>()
+  quests = unfinished_quests(pack, play)
+  for at, quest in quests {
+    invariant found.map(each => each.quest) == quests[..at]
+
+    found.push(Impossible { quest, trail: tracer.trace(pack, play, quest) })
+  }
+
+  found
+}
+
+fn unfinished_quests(pack: Pack, play: Play) -> List<Quest> {
+  proved require play.is_complete(pack)
+  claim every quest: Quest { result.count_of(quest) == Int(is_impossible(pack, quest)) }
+
+  pack.quests().filter(quest => not play.has(quest.finished))
 }
 
 type Tracer { providers: SideTable<ThingId, List<ActionId>>, traced_for: Map<Lack, Quest> = Map() }

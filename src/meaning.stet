@@ -1,6 +1,6 @@
 // What a pack means, in the words of SPEC.md. Claims are stated in these terms, and the program
 // runs none of it.
-import ./pack { ActionId, Input, NeedId, Pack, StageId, ThingId }
+import ./pack { ActionId, Input, NeedId, Pack, Quest, StageId, ThingId }
 
 // A thing is obtainable within some rounds if one action gives it, and all that the action needs
 // is obtainable in fewer.
@@ -43,6 +43,21 @@ pub spec fn is_usable(pack: Pack, skipped: StageId?, thing: ThingId) -> Bool {
 
 pub spec fn is_later(pack: Pack, thing: ThingId, stage: StageId) -> Bool {
   intended_stage(pack, thing) is some(intended) and Int(stage) < Int(intended)
+}
+
+pub spec fn is_quest(pack: Pack, quest: Quest) -> Bool {
+  pack.actions.get(Int(quest.action))?.kind is some(:quest(stage, finished))
+    and stage == quest.stage
+    and finished == quest.finished
+}
+
+// No number of rounds is enough, even for a player who skips nothing.
+pub spec fn is_out_of_reach(pack: Pack, thing: ThingId) -> Bool {
+  every rounds: Int { not is_obtainable(pack, none, thing, rounds) }
+}
+
+pub spec fn is_impossible(pack: Pack, quest: Quest) -> Bool {
+  is_quest(pack, quest) and is_out_of_reach(pack, quest.finished)
 }
 
 // The stage has an item or a quest.

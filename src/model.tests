@@ -100,6 +100,22 @@ pub fn World.rounds(self, skipped: Int? = none) -> Map<Text, Int> {
   }
 }
 
+pub fn World.unmet_needs(self, card: Card) -> List<Want> {
+  obtainable = @rounds().keys()
+  card.needs.filter(need => not need.is_met_by(obtainable))
+}
+
+// Earlier stages come first.
+pub fn World.impossible_quests(self) -> List<Card> {
+  obtainable = @rounds()
+  var quests = List<Card>()
+  for stage in 0..stage_count {
+    quests += @cards.filter(card => card.stage == stage and not obtainable.has(card.name))
+  }
+
+  quests
+}
+
 // Follows some steps with empty hands, and returns what's held at the end, or none if one of them
 // can't be taken. A step is a card's name, and the names that it's said to use.
 pub fn World.follow(self, steps: [(Text, List<Text>)]) -> List<Text>? {

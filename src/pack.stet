@@ -1,6 +1,6 @@
 // A mod pack, with every name resolved. Gathering, recipes and quests all have one shape here: an
 // action that has some needs and gives some things.
-import ./meaning { has_content, is_allowed, is_later, is_usable }
+import ./meaning { has_content, is_allowed, is_later, is_quest, is_usable }
 
 pub type StageId = index of Pack.stages
 pub type ThingId = index of Pack.things
@@ -65,8 +65,14 @@ pub data Quest { action: ActionId, stage: StageId, finished: ThingId }
 
 // Earlier stages come first, and each one's quests are in the order of the file.
 pub fn Pack.quests(self) -> List<Quest> {
+  claim every quest: Quest { result.count_of(quest) == Int(is_quest(self, quest)) }
+
   var quests = List<Quest>()
   for id: ActionId, action in @actions {
+    invariant every quest: Quest {
+      quests.count_of(quest) == Int(Int(quest.action) < id and is_quest(self, quest))
+    }
+
     if action.kind is :quest(stage, finished) { quests.push(Quest { action: id, stage, finished }) }
   }
 

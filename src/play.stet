@@ -1,7 +1,8 @@
 // Expands everything that a new player could obtain, round by round. In each round, the player
 // takes every action whose needs were met by the end of the round before.
 import ./meaning {
-  ends_when_nothing_is_new, gives, inputs, is_allowed, is_met, is_obtainable, would_meet,
+  ends_when_nothing_is_new, gives, inputs, is_allowed, is_met, is_obtainable, is_out_of_reach,
+  would_meet,
 }
 import ./pack { ActionId, Input, NeedId, Pack, StageId, ThingId }
 
@@ -54,6 +55,13 @@ pub spec fn Play.is_fair(self, pack: Pack) -> Bool {
     })
 }
 
+// The play has just what a player who skips nothing could get.
+pub spec fn Play.is_complete(self, pack: Pack) -> Bool {
+  every thing: ThingId {
+    (entry(@sources, thing) is none) == is_out_of_reach(pack, thing)
+  }
+}
+
 // The table's entry, or none if it has no room for one.
 pub spec fn entry<I: Index, T: Copy + Owned>(table: SideTable<I, T?>, id: I) -> T? {
   if Int(id) < table.items.size { table.items[Int(id)] } else { none }
@@ -75,6 +83,7 @@ pub fn play_through(pack: Pack, skipped: StageId? = none) -> Play {
   }
 
   claim result.skipped == skipped and result.is_fair(pack)
+  claim if skipped is none { result.is_complete(pack) }
 
   needs_met_by = needs_by_option(pack, skipped)
   var sources = SideTable<ThingId, Source?>.filled(pack.things, none)
