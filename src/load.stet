@@ -102,7 +102,7 @@ fn Loader.define(edit self, entry: Entry) {
     }
     :group => {
       members = entry.mentions.map(mention => @item(mention.name, mention.line))
-      @pack.needs[@group(entry.name, entry.line)].options = members
+      @pack.needs[@group(entry.name, entry.line)].options = Set.of(members).keys()
     }
     :gather => {
       material = @item(entry.name, entry.line)

@@ -12,13 +12,15 @@ table Shape | items: Int | gathered: Int | recipes: Int | groups: Int | longest_
   small     | 12         | 3             | 14           | 3           | 3
   wide      | 14         | 7             | 14           | 3           | 6
   deep      | 20         | 3             | 30           | 2           | 2
-  tangled   | 24         | 2             | 26           | 4           | 3
+  tangled   | 24         | 2             | 26           | 4           | 4
 }
 
 const quest_count = 5
 
 // `label` is how the file names it. One of its options is enough.
 pub data Want { label: Text, options: List<Text>, is_tool: Bool = false }
+
+pub fn Want.is_group(self) -> Bool { @label.starts_with("any ") }
 
 pub fn Want.is_met_by(self, held: [Text]) -> Bool { @options.any(option => held.has(option)) }
 
@@ -155,7 +157,7 @@ fn Dealer.field(edit self, field: Str, prefix: Str, number: Int) -> Text {
 
 fn Dealer.any_item(edit self) -> Int { @rng.below(@shape.items) }
 
-// An item to go with the one that a recipe makes, or with a group's first member.
+// An item to go with the one that a recipe makes.
 fn Dealer.item_near(edit self, item: Int) -> Int {
   match @shape {
     :small | :wide => @any_item()
@@ -192,10 +194,9 @@ fn Dealer.deal_stage(edit self, stage: Int) {
 
 fn Dealer.deal_group(edit self) {
   @write("group: group{@groups.size}")
-  var members = List<Text>(), item = @any_item()
+  var members = List<Text>()
   for _ in 0..@rng.below(@shape.longest_list + 1) {
-    members.push_unique(@field("members", "item", item))
-    item = @item_near(item)
+    members.push_unique(@field("members", "item", @any_item()))
   }
 
   @groups.push(members)
@@ -246,7 +247,7 @@ fn Dealer.deal_quest(edit self, name: Str) {
   if @one_in(2) { card.gives.push(@unlock("unlocks")) }
   for _ in 0..@rng.below(@shape.longest_list + 1) {
     need = @item_or_group("needs", @any_item())
-    edit placings = if need.label.starts_with("any ") { @world.grouped } else { @world.named }
+    edit placings = if need.is_group() { @world.grouped } else { @world.named }
     for item in need.options { placings.push((item, stage)) }
     card.needs.push_unique(need)
   }
