@@ -56,6 +56,14 @@ pub spec fn is_out_of_reach(pack: Pack, thing: ThingId) -> Bool {
   every rounds: Int { not is_obtainable(pack, none, thing, rounds) }
 }
 
+pub spec fn is_never_met(pack: Pack, need: NeedId) -> Bool {
+  every option in options(pack, need) { is_out_of_reach(pack, option) }
+}
+
+pub spec fn is_provided(pack: Pack, thing: ThingId) -> Bool {
+  any action: ActionId { gives(pack, action).has(thing) }
+}
+
 pub spec fn is_impossible(pack: Pack, quest: Quest) -> Bool {
   is_quest(pack, quest) and is_out_of_reach(pack, quest.finished)
 }
@@ -105,6 +113,10 @@ pub spec fn inputs(pack: Pack, action: ActionId) -> [Input] {
 
 pub spec fn options(pack: Pack, need: NeedId) -> [ThingId] {
   if Int(need) < pack.needs.size { pack.needs[need].options } else { [] }
+}
+
+pub spec fn listed<I: Index, T: Copy + Owned>(table: SideTable<I, List<T>>, id: I) -> [T] {
+  if Int(id) < table.items.size { table.items[Int(id)] } else { [] }
 }
 
 spec fn intended_stage(pack: Pack, thing: ThingId) -> StageId? {

@@ -1,6 +1,6 @@
 // A mod pack, with every name resolved. Gathering, recipes and quests all have one shape here: an
 // action that has some needs and gives some things.
-import ./meaning { has_content, is_allowed, is_later, is_quest, is_usable }
+import ./meaning { gives, has_content, is_allowed, is_later, is_quest, is_usable, listed }
 
 pub type StageId = index of Pack.stages
 pub type ThingId = index of Pack.things
@@ -51,11 +51,31 @@ pub fn Pack.things_of_kind(self, kind: ThingKind) -> List<ThingId> {
   List.filled_by(@things.size, index => ThingId(index)).filter(thing => thing.kind == kind)
 }
 
+pub spec fn lists_providers(pack: Pack, providers: SideTable<ThingId, List<ActionId>>) -> Bool {
+  every thing: ThingId {
+    every action: ActionId {
+      listed(providers, thing).has(action) == gives(pack, action).has(thing)
+    }
+  }
+}
+
 // The actions that give each thing.
 pub fn Pack.providers(self) -> SideTable<ThingId, List<ActionId>> {
+  claim lists_providers(self, result)
+
   var providers = SideTable<ThingId, List<ActionId>>.filled(@things, [])
   for id: ActionId, action in @actions {
-    for thing in action.gives { providers[thing].push(id) }
+    for at, thing in action.gives {
+      invariant every given: ThingId {
+        every other: ActionId {
+          listed(providers, given).has(other)
+            == ((other < id and gives(self, other).has(given))
+              or (other == id and action.gives[..at].has(given)))
+        }
+      }
+
+      providers[thing].push(id)
+    }
   }
 
   providers

@@ -1,8 +1,8 @@
 // Expands everything that a new player could obtain, round by round. In each round, the player
 // takes every action whose needs were met by the end of the round before.
 import ./meaning {
-  ends_when_nothing_is_new, gives, inputs, is_allowed, is_met, is_obtainable, is_out_of_reach,
-  would_meet,
+  ends_when_nothing_is_new, gives, inputs, is_allowed, is_met, is_never_met, is_obtainable,
+  is_out_of_reach, listed, would_meet,
 }
 import ./pack { ActionId, Input, NeedId, Pack, StageId, ThingId }
 
@@ -57,18 +57,14 @@ pub spec fn Play.is_fair(self, pack: Pack) -> Bool {
 
 // The play has just what a player who skips nothing could get.
 pub spec fn Play.is_complete(self, pack: Pack) -> Bool {
-  every thing: ThingId {
+  (every thing: ThingId {
     (entry(@sources, thing) is none) == is_out_of_reach(pack, thing)
-  }
+  }) and every need: NeedId { (entry(@picks, need) is none) == is_never_met(pack, need) }
 }
 
 // The table's entry, or none if it has no room for one.
 pub spec fn entry<I: Index, T: Copy + Owned>(table: SideTable<I, T?>, id: I) -> T? {
   if Int(id) < table.items.size { table.items[Int(id)] } else { none }
-}
-
-spec fn listed<I: Index, T: Copy + Owned>(table: SideTable<I, List<T>>, id: I) -> [T] {
-  if Int(id) < table.items.size { table.items[Int(id)] } else { [] }
 }
 
 // An action that can't be taken yet waits on one of its unmet needs, and is only looked at again
