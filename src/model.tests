@@ -102,6 +102,28 @@ pub fn World.rounds(self, skipped: Int? = none) -> Map<Text, Int> {
   }
 }
 
+pub fn World.stages_with_content(self) -> List<Int> {
+  List.filled_by(stage_count, stage => stage).filter(stage => {
+    @cards.any(card => card.stage == stage) or @listed.any(placing => placing.1 == stage)
+  })
+}
+
+// Each early item, with each stage that it can be had without.
+pub fn World.skips(self) -> List<(Text, Int)> {
+  var skips = List<(Text, Int)>()
+  for skipped in @stages_with_content() {
+    for name, _ in @rounds(skipped) {
+      if @stage_of(name) is some(stage) and stage > skipped { skips.push((name, skipped)) }
+    }
+  }
+
+  skips
+}
+
+pub fn World.card_at(self, line: Int) -> Card {
+  @cards.first_where(card => card.line == line) else panic("no entry starts on line {line}")
+}
+
 pub fn World.unmet_needs(self, card: Card) -> List<Want> {
   obtainable = @rounds().keys()
   card.needs.filter(need => not need.is_met_by(obtainable))

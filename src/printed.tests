@@ -1,7 +1,7 @@
 // Reads a report back from its text, and says how it should name the parts of a random pack. The
 // proofs stop before the text, so this is how tests hold what a curator sees to the model.
 import ./load
-import ./model { Card, Want }
+import ./model { Card, Want, World }
 import ./report
 
 // A paragraph's first line, and the others without their indent.
@@ -63,6 +63,14 @@ pub fn spoken_card(card: Card) -> Text {
   "the {kind} \"{card.name}\" (line {card.line})"
 }
 
+pub fn spoken_stage(world: World, stage: Int) -> Text {
+  if world.gates.get(stage) is some(gate) {
+    "stage{stage}'s gate \"{gate}\""
+  } else {
+    "stage{stage}"
+  }
+}
+
 pub fn spoken_list(phrases: [Text]) -> Text {
   var list = ""
   for at, phrase in phrases {
@@ -74,4 +82,86 @@ pub fn spoken_list(phrases: [Text]) -> Text {
   }
 
   list
+}
+
+// What a step says to bring, and the need that it's said to meet.
+pub data Brought { name: Text, label: Text }
+
+// One numbered step of a shortcut, taken apart.
+pub data Instruction {
+  number: Int,
+  verb: Text,
+  gains: List<Text>,
+  ingredients: List<Brought>,
+  tools: List<Brought>,
+  conditions: List<Brought>,
+  recipe: Text?,
+  line: Int,
+}
+
+pub fn Instruction.brought(self) -> List<Brought> { @ingredients + @tools + @conditions }
+
+// An early item, with all of its shortcut's steps down to the next early item.
+pub data Early { item: Text, stage: Text, skips: List<Text>, steps: List<Instruction> }
+
+pub fn Printed.early_items(self) -> List<Early> {
+  var items = List<Early>()
+  for block in @blocks("SHORTCUTS") {
+    items.push(read_early(block.title, []))
+    for line in block.lines {
+      last = items.size - 1
+      if line.strip_prefix("Then ") is some(title) {
+        items.push(read_early(title, items[last].steps))
+      } else {
+        items[last].steps.push(read_instruction(line))
+      }
+    }
+  }
+
+  items
+}
+
+fn read_early(title: Str, take steps: List<Instruction>) -> Early {
+  (subject, skips) = split_clause(title, " can be had by skipping ")
+  Early { item: subject.cut(' ').0, stage: between(subject, "(", ")"), skips, steps }
+}
+
+pub fn read_instruction(text: Str) -> Instruction {
+  (number, some(rest)) = text.cut_text(". ") else panic("a step has a number: {text}")
+  (sentence, some(source)) = rest.cut_text(" [") else panic("a step has a source: {text}")
+  verb = sentence.cut(' ').0
+  (before_rewards, rewards) = split_clause(sentence, ", to get ")
+  (before_conditions, conditions) = split_clause(before_rewards, ", given ")
+  (before_tools, tools) = split_clause(before_conditions, " using ")
+  (opening, ingredients) =
+    split_clause(before_tools, if verb == "Finish" { " with " } else { " from " })
+
+  Instruction {
+    number: number.to_int() else panic("a step has a number: {text}"),
+    verb,
+    gains: (split_clause(opening, " ").1 + rewards).map(gain => bare_name(gain)),
+    ingredients: ingredients.map(phrase => read_brought(phrase)),
+    tools: tools.map(phrase => read_brought(phrase)),
+    conditions: conditions.map(phrase => read_brought(phrase)),
+    recipe: if source.starts_with("recipe ") { between(source, "\"", "\"") } else { none },
+    line: between(source, "line ", "]").to_int() else panic("a step has a line: {text}"),
+  }
+}
+
+// The text before `opening`, and the phrases that are listed after it.
+fn split_clause(text: Str, opening: Str) -> (Text, List<Text>) {
+  (before, some(list)) = text.cut_text(opening) else return (text, [])
+  (before, list.replace(" and ", ", ").split_text(", ").map(phrase => "{phrase}"))
+}
+
+fn read_brought(phrase: Str) -> Brought {
+  (thing, group) = phrase.cut_text(" (for ")
+  name = bare_name(thing)
+  Brought { name, label: if group is some(label) { label.trim_suffix(")") } else { name } }
+}
+
+fn bare_name(spoken: Str) -> Text {
+  name: Text = if spoken.starts_with("the ") { between(spoken, "\"", "\"") } else { spoken }
+  if spoken_name(name) != spoken { panic("{name} is called the wrong kind of thing: {spoken}") }
+  name
 }

@@ -1,5 +1,5 @@
 import ./load
-import ./model { World, percent_of_worlds, stage_count }
+import ./model { World, percent_of_worlds }
 
 // Writes each shortcut as its items, each with the stages that it skips.
 fn shortcuts_in(file: Str) -> List<Text> {
@@ -72,15 +72,6 @@ test "a stage with nothing in it can't be skipped" {
 
 test "the shortcuts show just the skips that the model finds" (seed: u64) {
   world = World.from_seed(seed)
-  var expected = Set<(Text, Int)>()
-  for skipped in 0..stage_count {
-    has_quest = world.cards.any(card => card.stage == skipped)
-    if not has_quest and not world.listed.any(placing => placing.1 == skipped) { continue }
-    for name, _ in world.rounds(skipped) {
-      if world.stage_of(name) is some(stage) and stage > skipped { expected.add((name, skipped)) }
-    }
-  }
-
   pack = load.read(world.file)
   var shown = Set<(Text, Int)>()
   for early in find(pack).flat_map(shortcut => shortcut.items) {
@@ -88,7 +79,7 @@ test "the shortcuts show just the skips that the model finds" (seed: u64) {
     for stage in early.skips { shown.add((pack.things[early.item].name, Int(stage))) }
   }
 
-  expect shown == expected
+  expect shown == Set.of(world.skips())
 }
 
 test "the model can follow every shortcut, without the stages that it skips" (seed: u64) {
