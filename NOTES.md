@@ -38,6 +38,7 @@
 - A quest names every missing link behind any way to what it lacks, so mending some may be enough.
   Each lack is traced under the first quest that leads to it, and later quests point there.
 - Being handed a skipped stage's item, as a by-product or a reward, doesn't count as using it.
-- For each early item and skipped stage, the route shown is one that's found in the fewest rounds.
-  If it skips several stages, it's shown once for them all. A second way to the same item shows up
-  once the first is mended.
+- A route that skips several stages is shown once for them all. It takes the fewest rounds of any
+  that skips the earliest of them that the item hasn't been shown for yet. So a quicker way past just
+  a later one, like any second way to the same item, shows up once the first is mended.
+- To take the fewest rounds, a route may fetch something that a slower step also gives on the side.

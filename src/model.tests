@@ -154,6 +154,19 @@ pub fn World.follow(self, steps: [(Text, List<Text>)]) -> List<Text>? {
   held
 }
 
+// The round in which each name is had, by a player who takes each of these steps as soon as they
+// can.
+pub fn World.rounds_taken(self, steps: [(Text, List<Text>)]) -> Map<Text, Int> {
+  var rounds = Map<Text, Int>()
+  for (name, uses) in steps {
+    card = @cards.first_where(card => card.name == name) else panic("there's no {name}")
+    round = 1 + (uses.map(used => rounds[used]).max() else 0)
+    for gain in card.gives { rounds[gain] = min(rounds.get(gain) else round, round) }
+  }
+
+  rounds
+}
+
 // Writes each random choice twice: as a line of the file, and on a card.
 type Dealer {
   rng: random.Rng,

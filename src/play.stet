@@ -55,6 +55,38 @@ pub spec fn Play.is_fair(self, pack: Pack) -> Bool {
     })
 }
 
+pub spec fn Play.has_by(self, thing: ThingId, round: Int) -> Bool {
+  entry(@sources, thing) is some(source) and source.round <= round
+}
+
+// What the play picked for an action was all obtained in earlier rounds.
+pub spec fn Play.is_in_order(self, pack: Pack) -> Bool { are_in_order(pack, @sources, @picks) }
+
+spec fn are_in_order(
+  pack: Pack,
+  sources: SideTable<ThingId, Source?>,
+  picks: SideTable<NeedId, ThingId?>,
+) -> Bool {
+  every thing: ThingId {
+    if entry(sources, thing) is some(source) {
+      source.round >= 1 and every input in inputs(pack, source.action) {
+        entry(picks, input.need) is some(used)
+          and entry(sources, used) is some(earlier)
+          and earlier.round < source.round
+      }
+    }
+  }
+}
+
+// No player could have had anything a round sooner.
+pub spec fn Play.is_quickest(self, pack: Pack) -> Bool {
+  every thing: ThingId {
+    if entry(@sources, thing) is some(source) {
+      not is_obtainable(pack, @skipped, thing, source.round - 1)
+    }
+  }
+}
+
 // The play has just what a player who skips nothing could get.
 pub spec fn Play.is_complete(self, pack: Pack) -> Bool {
   (every thing: ThingId {
@@ -79,6 +111,7 @@ pub fn play_through(pack: Pack, skipped: StageId? = none) -> Play {
   }
 
   claim result.skipped == skipped and result.is_fair(pack)
+  claim result.is_in_order(pack) and result.is_quickest(pack)
   claim if skipped is none { result.is_complete(pack) }
 
   needs_met_by = needs_by_option(pack, skipped)
@@ -103,6 +136,13 @@ pub fn play_through(pack: Pack, skipped: StageId? = none) -> Play {
 
     invariant every need: NeedId {
       (entry(picks, need) is not none) == is_met(pack, skipped, need, round)
+    }
+
+    invariant are_in_order(pack, sources, picks)
+    invariant every need: NeedId {
+      if entry(picks, need) is some(used) {
+        entry(sources, used) is some(source) and source.round <= round
+      }
     }
 
     // Nothing of the skipped stage is lined up.
@@ -290,7 +330,8 @@ fn meet(
 
   claim every need: NeedId {
     if result.has(need) {
-      entry(picks, need) is some(thing)
+      entry(old picks, need) is none
+        and entry(picks, need) is some(thing)
         and new_things.has(thing)
         and listed(needs_met_by, thing).has(need)
     } else {

@@ -1,10 +1,11 @@
 // Picks out of a play just the steps that lead to some things, in an order that can be followed.
 import ./meaning { gives, inputs, is_allowed, is_usable, options }
 import ./pack { ActionId, Pack, StageId, ThingId }
-import ./play { Play }
+import ./play { Play, Source, entry }
 
-// `uses` has what the player brings for each of the action's inputs.
-pub data Step { action: ActionId, uses: List<ThingId> }
+// `uses` has what the player brings for each of the action's inputs. Steps that don't wait for each
+// other can share a round.
+pub data Step { action: ActionId, uses: List<ThingId>, round: Int }
 
 // A player with empty hands can take these steps in order: each one brings something that meets
 // each of its needs, and got it from an earlier step.
@@ -27,6 +28,21 @@ pub spec fn is_given_within(pack: Pack, steps: [Step], count: Int, thing: ThingI
   any at, step in steps { at < count and gives(pack, step.action).has(thing) }
 }
 
+// Each step can be taken in its round, since all that it brings is given in an earlier one.
+pub spec fn keeps_time(pack: Pack, steps: [Step]) -> Bool {
+  every at, step in steps {
+    step.round >= 1
+      and every used in step.uses { is_given_by(pack, steps, at, used, step.round - 1) }
+  }
+}
+
+// One of the first `count` steps gives the thing, in that round or sooner.
+pub spec fn is_given_by(pack: Pack, steps: [Step], count: Int, thing: ThingId, round: Int) -> Bool {
+  any at, step in steps {
+    at < count and step.round <= round and gives(pack, step.action).has(thing)
+  }
+}
+
 pub spec fn stays_out(pack: Pack, step: Step, skipped: StageId?) -> Bool {
   is_allowed(pack, skipped, step.action)
     and every used in step.uses { is_usable(pack, skipped, used) }
@@ -37,22 +53,29 @@ pub type Route { pub readonly steps: List<Step> = [], obtained: Set<ThingId> = S
 
 pub fn Route.new() -> Route { Route {} }
 
-pub spec fn Route.is_sound(self, pack: Pack, skipped: StageId?) -> Bool {
+pub spec fn Route.is_sound(self, pack: Pack, play: Play) -> Bool {
   can_follow(pack, @steps)
-    and (every step in @steps { stays_out(pack, step, skipped) })
-    and every thing in @obtained { is_given_within(pack, @steps, @steps.size, thing) }
+    and keeps_time(pack, @steps)
+    and (every step in @steps { stays_out(pack, step, play.skipped) })
+    and every thing in @obtained { @keeps_up(pack, play, thing) }
+}
+
+// The route gets the thing as soon as the play did.
+pub spec fn Route.keeps_up(self, pack: Pack, play: Play, thing: ThingId) -> Bool {
+  entry(play.sources, thing) is some(source)
+    and is_given_by(pack, @steps, @steps.size, thing, source.round)
 }
 
 // Adds the steps that are still needed for `goal`, which the play has to have obtained. The steps
 // for each ingredient stay together. It keeps its own stack, since a chain can be of any length.
 pub fn Route.reach(edit self, pack: Pack, play: Play, goal: ThingId) {
-  proved require play.is_fair(pack) and @is_sound(pack, play.skipped)
-  claim @is_sound(pack, play.skipped) and is_given_within(pack, @steps, @steps.size, goal)
+  proved require play.is_fair(pack) and play.is_in_order(pack) and @is_sound(pack, play)
+  claim @is_sound(pack, play) and @keeps_up(pack, play, goal)
   claim (old @steps).is_prefix_of(@steps)
 
   var wanted: List<ThingId> = [goal]
   while wanted.last() is some(thing) {
-    invariant @is_sound(pack, play.skipped) and (old @steps).is_prefix_of(@steps)
+    invariant @is_sound(pack, play) and (old @steps).is_prefix_of(@steps)
     invariant @obtained.has(goal) or (wanted.size > 0 and wanted[0] == goal)
 
     if @obtained.has(thing) {
@@ -63,7 +86,8 @@ pub fn Route.reach(edit self, pack: Pack, play: Play, goal: ThingId) {
     step = step_to(pack, play, thing)
     missing = step.uses.filter(used => not @obtained.has(used))
     if missing.is_empty() {
-      @obtained.extend(step.action.gives)
+      // A by-product that the play had sooner doesn't count, or later steps would wait for it.
+      @obtained.extend(step.action.gives.filter(gain => play.sources[gain]?.round == step.round))
       @steps.push(step)
     } else {
       // These all came in earlier rounds than `thing`, so the search can't go around in a circle.
@@ -78,7 +102,12 @@ pub fn step_to(pack: Pack, play: Play, thing: ThingId) -> Step {
     meets_its_needs(pack, result) and stays_out(pack, result, play.skipped)
   }
 
-  action = play.sources[thing]?.action else panic("a route only wants what the play obtained")
+  claim if play.is_in_order(pack) {
+    result.round >= 1 and every used in result.uses { play.has_by(used, result.round - 1) }
+  }
+
+  Source { action, round } =
+    play.sources[thing] else panic("a route only wants what the play obtained")
   uses = action.inputs.map(input => play.picks[input.need] else panic("the action was taken"))
-  Step { action, uses }
+  Step { action, uses, round }
 }

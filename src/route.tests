@@ -42,3 +42,16 @@ test "the model can follow a route to anything that's obtainable" (seed: u64) {
     expect world.follow(named_steps(pack, route)) is some(held) and held.has(thing.name)
   }
 }
+
+test "the steps of a route, alone, get there in as few rounds as the whole pack" (seed: u64) {
+  world = World.from_seed(seed)
+  pack = load.read(world.file)
+  play = play_through(pack)
+  fewest = world.rounds()
+  for id: ThingId, thing in pack.things {
+    if not play.has(id) { continue }
+    var route = Route.new()
+    route.reach(pack, play, id)
+    expect world.rounds_taken(named_steps(pack, route))[thing.name] == fewest[thing.name]
+  }
+}

@@ -2,7 +2,9 @@
 import ./meaning { has_content, is_later, is_obtainable }
 import ./pack { ActionId, Pack, StageId, ThingId }
 import ./play { Play, entry, play_through }
-import ./route { Route, Step, can_follow, is_given_within, stays_out, step_to }
+import ./route {
+  Route, Step, can_follow, is_given_by, is_given_within, keeps_time, stays_out, step_to,
+}
 
 // One faulty recipe can make many items early, so a shortcut carries on past its first item to
 // those that follow from it.
@@ -14,16 +16,33 @@ pub data EarlyItem { item: ThingId, step_count: Size, skips: List<StageId> }
 // A new player can follow the shortcut, and what it says of each item is true.
 spec fn is_real(pack: Pack, shortcut: Shortcut) -> Bool {
   can_follow(pack, shortcut.steps)
+    and keeps_time(pack, shortcut.steps)
+    and shortcut.items.last()?.step_count == shortcut.steps.size
+    and are_in_order(shortcut.items)
     and every early in shortcut.items { is_shown_by(pack, shortcut.steps, early) }
+}
+
+// The report prints each item above the steps that it adds.
+spec fn are_in_order(items: [EarlyItem]) -> Bool {
+  every at in 1..items.size { items[at - 1].step_count <= items[at].step_count }
 }
 
 spec fn is_shown_by(pack: Pack, steps: [Step], early: EarlyItem) -> Bool {
   early.step_count <= steps.size
     and is_given_within(pack, steps, early.step_count, early.item)
+    and (any stage in early.skips { is_quickest_past(pack, steps, early, stage) })
     and every stage in early.skips {
       is_later(pack, early.item, stage)
         and every at in 0..early.step_count { stays_out(pack, steps[at], stage) }
     }
+}
+
+// The steps get the item by some round, and no player who skips the stage gets it sooner.
+spec fn is_quickest_past(pack: Pack, steps: [Step], early: EarlyItem, stage: StageId) -> Bool {
+  any round: Int {
+    is_given_by(pack, steps, early.step_count, early.item, round)
+      and not is_obtainable(pack, stage, early.item, round - 1)
+  }
 }
 
 spec fn is_reported(shortcuts: [Shortcut], item: ThingId, skipped: StageId) -> Bool {
@@ -96,15 +115,25 @@ fn early_families(pack: Pack, play: Play, skipped: StageId) -> List<List<ThingId
     }
   }
 
+  claim every family in result {
+    every item in family { is_later(pack, item, skipped) }
+  }
+
   var origins = SideTable<ThingId, ActionId?>.filled(pack.things, none)
   var families = Map<ActionId, List<ThingId>>()
   rounds = play.rounds()
   for round, things in rounds {
     invariant every earlier in rounds[..round] { are_grouped(pack, skipped, earlier, families) }
+    invariant every _, family in families {
+      every item in family { is_later(pack, item, skipped) }
+    }
 
     for at, thing in things {
       invariant every earlier in rounds[..round] { are_grouped(pack, skipped, earlier, families) }
       invariant are_grouped(pack, skipped, things[..at], families)
+      invariant every _, family in families {
+        every item in family { is_later(pack, item, skipped) }
+      }
 
       step = step_to(pack, play, thing)
       origins[thing] = step.uses.filter_map(used => origins[used]).first()
@@ -133,21 +162,22 @@ spec fn are_grouped(
 }
 
 fn shortcut_to(pack: Pack, play: Play, goals: [ThingId], stages: [StageId]) -> Shortcut {
-  proved require play.is_fair(pack)
+  proved require play.is_fair(pack) and play.is_in_order(pack) and play.is_quickest(pack)
+  proved require not goals.is_empty()
+  proved require play.skipped is some(skipped)
+    and stages.has(skipped)
+    and every goal in goals { is_later(pack, goal, skipped) }
+
   claim is_real(pack, result)
-  claim if play.skipped is some(skipped) and stages.has(skipped) {
-    every goal in goals {
-      if is_later(pack, goal, skipped) { shows(result.items, goal, skipped) }
-    }
-  }
+  claim play.skipped is some(skipped) and every goal in goals { shows(result.items, goal, skipped) }
 
   var route = Route.new(), items = List<EarlyItem>(), avoided = copy stages
   for at, item in goals {
-    invariant if play.skipped is some(skipped) and stages.has(skipped) {
-      avoided.has(skipped) and every goal in goals[..at] {
-        if is_later(pack, goal, skipped) { shows(items, goal, skipped) }
-      }
-    }
+    invariant route.is_sound(pack, play)
+    invariant are_in_order(items) and (at == 0 or items.last()?.step_count == route.steps.size)
+    invariant play.skipped is some(skipped)
+      and avoided.has(skipped)
+      and every goal in goals[..at] { shows(items, goal, skipped) }
 
     invariant every early in items { is_shown_by(pack, route.steps, early) }
     invariant every stage in avoided {

@@ -44,6 +44,41 @@ test "a route that skips two stages is shown once" {
   expect shortcuts_in("{ages}recipe: leak\n makes: rail\n from: dirt") == ["rail skips Wood+Bronze"]
 }
 
+// Each shortcut's steps, by name.
+fn steps_in(file: Str) -> List<Text> {
+  pack = load.read(file)
+  find(pack).map(shortcut => shortcut.steps.map(step => pack.actions[step.action].name).join(", "))
+}
+
+test "a long route past two stages hides a short one past the second, until it's mended" {
+  short = "{ages}recipe: short\n makes: rail\n from: log\n"
+  long = "recipe: wet\n makes: mud\n from: dirt\nrecipe: dry\n makes: clay\n from: mud\n"
+    + "recipe: long\n makes: rail\n from: clay\n"
+  expect shortcuts_in(short + long) == ["rail skips Wood+Bronze"]
+  expect steps_in(short + long) == ["dirt, wet, dry, long"]
+  expect shortcuts_in(short) == ["rail skips Bronze"] and steps_in(short) == ["log, short"]
+}
+
+test "a route doesn't wait for a by-product that's quicker to get another way" {
+  expect steps_in("""
+    stage: Wood
+      items: log
+    stage: Steel
+      items: rail
+    gather: dirt, sand
+    recipe: sift
+      makes: grit, sand
+      from: dirt
+    recipe: melt
+      makes: glass
+      from: sand
+    recipe: cast
+      makes: rail
+      from: grit, glass
+    """)
+    == ["dirt, sift, sand, melt, cast"]
+}
+
 test "two faulty recipes are two shortcuts" {
   expect shortcuts_in(
     "{ages}recipe: a\n makes: rail\n from: log\nrecipe: b\n makes: steel\n from: log"

@@ -69,6 +69,25 @@ test "every skip that the model finds is printed, and each shortcut is counted" 
   expect printed.verdict.ends_with(" and {printed.blocks("SHORTCUTS").size.with_noun("shortcut")}.")
 }
 
+test "a printed route is the quickest past the first stage that it's new for" (seed: u64) {
+  world = World.from_seed(seed)
+  var shown = Set<(Text, Text)>()
+  for early in Printed.of(world.file).early_items() {
+    newly_skipped = world.stages_with_content().filter(stage => {
+      name = spoken_stage(world, stage)
+      early.skips.has(name) and shown.add((early.item, name))
+    })
+
+    steps = early.steps.map(told => {
+      (world.card_at(told.line).name, told.brought().map(each => each.name))
+    })
+
+    expect newly_skipped.first() is some(stage)
+      and world.rounds_taken(steps)[early.item] == world.rounds(stage)[early.item]
+    expect Set.of(steps.map(taken => taken.0)).size == steps.size
+  }
+}
+
 // A step that waits for an unlock or a quest is seldom on a random shortcut, so word them all.
 test "any action, as a step, names all that it needs" (seed: u64) {
   world = World.from_seed(seed)
@@ -76,7 +95,7 @@ test "any action, as a step, names all that it needs" (seed: u64) {
   for id: ActionId, taken in pack.actions {
     uses = taken.inputs.filter_map(wanted => pack.needs[wanted.need].options.last())
     if uses.size < taken.inputs.size { continue }  // Nobody can bring a member of an empty group.
-    text = step(pack, Step { action: id, uses })
+    text = step(pack, Step { action: id, uses, round: 1 })
     expect_to_describe(read_instruction("1. {text}"), world.card_at(taken.line))
   }
 }
