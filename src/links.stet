@@ -59,15 +59,21 @@ pub fn Fault.line(self, pack: Pack) -> Int {
 // as when the one other steel that would do comes from a mod that isn't installed. These aren't
 // missing links, but the curator may have counted on the loop and not on the other way.
 pub fn stranded_machines(pack: Pack, play: Play, links: [Link]) -> List<Loop> {
-  blocked = blocked_graph(pack, play)
+  // A link's own loop is cut out first, since it may be tangled up with one that would open.
+  var linked = Set<Node>()
+  for link in links {
+    :circular(cycle) = link.fault else continue
+    for member in cycle.members { linked.add(:thing(member)) }
+  }
+
+  blocked = blocked_graph(pack, play).filter_edges((node, _) => not linked.has(node_at(pack, node)))
   parts = blocked.strongly_connected_components()
   within_parts =
     blocked.filter_edges((node, edge) => parts.labels[node] == parts.labels[edge.target])
-  reported = Set.of(links.map(link => parts.labels[link.fault.node().number(pack)]))
 
   var loops = List<Loop>()
   for members in parts.to_lists() {
-    if members.size == 1 or reported.has(parts.labels[members[0]]) { continue }
+    if members.size == 1 { continue }
     cycle = loop_of(pack, within_parts, nodes_at(pack, members))
     if cycle.starts_with_tool() { loops.push(cycle) }
   }

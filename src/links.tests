@@ -1,6 +1,7 @@
 import ./load
-import ./model { Card, World }
+import ./model { Card, World, percent_of_worlds }
 import ./play { play_through }
+import ./printed { Block, Printed, bare_name, between, spoken_card, spoken_need }
 
 // The names that a link says can't be had. An empty group has none.
 fn names_in(pack: Pack, link: Link) -> List<Text> {
@@ -99,4 +100,122 @@ test "a quest has links just if it's impossible, and supplying them is enough" (
 
     expect mended.rounds().has(name)
   }
+}
+
+// For each name that nobody can get, all that it waits for, in one hop or more. The search doesn't
+// go on through a name in `ends`.
+fn causes(world: World, ends: [Text] = []) -> Map<Text, Set<Text>> {
+  obtainable = world.rounds().keys()
+  var direct = Map<Text, List<Text>>()
+  for card in world.cards {
+    unmet = card.needs.filter(need => not need.is_met_by(obtainable))
+    for name in card.gives.filter(name => not obtainable.has(name) and not ends.has(name)) {
+      edit next = direct.get_or_insert(name, [])
+      for need in unmet { next += need.options + [need.label] }
+    }
+  }
+
+  var all = Map<Text, Set<Text>>()
+  for name, first in direct {
+    var reached = Set<Text>(), pending = copy first
+    while pending.pop() is some(cause) {
+      if reached.add(cause) { pending += direct.get(cause) else [] }
+    }
+
+    all[name] = reached
+  }
+
+  all
+}
+
+// The loops that have a tool in them, and none of the names in `linked`.
+fn machine_loops(world: World, linked: [Text]) -> List<List<Text>> {
+  behind = causes(world, linked)
+  var loops = List<List<Text>>()
+  for name, reached in behind {
+    members = behind.keys().filter(other => reached.has(other) and behind[other].has(name))
+    has_tool = world.cards.any(card => {
+      card.gives.any(gain => members.has(gain))
+        and world.unmet_needs(card).any(need => need.is_tool and need.is_met_by(members))
+    })
+
+    if has_tool { loops.push_unique(members.sorted()) }
+  }
+
+  loops
+}
+
+fn hop_lines(block: Block) -> List<Text> { block.lines.filter(line => line.contains(") needs ")) }
+
+fn hop_names(block: Block) -> List<Text> {
+  hop_lines(block).map(line => bare_name(line.cut_text(": ").0))
+}
+
+// Every name that a printed loop has in it. Other missing links have none.
+fn loop_members(block: Block) -> List<Text> {
+  var members = hop_names(block)
+  if block.lines.first_where(line => line.starts_with("Also in the loop: ")) is some(line) {
+    others = between(line, ": ", ".").replace(" and ", ", ")
+    members += others.split_text(", ").map(other => bare_name(other))
+  }
+
+  members.sorted()
+}
+
+// Each line gives a way to one name that lacks the next, and the last comes back to the first.
+fn expect_to_go_around(world: World, block: Block, is_machine: Bool) {
+  names = hop_names(block)
+  for at, line in hop_lines(block) {
+    card = world.card_at(between(line, "(line ", ")").to_int() else 0)
+    expect card.gives.has(names[at])
+    expect world.unmet_needs(card).any(need => {
+      need.options.has(names[(at + 1) % names.size])
+        and line.ends_with(": {spoken_card(card)} needs {spoken_need(need)}")
+    })
+  }
+
+  expect hop_lines(block)[names.size - 1].ends_with(" as a tool") == is_machine
+}
+
+const stranded_heading = "LOOPS WHOSE WAY IN IS BLOCKED"
+
+test "every machine's loop that isn't a missing link is printed once, and counted" (seed: u64) {
+  world = World.from_seed(seed)
+  printed = Printed.of(world.file)
+  linked = printed.blocks("MISSING LINKS").map(block => loop_members(block))
+  stranded = printed.blocks(stranded_heading)
+  expect stranded.map(block => loop_members(block)).sorted()
+    == machine_loops(world, linked.join([])).sorted()
+
+  for block in stranded {
+    expect_to_go_around(world, block, is_machine: true)
+    machine = block.lines[0].cut_text(": ").0
+    expect block.title == "{machine} needs its own product, until the missing links are mended"
+  }
+
+  loop_count = linked.count(members => not members.is_empty()) + stranded.size
+  expect printed.verdict.contains(", {loop_count.with_noun("loop")} and ")
+}
+
+test "a machine's loop isn't hidden by a missing link that's tangled up with it" {
+  printed = Printed.of("""
+    group: steel
+      members: steel, seed, other mod's steel
+    recipe: build
+      makes: furnace
+      from: any steel
+    recipe: blast
+      makes: steel
+      tools: furnace
+    recipe: grow
+      makes: seed
+      from: seed, steel
+    """)
+  expect printed.blocks("MISSING LINKS").map(block => loop_members(block)) == [[], ["seed"]]
+  expect printed.blocks(stranded_heading).map(block => loop_members(block))
+    == [["furnace", "steel"]]
+}
+
+test "the random packs often have several loops whose way in is blocked" {
+  expect percent_of_worlds(world => Printed.of(world.file).blocks(stranded_heading).size >= 2) >= 5
 }

@@ -160,7 +160,7 @@ fn read_brought(phrase: Str) -> Brought {
   Brought { name, label: if group is some(label) { label.trim_suffix(")") } else { name } }
 }
 
-fn bare_name(spoken: Str) -> Text {
+pub fn bare_name(spoken: Str) -> Text {
   name: Text = if spoken.starts_with("the ") { between(spoken, "\"", "\"") } else { spoken }
   if spoken_name(name) != spoken { panic("{name} is called the wrong kind of thing: {spoken}") }
   name
