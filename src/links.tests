@@ -1,7 +1,7 @@
 import ./load
 import ./model { Card, World, percent_of_worlds }
 import ./play { play_through }
-import ./printed { Block, Printed, bare_name, between, spoken_card, spoken_need }
+import ./printed { Block, Printed, bare_name, between, spoken_card, spoken_name, spoken_need }
 
 // The names that a link says can't be had. An empty group has none.
 fn names_in(pack: Pack, link: Link) -> List<Text> {
@@ -197,6 +197,92 @@ test "every machine's loop that isn't a missing link is printed once, and counte
   expect printed.verdict.contains(", {loop_count.with_noun("loop")} and ")
 }
 
+fn unprovided(world: World) -> List<Text> {
+  names = world.mentioned("item") + world.mentioned("unlock")
+  names.filter(name => not world.cards.any(card => card.gives.has(name)))
+}
+
+// A printed link's title, without its number.
+fn headline_of(block: Block) -> Text { block.title.cut(' ').1 else "" }
+
+// What a printed link is called, where a quest names it.
+fn link_name_of(block: Block) -> Text {
+  headline = headline_of(block).trim_prefix("nothing provides ")
+  headline.cut_text(" needs ").0.cut_text(" is an empty ").0.cut_text(" (line ").0
+}
+
+test "all that nothing provides, and every empty group, is a printed link" (seed: u64) {
+  world = World.from_seed(seed)
+  plain =
+    Printed.of(world.file).blocks("MISSING LINKS").filter(block => hop_lines(block).is_empty())
+  things = unprovided(world).map(name => {
+    "nothing provides {spoken_name(name)} (line {world.first_lines[name]})"
+  })
+
+  groups =
+    world.empty_groups.map(name => "{name} is an empty group (line {world.first_lines[name]})")
+  expect plain.map(block => headline_of(block)).sorted() == (things + groups).sorted()
+}
+
+test "a printed link's loop is real, and no loop that would stay stuck is left out" (seed: u64) {
+  world = World.from_seed(seed)
+  behind = causes(world)
+  var supplied = unprovided(world)
+  for block in Printed.of(world.file).blocks("MISSING LINKS") {
+    members = loop_members(block)
+    if members.is_empty() { continue }
+    expect members.all(name => not supplied.has(name) and behind[name].has_all(Set.of(members)))
+    supplied += members
+
+    inner_needs = world.cards
+      .filter(card => card.gives.any(name => members.has(name)))
+      .map(card => {
+        card.needs.filter(
+          need => need.is_met_by(members) and need.options.all(name => members.has(name))
+        )
+      })
+
+    expect inner_needs.all(needs => not needs.is_empty())
+    is_machine = inner_needs.any(needs => needs.any(need => need.is_tool))
+    expect_to_go_around(world, block, is_machine)
+    fault = if is_machine { "its own product" } else { "itself" }
+    expect headline_of(block) == "{spoken_name(hop_names(block)[0])} needs {fault}"
+  }
+
+  var mended = copy world
+  for edit card in mended.cards { card.needs.retain(need => not need.options.is_empty()) }
+  mended.cards.push(Card { name: "gift", gives: supplied })
+  obtainable = mended.rounds()
+  expect world.cards.all(card => card.gives.all(name => obtainable.has(name)))
+}
+
+test "a printed quest names just the links behind it, and each link counts its quests" (seed: u64) {
+  world = World.from_seed(seed)
+  printed = Printed.of(world.file)
+  behind = causes(world)
+  quests = world.impossible_quests()
+  var labels = quests.map(_ => List<Text>()), counts = List<Int>()
+  for index, block in printed.blocks("MISSING LINKS") {
+    expect block.title.starts_with("[{index + 1}] ")
+    name = link_name_of(block)
+    var count = 0
+    for at, quest in quests {
+      if not behind[quest.name].has(bare_name(name)) { continue }
+      labels[at].push("[{index + 1}] {name}")
+      count += 1
+    }
+
+    expect block.lines.last() == "It stands behind {count.with_noun("impossible quest")}."
+    counts.push(count)
+  }
+
+  expect counts.reversed().is_sorted()
+  for at, block in printed.blocks("IMPOSSIBLE QUESTS") {
+    expect not labels[at].is_empty()
+    expect block.lines.last() == "Missing links: {labels[at].join(", ")}"
+  }
+}
+
 test "a machine's loop isn't hidden by a missing link that's tangled up with it" {
   printed = Printed.of("""
     group: steel
@@ -216,6 +302,10 @@ test "a machine's loop isn't hidden by a missing link that's tangled up with it"
     == [["furnace", "steel"]]
 }
 
-test "the random packs often have several loops whose way in is blocked" {
+test "the random packs often have several loops of each kind" {
+  expect percent_of_worlds(world => {
+    Printed.of(world.file).blocks("MISSING LINKS").count(block => hop_lines(block).size > 0) >= 2
+  }) >= 5
+
   expect percent_of_worlds(world => Printed.of(world.file).blocks(stranded_heading).size >= 2) >= 5
 }

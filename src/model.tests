@@ -37,6 +37,8 @@ pub data Card {
 pub data World {
   file: Text = "",
   cards: List<Card> = [],
+  first_lines: Map<Text, Int> = Map(),  // Where each item, unlock and group first comes up.
+  empty_groups: List<Text> = [],
   gates: Map<Int, Text> = Map(),
   listed: List<(Text, Int)> = [],   // Items that a stage lists.
   named: List<(Text, Int)> = [],    // Items that a stage's quests ask for by name.
@@ -120,6 +122,10 @@ pub fn World.skips(self) -> List<(Text, Int)> {
   skips
 }
 
+pub fn World.mentioned(self, kind: Str) -> List<Text> {
+  @first_lines.keys().filter(name => name.starts_with(kind))
+}
+
 pub fn World.card_at(self, line: Int) -> Card {
   @cards.first_where(card => card.line == line) else panic("no entry starts on line {line}")
 }
@@ -181,12 +187,15 @@ fn Dealer.write(edit self, line: Str) {
   @line += 1
 }
 
+fn Dealer.mention(edit self, name: Str) { _ = @world.first_lines.get_or_insert(name, @line) }
+
 fn Dealer.one_in(edit self, odds: Int) -> Bool { @rng.below(odds) == 0 }
 
 // Writes a name as a field of the latest entry.
 fn Dealer.field(edit self, field: Str, prefix: Str, number: Int) -> Text {
   name = "{prefix}{number}"
   @write("  {field}: {name}")
+  if prefix != "quest" { @mention(name) }
   name
 }
 
@@ -229,16 +238,19 @@ fn Dealer.deal_stage(edit self, stage: Int) {
 
 fn Dealer.deal_group(edit self) {
   @write("group: group{@groups.size}")
+  @mention("any group{@groups.size}")
   var members = List<Text>()
   for _ in 0..@rng.below(@shape.longest_list + 1) {
     members.push_unique(@field("members", "item", @any_item()))
   }
 
+  if members.is_empty() { @world.empty_groups.push("any group{@groups.size}") }
   @groups.push(members)
 }
 
 fn Dealer.deal_gathering(edit self, item: Str) {
   @write("gather: {item}")
+  @mention(item)
   var card = Card { name: item, line: @line, gives: [item] }
   for _ in 0..2 {
     if @one_in(8) { card.needs.push_unique(@item_or_group("tools", @any_item())) }
