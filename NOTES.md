@@ -33,6 +33,7 @@
 - A quantity of 0, a name with a comma, a control character and a recipe that gives nothing are
   refused. Only one mistake is reported at a time.
 - An unobtainable item that blocks no quest and is in no loop is listed, but the exit code stays 0.
+- If the report can't be written, the exit code is 2, or 141 for a closed pipe, as with `| head`.
 - A loop is a missing link only if it would stay stuck with everything outside it supplied. One that
   would open is listed apart if it has a tool in it, and otherwise isn't listed. Loops that share a
   member are one loop, except that a missing link's members are never counted in another.

@@ -17,6 +17,18 @@ const found_faults: u8 = 1
 const could_not_check: u8 = 2
 
 fn main() -> u8 {
+  // Nothing is reported on a pack that was refused.
+  claim before report.write(checked, _) {
+    any load.read(_) returned pack { checked == pack }
+  }
+
+  // Apart from --help, it only exits with 0 once it has printed a report that has no faults.
+  claim if result == 0 {
+    cli.report called or any report.write(_, _) returned findings {
+      not findings.has_faults and io.printed() == findings.text.bytes
+    }
+  }
+
   options = cli.read<Options>("packcheck") catch e { return cli.report(e) }
   file = io.reader_or_stdin(options.pack.path()).read_all() catch e {
     return io.report(could_not_check, "packcheck: {e}")

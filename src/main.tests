@@ -1,5 +1,5 @@
 // These tests run the real main on a simulated machine.
-import server/scenarios { CommandResult, run_command }
+import server/scenarios { CommandResult, run_command, start_command }
 
 const example_pack: [u8] = embed "../examples/ironworks.pack"
 const example_report: [u8] = embed "../examples/ironworks.report"
@@ -91,5 +91,23 @@ test "the example pack gives the example report" with scenarios {
   with_pack("", () => {
     expect run_command("-", input: example_pack)
       == CommandResult { exit_code: 1, stdout: example_report.utf8_lossy() }
+  })
+}
+
+test "a loop exits with 1, and so does one whose way in is blocked" with scenarios {
+  with_pack("recipe: grow\n makes: seed\n tools: seed", () => {
+    expect run_command("my.pack").exit_code == 1
+    stranded = "group: g\n members: seed, x\nrecipe: grow\n makes: seed\n tools: any g"
+    expect run_command("-", input: stranded).exit_code == 1
+  })
+}
+
+test "a sound pack doesn't exit with 0 if the pipe for its report is closed" with scenarios {
+  with_pack("", () => {
+    command = start_command("-")
+    command.close_output()
+    command.type_text("gather: log\n")
+    command.close_input()
+    expect command.wait_for_exit(5s) == 141 and command.stderr() == ""
   })
 }

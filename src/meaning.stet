@@ -77,6 +77,14 @@ pub spec fn has_content(pack: Pack, stage: StageId) -> Bool {
       }))
 }
 
+pub spec fn has_early_item(pack: Pack) -> Bool {
+  any stage: StageId {
+    has_content(pack, stage) and any item: ThingId {
+      is_later(pack, item, stage) and any rounds: Int { is_obtainable(pack, stage, item, rounds) }
+    }
+  }
+}
+
 // Nothing is ever lost by playing on.
 proof fn stays_obtainable(pack: Pack, skipped: StageId?, thing: ThingId, fewer: Int, more: Int) {
   about is_obtainable(pack, skipped, thing, fewer), is_obtainable(pack, skipped, thing, more)

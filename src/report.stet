@@ -1,6 +1,7 @@
 // Writes what was found, for a curator to read.
 import ./impossible { Clue, Impossible }
 import ./links { Fault, Link, Loop }
+import ./meaning { has_early_item, is_impossible }
 import ./pack { ActionId, Pack, Quest, ThingKind }
 import ./play { Play, play_through }
 import ./shortcuts { EarlyItem, Shortcut }
@@ -9,6 +10,10 @@ import ./wording
 pub data Report { text: Text, has_faults: Bool }
 
 pub fn write(pack: Pack, shows_rounds: Bool) -> Report {
+  // A pack with an impossible quest or an early item is never passed as sound.
+  claim if any quest: Quest { is_impossible(pack, quest) } { result.has_faults }
+  claim if has_early_item(pack) { result.has_faults }
+
   play = play_through(pack)
   missing = links.find(pack, play)
   stranded = links.stranded_machines(pack, play, missing)

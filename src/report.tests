@@ -1,6 +1,7 @@
 import ./load
-import ./model { World }
+import ./model { World, percent_of_worlds }
 import ./outline { Mistake }
+import ./printed { Printed, spoken_name }
 
 // The text under one of the report's titles, or none if that section is left out.
 fn section_of(file: Str, title: Str) -> Text? {
@@ -233,4 +234,38 @@ test "a machine's loop is still shown when its other way in is the missing link"
   // It isn't shown if there's no machine in it, or if it's a missing link itself.
   expect section_of(file.replace("tools:", "from:"), title) is none
   expect section_of(file.replace(", other mod's steel", ""), title) is none
+}
+
+test "the summary, the rounds and the items nobody can make are the model's" (seed: u64) {
+  world = World.from_seed(seed)
+  printed = Printed.of(world.file)
+  rounds = world.rounds()
+  last_round = rounds.values().max() else 0
+  items = world.mentioned("item")
+  unobtainable = items.filter(item => not rounds.has(item))
+  quests = world.cards.filter(card => card.stage is not none)
+  expect printed.summary
+    == "In {last_round.with_noun("round")}, a new player can obtain "
+      + "{items.size - unobtainable.size} of {items.size} items and finish "
+      + "{quests.count(quest => rounds.has(quest.name))} of {quests.size} quests."
+  expect printed.lines("ITEMS NOBODY CAN MAKE")
+    == unobtainable.map(item => "{item} (line {world.first_lines[item]})")
+
+  expect printed.lines("ROUNDS").size == last_round
+  for index, line in printed.lines("ROUNDS") {
+    names = rounds.keys().filter(name => rounds[name] == index + 1).map(name => spoken_name(name))
+    expect line.strip_prefix("Round {index + 1}: ") is some(listed)
+      and listed.split_text(", ").map(name => "{name}").sorted() == names.sorted()
+  }
+}
+
+const no_faults = "Found 0 impossible quests, 0 loops and 0 shortcuts."
+
+test "a pack has faults just if the report counts some" (seed: u64) {
+  printed = Printed.of(World.from_seed(seed).file)
+  expect printed.has_faults == (printed.verdict != no_faults)
+}
+
+test "some of the random packs have no faults" {
+  expect percent_of_worlds(world => not Printed.of(world.file).has_faults) >= 1
 }
