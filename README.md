@@ -60,7 +60,7 @@ quest: First Alloy
 - Names are separated by commas, and a field can be repeated. Case doesn't matter. A name can have
   spaces and colons in it, as in `minecraft:iron_ingot`.
 - A number before an item is a quantity, and is ignored. `4x` isn't a number, so it stays in the name.
-- A comment is a line that starts with `#`, or the rest of a line after a `#` between spaces.
+- A comment is a line that starts with `#`, or the rest of a line from a `#` that stands alone.
 
 ## What counts as a shortcut
 

@@ -1,3 +1,7 @@
+import random
+import ./model { World }
+import ./report
+
 fn mistake_in(file: Str) -> Text {
   _ = read(file) catch mistake { return "{mistake.line}: {mistake.message}" }
   "no mistake"
@@ -109,4 +113,94 @@ test "a stage's gate is one quest of its own" {
   expect mistake_in("stage: a\n gate: q{quest}") == `1: the gate "q" isn't a quest of this stage`
   expect mistake_in("stage: a\n gate: q, q{quest}") == "2: a stage can only have one gate"
   expect mistake_in("stage: a\n gate: r{quest}") == `2: there's no quest named "r"`
+}
+
+fn stages_by_item(pack: Pack) -> Map<Text, Int?> {
+  items = pack.things.filter(thing => thing.kind is :item)
+  Map.of(items, item => (item.name, item.stage.map(stage => Int(stage))))
+}
+
+// The file's entries in a random order, but for the stages, which keep theirs.
+fn shuffled(file: Str, edit rng: random.Rng) -> Text {
+  var entries = List<Text>()
+  for line in file.lines() {
+    if not line.starts_with(" ") { entries.push("") }
+    entries[entries.size - 1].add("{line}\n")
+  }
+
+  var stages = entries.filter(entry => entry.starts_with("stage:")).reversed()
+  rng.shuffle(edit entries)
+  for edit entry in entries {
+    if entry.starts_with("stage:") { entry = stages.pop() else panic("there are as many") }
+  }
+
+  entries.join("")
+}
+
+test "the order of the entries changes no action, and no item's stage" (seed: u64) {
+  world = World.from_seed(seed)
+  var rng = random.new(seed)
+  file = shuffled(world.file, edit rng)
+  expect sketch(file).sorted() == sketch(world.file).sorted()
+  expect stages_by_item(read(file))
+    == Map.of(world.mentioned("item"), item => (item, world.stage_of(item)))
+}
+
+fn one_of(edit rng: random.Rng, choices: [Text]) -> Text { choices[rng.below(choices.size)] }
+
+// The same line, with any of the differences that are said to mean nothing.
+fn respelled(line: Str, edit rng: random.Rng) -> Text {
+  (word, some(name)) = line.trim().cut_text(": ") else panic("every line has a colon")
+  indent = if line.starts_with(" ") { one_of(edit rng, [" ", "\t", "    "]) } else { "" }
+  is_counted = name.starts_with("item") or name.starts_with("any ")
+  quantity = if is_counted { one_of(edit rng, ["", "1 ", "064\t"]) } else { "" }
+  spelling = one_of(edit rng, [name, name.upper_ascii(), name.replace(" ", " \t")])
+  comment = one_of(edit rng, ["", " ", " # from: x, y", "\t# why", " #\twhy", " # "])
+  "{indent}{one_of(edit rng, [word, word.upper_ascii()])}{one_of(edit rng, [":", " :  "])}"
+    + "{quantity}{spelling}{comment}{one_of(edit rng, ["\n", "\r\n"])}"
+}
+
+test "case, spaces, quantities and comments change nothing in a report" (seed: u64) {
+  file = World.from_seed(seed).file
+  var rng = random.new(seed)
+  other = file.lines().map(line => respelled(line, edit rng)).join("")
+  expect report.write(read(other), true).text.lower_ascii()
+    == report.write(read(file), true).text.lower_ascii()
+}
+
+// Each is a mistake on its last line, wherever it goes after the first entry.
+const bad_lines: List<Text> = [
+  "gather log",
+  "smelt: ore",
+  "  colour: red",
+  "gather: a,",
+  "gather: 0 log",
+  "gather: any group0",
+  "gather: #logs",
+  "gather: a\u{7}",
+  "recipe: a, b",
+  "recipe: empty",
+  "quest: stageless",
+  "quest: q\n stage: nowhere",
+  "gather: a\n tools: any nothing",
+  "gather: a\n after: never",
+  "group: g\n members: any group0",
+  "group: GROUP0",
+  "stage: s\nstage: S",
+  "quest: q\n stage: stage0\nquest: Q",
+  "stage: s\n gate: never",
+  "stage: s\n items: x\nstage: t\n items: x",
+]
+
+test "a mistake is refused at its own line, wherever in a pack it is" (seed: u64, position: u16) {
+  lines = World.from_seed(seed).file.lines()
+  boundaries = List
+    .filled_by(lines.size, index => index + 1)
+    .filter(index => { index == lines.size or not lines[index].starts_with(" ") })
+
+  at = boundaries[Int(position) % boundaries.size]
+  for bad in bad_lines {
+    file = "{lines[..at].join("\n")}\n{bad}\n{lines[at..].join("\n")}"
+    expect mistake_in(file).starts_with("{at + bad.lines().size}: ")
+  }
 }

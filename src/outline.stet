@@ -88,10 +88,18 @@ fn as_text(file: [u8]) -> Str {
   file.utf8() else panic("every line is UTF-8")
 }
 
-// After other text, a # needs a space on both sides, so that "Chest #2" can be a name.
+// After other text, a # has to stand alone, so that "Chest #2" can be a name.
 fn without_comment(line: Str) -> Str {
   content = unicode.trim(line)
-  if content.starts_with("#") { "" } else { content.cut_text(" # ").0 }
+  if content.starts_with("#") { return "" }
+  for at, byte in content.bytes {
+    if byte != '#' { continue }
+    before = unicode.trim(content[..at])
+    next = content.bytes.decode_char(at + 1)?.0 else ' '
+    if before.size < at and next.is_space() { return before }
+  }
+
+  content
 }
 
 fn split_names(list: Str, line: Int) -> List<Text> {

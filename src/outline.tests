@@ -34,6 +34,11 @@ test "comments, blank lines, extra spaces and Windows line ends mean nothing" {
   expect read("").is_empty()
 }
 
+test "a # on its own starts a comment, whatever spaces are around it" {
+  comment = each(" # ", " #", "\t# why, not", " #\twhy", "\u{a0}#\u{a0}why")
+  expect read("gather: C# #2{comment}") == [Entry { heading: :gather, name: "C# #2", line: 1 }]
+}
+
 test "a line that can't be understood is refused, with its number" {
   expect mistake_in("\ngather log") == `2: expected a word and a colon, as in "gather: log"`
   expect mistake_in("  from: log") == "1: this line is indented, but there's no entry above it"
