@@ -146,6 +146,15 @@ test "the order of the entries changes no action, and no item's stage" (seed: u6
     == Map.of(world.mentioned("item"), item => (item, world.stage_of(item)))
 }
 
+test "a list with commas is the same as a line for each name" (size: u8) {
+  names = List.filled_by(Int(size) + 1, number => "item{number}")
+  file = each("recipe: r\n makes: x\n from: *", "recipe: r\n makes: *", "gather: *")
+  last_line = file.cut_last('\n').1 else file
+  one_line = file.replace("*", names.join(", "))
+  many_lines = file.replace(last_line, names.map(name => last_line.replace("*", name)).join("\n"))
+  expect sketch(one_line) == sketch(many_lines)
+}
+
 fn one_of(edit rng: random.Rng, choices: [Text]) -> Text { choices[rng.below(choices.size)] }
 
 // The same line, with any of the differences that are said to mean nothing.
