@@ -81,16 +81,29 @@ These are proved for every pack, as it stands once it has been read. src/meaning
 - The play-through obtains a thing exactly when one recipe, quest or way of gathering gives it and
   has all its needs already obtainable, where any one member satisfies a group. It does so in the
   earliest round possible.
+- Every impossible quest is found, once, and no other is.
+- A quest's trail leaves nothing hanging. For all that the quest lacks, and all that those lack, it
+  has every way to get it and every member of a group, or points to an earlier trail that does. An
+  unfinished quest is left to its own trail. Nobody can get any of what a trail traces.
 - A player with empty hands can follow every shortcut in the order given. It gets the items that it
   names, and keeps out of the stages that it says it skips.
+- Each of those items skips at least one earlier stage, and for at least one of the stages named, no
+  way past it takes fewer rounds. There may be a quicker way past another of them.
 - Every item that can be had by skipping an earlier stage is in a shortcut that names that stage.
   A stage with no quests and no items doesn't count.
+- A pack with an impossible quest or an early item never exits with 0, and nor does one whose report
+  wasn't all printed. No report is made for a pack that was refused.
 
-The proofs are about runs that finish, and don't rule out a crash. These are only tested:
+The proofs start after the file is read, and stop before the findings are put into words. They're
+about runs that finish, and don't rule out a crash. The rest is only tested, mostly by reading the
+printed report back and comparing it with a slow model, on small random packs:
 
-- Reading the file, and working out which stage an item is meant for.
-- The missing links: that each is real, that every impossible quest has one, and that supplying a
-  quest's links makes it possible. These are tried against a slow model on random packs.
-- Listing and tracing the impossible quests, the loops whose way in is blocked, and turning all of
-  the findings into the report's text.
+- Reading the file, refusing a mistake at its line, and working out which stage an item is meant for.
+- The missing links: that each is real, that none is left out, that a quest names just those behind
+  it, and that supplying them makes it possible. That every impossible quest has one is also checked
+  on every run, which would crash without it.
+- The loops whose way in is blocked, that a loop exits with 1, and that a sound pack exits with 0.
+- The report's text: the counts, the rounds, the order of the quests, every line of a trail, and that
+  each step of a shortcut names all that it needs.
+- That a shortcut names every earlier stage that its steps skip, and which one it's the quickest for.
 - Size. A pack of 200,000 recipes, 20 stages and 4,000 quests takes about a second.
