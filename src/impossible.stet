@@ -105,7 +105,8 @@ pub fn find(pack: Pack, play: Play) -> List<Impossible> {
   quests = unfinished_quests(pack, play)
   for at, quest in quests {
     invariant found.map(each => each.quest) == quests[..at]
-    invariant lists_providers(pack, tracer.providers)
+
+    // The trails so far are whole, and a later one can point to any lack that they've traced.
     invariant every index, each in found { is_whole(pack, found[..index], each.quest, each.trail) }
     invariant every lack: Lack {
       if tracer.traced_for.get(lack) is some(first) {
@@ -114,7 +115,6 @@ pub fn find(pack: Pack, play: Play) -> List<Impossible> {
     }
 
     trail = tracer.trace(pack, play, quest)
-    prove is_whole(pack, found, quest, trail)
     found.push(Impossible { quest, trail })
   }
 
@@ -204,12 +204,7 @@ fn queue_lacks(pack: Pack, play: Play, clues: [Clue], edit queue: Deque<Lack>) {
       == ((old queue).items().has(lack) or any clue in clues { raises(pack, clue, lack) })
   }
 
-  for done, clue in clues {
-    invariant every lack: Lack {
-      queue.items().has(lack)
-        == ((old queue).items().has(lack) or any each in clues[..done] { raises(pack, each, lack) })
-    }
-
+  for clue in clues {
     spec before = queue.items()
     lacks = lacks_raised(pack, play, clue)
     for at, lack in lacks {

@@ -89,10 +89,6 @@ pub fn Pack.quests(self) -> List<Quest> {
 
   var quests = List<Quest>()
   for id: ActionId, action in @actions {
-    invariant every quest: Quest {
-      quests.count_of(quest) == Int(Int(quest.action) < id and is_quest(self, quest))
-    }
-
     if action.kind is :quest(stage, finished) { quests.push(Quest { action: id, stage, finished }) }
   }
 

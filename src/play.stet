@@ -138,6 +138,7 @@ pub fn play_through(pack: Pack, skipped: StageId? = none) -> Play {
       (entry(picks, need) is not none) == is_met(pack, skipped, need, round)
     }
 
+    // A round's actions only use what was picked in the rounds before it.
     invariant are_in_order(pack, sources, picks)
     invariant every need: NeedId {
       if entry(picks, need) is some(used) {

@@ -131,9 +131,6 @@ fn early_families(pack: Pack, play: Play, skipped: StageId) -> List<List<ThingId
     for at, thing in things {
       invariant every earlier in rounds[..round] { are_grouped(pack, skipped, earlier, families) }
       invariant are_grouped(pack, skipped, things[..at], families)
-      invariant every _, family in families {
-        every item in family { is_later(pack, item, skipped) }
-      }
 
       step = step_to(pack, play, thing)
       origins[thing] = step.uses.filter_map(used => origins[used]).first()
