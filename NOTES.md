@@ -40,7 +40,7 @@
 - A quest names every missing link behind any way to what it lacks, so mending some may be enough.
   Each lack is traced under the first quest that leads to it, and later quests point there.
 - Being handed a skipped stage's item, as a by-product or a reward, doesn't count as using it.
-- A route that skips several stages is shown once for them all. It takes the fewest rounds of any
-  that skips the earliest of them that the item hasn't been shown for yet. So a quicker way past just
-  a later one, like any second way to the same item, shows up once the first is mended.
+- A route that skips several stages is shown once for them all. Take the earliest of those that the
+  item hasn't been shown for yet: no way past that stage takes fewer rounds. A quicker way past just
+  a later one, like any second way to the same item, may only show up once the first is mended.
 - To take the fewest rounds, a route may fetch something that a slower step also gives on the side.

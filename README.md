@@ -98,12 +98,12 @@ The proofs start after the file is read, and stop before the findings are put in
 about runs that finish, and don't rule out a crash. The rest is only tested, mostly by reading the
 printed report back and comparing it with a slow model, on small random packs:
 
-- Reading the file, refusing a mistake at its line, and working out which stage an item is meant for.
+- Reading the file, refusing a mistake at its line, and working out an item's stage.
 - The missing links: that each is real, that none is left out, that a quest names just those behind
   it, and that supplying them makes it possible. That every impossible quest has one is also checked
   on every run, which would crash without it.
 - The loops whose way in is blocked, that a loop exits with 1, and that a sound pack exits with 0.
-- The report's text: the counts, the rounds, the order of the quests, every line of a trail, and that
-  each step of a shortcut names all that it needs.
-- That a shortcut names every earlier stage that its steps skip, and which one it's the quickest for.
+- The report's text: the counts, the rounds, the order of the quests, every line of a trail, and
+  that each step of a shortcut names all that it needs.
+- That a shortcut names every earlier stage that its steps skip, and which it's the quickest past.
 - Size. A pack of 200,000 recipes, 20 stages and 4,000 quests takes about a second.
