@@ -59,6 +59,18 @@ test "quantities, case and repeats are ignored" {
   expect sketch("group: G\n members: a\nrecipe: r\n makes: b\n from: 8 Any g") == ["a -> b"]
 }
 
+test "a quantity with a comma or a point in it doesn't become an item" {
+  expect mistake_in("recipe: r\n makes: a\n from: 1,200 log")
+    == "3: the quantity 1 has no item after it. A comma ends a name, so write 1200 and not 1,200"
+  expect mistake_in("recipe: r\n makes: 0.5 steel")
+    == `2: a quantity has to be a whole number. If "0.5 steel" is a name, write "1 0.5 steel"`
+}
+
+test "a name can start with a number, if it has a quantity before it" {
+  expect sketch("recipe: r\n makes: 1 7.62 ammo, 1 264\n from: tier1,2 log, 35:14, - x")
+    == ["tier1, log, 35:14, - x -> 7.62 ammo, 264"]
+}
+
 test "an item, an unlock and a quest with one name are three things" {
   expect read("stage: s\nquest: x\n stage: s\n needs: x\n unlocks: x").things.size == 3
 }
