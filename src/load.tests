@@ -225,3 +225,31 @@ test "a mistake is refused at its own line, wherever in a pack it is" (seed: u64
     expect mistake_in(file).starts_with("{at + bad.lines().size}: ")
   }
 }
+
+// A number as someone might write it: in groups, as a fraction or a range, or with a sign.
+fn any_number(edit rng: random.Rng) -> Text {
+  var number = "{one_of(edit rng, ["", "", "", "-", "+", "."])}{rng.below(20)}"
+  for _ in 0..rng.below(3) {
+    number.add("{one_of(edit rng, [",", ", ", ".", "/", "-", "'", "_"])}{rng.below(1000)}")
+  }
+
+  number + one_of(edit rng, ["", "", "", "%", ",", "."])
+}
+
+test "however a quantity is written, it changes nothing or is refused at its line" (seed: u64) {
+  var rng = random.new(seed)
+  file = World.from_seed(seed).file
+  var lines: List<Text> = file.lines().map(line => "{line}")
+  counted = List
+    .filled_by(lines.size, index => index)
+    .filter(index => lines[index].contains(": item") or lines[index].contains(": any "))
+
+  at = counted[rng.below(counted.size)]
+  lines[at] = lines[at].replace(": ", ": {any_number(edit rng)} ")
+  pack = read(lines.join("\n")) catch mistake {
+    expect mistake.line == at + 1
+    return
+  }
+
+  expect report.write(pack, true) == report.write(read(file), true)
+}
