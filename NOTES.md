@@ -30,8 +30,8 @@
 - Items, unlocks, quests, groups and stages each have their own names. Two recipes may share a name.
 - A stage, group or quest that's undeclared or declared twice is a mistake in the file, and so is a
   group inside a group. An item or an unlock that nothing provides is a missing link instead.
-- A quantity of 0, a name with a comma, a control character and a recipe that gives nothing are
-  refused. Only one mistake is reported at a time.
+- A quantity of 0 or with no item after it, a name with a comma, a control character and a recipe
+  that gives nothing are refused. Only one mistake is reported at a time.
 - An unobtainable item that blocks no quest and is in no loop is listed, but the exit code stays 0.
 - If the report can't be written, the exit code is 2, or 141 for a closed pipe, as with `| head`.
 - A loop is a missing link only if it would stay stuck with everything outside it supplied. One that

@@ -59,7 +59,10 @@ quest: First Alloy
 - In `from`, `tools` and `needs`, `any fuel` means any one member of the group `fuel`.
 - Names are separated by commas, and a field can be repeated. Case doesn't matter. A name can have
   spaces and colons in it, as in `minecraft:iron_ingot`.
-- A number before an item is a quantity, and is ignored. `4x` isn't a number, so it stays in the name.
+- A whole number before an item is a quantity, and is ignored. Other numbers, such as `1,200`, `0.5`
+  and `50%`, are refused. `4x` isn't a number, so it stays in the name.
+- If a name starts with a number, always put a quantity before it, as in `1 9 volt battery`.
+  Without one, `9 volt battery` and `12 volt battery` are the same item.
 - A comment is a line that starts with `#`, or the rest of a line from a `#` that stands alone.
 
 ## What counts as a shortcut

@@ -227,10 +227,27 @@ fn group_name(name: Str) -> Str? {
   if word.equals_no_case_ascii("any") { rest } else { none }
 }
 
-// Only a plain number is a quantity, since "4x copper wire" is an item of its own in some mods.
+const number_characters = ascii_set("0123456789.+-/%'_")
+
+// "4x" isn't one, since "4x copper wire" is an item of its own in some mods.
+fn is_number(word: Str) -> Bool {
+  word.bytes.any(byte => byte.is_digit()) and word.bytes.all(byte => number_characters.has(byte))
+}
+
 fn without_quantity(written: Str, line: Int) -> Str {
-  (word, some(name)) = written.cut(' ') else return written
-  if not word.bytes.all(byte => byte.is_digit()) { return written }
+  (word, rest) = written.cut(' ')
+  if not is_number(word) { return written }
+
+  // "0.5 water" is some water, but "7.62 ammo" isn't "5.56 ammo", and nothing tells the two apart.
+  if not word.bytes.all(byte => byte.is_digit()) {
+    advice = "If \"{written}\" is a name, write \"1 {written}\""
+    fail Mistake { line, message: "a quantity has to be a whole number. {advice}" }
+  }
+
+  name = rest else {
+    advice = "A comma ends a name, so write 1200 and not 1,200"
+    fail Mistake { line, message: "the quantity {word} has no item after it. {advice}" }
+  }
 
   // Ignoring this one would count something that isn't there.
   if word.bytes.all(byte => byte == '0') { fail Mistake { line, message: "a quantity can't be 0" } }
