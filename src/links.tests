@@ -302,6 +302,40 @@ test "a machine's loop isn't hidden by a missing link that's tangled up with it"
     == [["furnace", "steel"]]
 }
 
+test "the furnace is blamed, and not a grinder that only recycles its steel" {
+  file = """
+    gather: iron
+    recipe: build a grinder
+      makes: grinder
+      from: steel
+    recipe: cut
+      makes: gear
+      from: steel
+    recipe: recycle
+      makes: steel
+      from: gear
+      tools: grinder
+    recipe: build a furnace
+      makes: furnace
+      from: steel
+    recipe: blast
+      makes: steel
+      from: iron
+      tools: furnace
+
+    """
+  expect Printed.of(file).lines("MISSING LINKS") == [
+    "[1] furnace needs its own product",
+    `furnace: the recipe "build a furnace" (line 12) needs steel`,
+    `steel: the recipe "blast" (line 15) needs furnace as a tool`,
+    "Also in the loop: grinder and gear.",
+    "It stands behind 0 impossible quests.",
+  ]
+
+  stranded = Printed.of("{file}recipe: buy\n makes: steel\n from: coin").blocks(stranded_heading)
+  expect stranded.map(block => hop_names(block)) == [["furnace", "steel"]]
+}
+
 test "the random packs often have several loops of each kind" {
   expect percent_of_worlds(world => {
     Printed.of(world.file).blocks("MISSING LINKS").count(block => hop_lines(block).size > 0) >= 2
