@@ -302,6 +302,52 @@ test "a machine's loop isn't hidden by a missing link that's tangled up with it"
     == [["furnace", "steel"]]
 }
 
+// The cards that would give a loop's members, each with just the needs that keep it in the loop.
+// Another way into a link is no help, but any member of a group ties it into a stranded loop.
+fn cards_within(world: World, members: [Text], is_link: Bool) -> List<Card> {
+  world.cards.filter_map(card => {
+    gives = card.gives.filter(name => members.has(name))
+    needs = world.unmet_needs(card).filter(need => {
+      need.is_met_by(members) and (not is_link or need.options.all(name => members.has(name)))
+    })
+
+    if gives.is_empty() or needs.is_empty() { none } else { Card { ..card, needs, gives } }
+  })
+}
+
+// For each tool of a printed loop, how many members a player would have after being handed it.
+fn openings(world: World, block: Block, is_link: Bool) -> Map<Text, Int> {
+  members = loop_members(block)
+  cards = cards_within(world, members, is_link)
+  tools = members.filter(name => {
+    cards.any(card => card.needs.any(need => need.is_tool and need.options.has(name)))
+  })
+
+  Map.of(tools, tool => {
+    (tool, World { cards: cards + [Card { name: "gift", gives: [tool] }] }.rounds().size)
+  })
+}
+
+test "no other tool would open more of a loop than the one that it's named for" (seed: u64) {
+  world = World.from_seed(seed)
+  printed = Printed.of(world.file)
+  for heading in ["MISSING LINKS", stranded_heading] {
+    for block in printed.blocks(heading) {
+      opened = openings(world, block, is_link: heading != stranded_heading)
+      if opened.values().max() is some(most) { expect opened[hop_names(block)[0]] == most }
+    }
+  }
+}
+
+test "the random packs often have a loop whose tools aren't equally to blame" {
+  heading = each("MISSING LINKS", stranded_heading)
+  expect percent_of_worlds(world => {
+    Printed.of(world.file).blocks(heading).any(block => {
+      Set.of(openings(world, block, is_link: heading != stranded_heading).values()).size > 1
+    })
+  }) >= 5
+}
+
 test "the furnace is blamed, and not a grinder that only recycles its steel" {
   file = """
     gather: iron
