@@ -37,6 +37,7 @@
 - A loop is a missing link only if it would stay stuck with everything outside it supplied. One that
   would open is listed apart if it has a tool in it, and otherwise isn't listed. Loops that share a
   member are one loop, except that a missing link's members are never counted in another.
+- A loop with tools in it is named for the one that would open the most of it, if a player had it.
 - A quest names every missing link behind any way to what it lacks, so mending some may be enough.
   Each lack is traced under the first quest that leads to it, and later quests point there.
 - Being handed a skipped stage's item, as a by-product or a reward, doesn't count as using it.

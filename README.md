@@ -105,7 +105,8 @@ printed report back and comparing it with a slow model, on small random packs:
 - The missing links: that each is real, that none is left out, that a quest names just those behind
   it, and that supplying them makes it possible. That every impossible quest has one is also checked
   on every run, which would crash without it.
-- The loops whose way in is blocked, that a loop exits with 1, and that a sound pack exits with 0.
+- Which machine a loop is named for, the loops whose way in is blocked, that a loop exits with 1,
+  and that a sound pack exits with 0.
 - The report's text: the counts, the rounds, the order of the quests, every line of a trail, and
   that each step of a shortcut names all that it needs.
 - That a shortcut names every earlier stage that its steps skip, and which it's the quickest past.

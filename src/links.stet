@@ -4,6 +4,7 @@
 // action to each of its unmet needs, and a need to each of its options. A strongly connected part
 // that points to nothing else can't blame anything else, so it's a missing link.
 import graph { Components, Graph }
+import random
 import ./pack { ActionId, Input, NeedId, Pack, Quest, ThingId }
 import ./play { Play }
 
@@ -134,13 +135,14 @@ fn leads_out(blocked: Graph, parts: Components, node: Int) -> Bool {
   blocked.successors(node).any(cause => parts.labels[cause] != parts.labels[node])
 }
 
+// How many of a node's causes have to be freed before it is.
+fn causes_to_free(pack: Pack, blocked: Graph, node: Int) -> Int {
+  if node_at(pack, node) is :action(_) { blocked.successors(node).size } else { 1 }
+}
+
 // Frees the nodes that would be fine if all that's outside their own part were.
 fn supply_from_outside(pack: Pack, blocked: Graph, parts: Components, edit is_stuck: List<Bool>) {
-  // How many more of each node's causes have to be freed: all for an action, and otherwise one.
-  var wanted = List.filled_by(blocked.node_count, node => {
-    if node_at(pack, node) is :action(_) { blocked.successors(node).size } else { 1 }
-  })
-
+  var wanted = List.filled_by(blocked.node_count, node => causes_to_free(pack, blocked, node))
   var relieved = List<Int>()  // A node is pushed each time that one of its causes is freed.
   for node in 0..blocked.node_count {
     for cause in blocked.successors(node) {
@@ -176,21 +178,32 @@ fn loop_of(pack: Pack, blocked: Graph, nodes: [Node]) -> Loop {
     action.inputs.filter(input => inside.has(:need(input.need))).map(input => (action, input))
   })
 
-  (last_action, last_input) = wants.first_where(((_, input)) => input.is_tool) else wants[0]
+  tool_needs = Set.of(wants.filter(((_, input)) => input.is_tool).map(((_, input)) => input.need))
+  tools = tool_needs.keys().flat_map(need => need.options.filter(tool => inside.has(:thing(tool))))
+  machine = most_to_blame(pack, blocked, nodes, tools)
+  (last_action, last_input) = if machine is some(tool) {
+    wants.first_where(((_, input)) => input.is_tool and input.need.options.has(tool))
+      else panic("an action uses each tool")
+  } else {
+    wants[0]
+  }
 
+  start = machine
+    else last_input.need.options.first_where(option => inside.has(:thing(option)))
+    else panic("a need in a loop has an option in it")
   goal = Node.action(last_action).number(pack)
-  path = blocked.shortest_path(Node.need(last_input.need).number(pack), node => node == goal)
+  path = blocked.shortest_path(Node.thing(start).number(pack), node => node == goal)
     else panic("a loop is strongly connected")
   around = path.map(node => node_at(pack, node))
 
   var hops = List<Hop>()
   for at in 0..around.size by 3 {
-    (:thing(thing), :action(action)) = (around[at + 1], around[at + 2])
-      else panic("a need points to a thing, and a thing to an action")
+    (:thing(thing), :action(action)) =
+      (around[at], around[at + 1]) else panic("a need points to a thing, and a thing to an action")
     input = if action == last_action {
       last_input
     } else {
-      action.inputs.first_where(input => around[at + 3] == :need(input.need))
+      action.inputs.first_where(input => around[at + 2] == :need(input.need))
         else panic("an action points to its own needs")
     }
 
@@ -199,6 +212,52 @@ fn loop_of(pack: Pack, blocked: Graph, nodes: [Node]) -> Loop {
 
   members = nodes.filter_map(node => if node is :thing(thing) { thing } else { none })
   Loop { members, hops }
+}
+
+// The tool that would open the most of a loop, which is the first unless another would open more.
+// Recycling can draw a machine into a loop that it can do nothing about.
+fn most_to_blame(pack: Pack, blocked: Graph, nodes: [Node], take tools: List<ThingId>) -> ThingId? {
+  if tools.size < 2 { return tools.first() }
+
+  // In the file's order, a chain of tools that's listed backwards would be walked once for each.
+  var rng = random.new(0)
+  rng.shuffle(edit tools[1..])
+
+  var effects = Map<Int, List<Int>>()
+  for node in nodes.map(node => node.number(pack)) {
+    for cause in blocked.successors(node) { effects.get_or_insert(cause, []).push(node) }
+  }
+
+  var best: ThingId? = none, most = 0, ever_freed = Set<Int>()
+  for tool in tools {
+    // A tool that another one leads to can't open more than that one did.
+    start = Node.thing(tool).number(pack)
+    if ever_freed.has(start) { continue }
+
+    freed = freed_by(pack, blocked, effects, start)
+    ever_freed.add_all(freed)
+    count = freed.count(node => node_at(pack, node) is :thing(_))
+    if count > most {
+      best = tool
+      most = count
+    }
+  }
+
+  best
+}
+
+// The nodes of a loop that would be fine if `start` were. `effects` has the loop's edges, reversed.
+fn freed_by(pack: Pack, blocked: Graph, effects: Map<Int, List<Int>>, start: Int) -> Set<Int> {
+  var freed = Set<Int>(), freed_causes = Map<Int, Int>(), pending: List<Int> = [start]
+  while pending.pop() is some(node) {
+    if not freed.add(node) { continue }
+    for effect in effects[node] {
+      freed_causes.increment(effect)
+      if freed_causes[effect] == causes_to_free(pack, blocked, effect) { pending.push(effect) }
+    }
+  }
+
+  freed
 }
 
 // Follows 64 quests at a time, with a bit for each, since thousands can be blocked at once.

@@ -69,6 +69,13 @@ check(
     "[1] link200000 needs its own product",
 )
 check(
+    "a long loop of machines, which only the last in the file would open",
+    [line.replace("from", "tools") for line in chain(200_000)]
+    + ["recipe: back\n makes: link0\n from: link0, link200000"],
+    1,
+    "[1] link0 needs its own product",
+)
+check(
     "many loops, each behind the next",
     [f"recipe: r\n makes: seed{n + 1}\n from: seed{n + 1}, seed{n}" for n in range(50_000)],
     1,
