@@ -269,3 +269,12 @@ test "a pack has faults just if the report counts some" (seed: u64) {
 test "some of the random packs have no faults" {
   expect percent_of_worlds(world => not Printed.of(world.file).has_faults) >= 1
 }
+
+test "a line of quests that each lack something has a report in proportion to it" {
+  var file = "stage: s\nquest: q0\n stage: s\n"
+  for n in 1..=1000 {
+    file.add("quest: q{n}\n stage: s\n needs: item{n}\n after: q{n - 1}\n")
+  }
+
+  expect write(load.read(file), false).text.size < 30 * file.size
+}
