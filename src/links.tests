@@ -1,3 +1,4 @@
+import random
 import ./load
 import ./model { Card, World, percent_of_worlds }
 import ./play { play_through }
@@ -388,4 +389,48 @@ test "the random packs often have several loops of each kind" {
   }) >= 5
 
   expect percent_of_worlds(world => Printed.of(world.file).blocks(stranded_heading).size >= 2) >= 5
+}
+
+// A pack with no way to get any item, and the items that are behind each of its quests. A quest
+// comes by them itself, through a group, through a recipe or through an earlier quest.
+fn quests_that_share_links(seed: u64) -> (Text, List<Set<Text>>) {
+  var rng = random.new(seed), file = "stage: s\n", behind = List<Set<Text>>()
+  for n in 0..1 + rng.below(100) {
+    items = List.filled_by(1 + rng.below(12), _ => "item{rng.below(200)}")
+    list = items.join(", ")
+    file.add("group: g{n}\n members: {list}\nrecipe: r\n makes: part{n}\n from: {list}\n")
+    needs = [list, "any g{n}", "part{n}"][rng.below(3)]
+    file.add("quest: q{n}\n stage: s\n needs: {needs}\n")
+
+    var lacked = Set.of(items)
+    for _ in 0..min(n, rng.below(3)) {
+      earlier = rng.below(n)
+      file.add(" after: q{earlier}\n")
+      lacked.add_all(behind[earlier])
+    }
+
+    behind.push(lacked)
+  }
+
+  (file, behind)
+}
+
+test "however many links are behind a quest, it names 50 and counts the rest" (seed: u64) {
+  (file, behind) = quests_that_share_links(seed)
+  printed = Printed.of(file)
+  links = printed.blocks("MISSING LINKS")
+  names = links.map(block => link_name_of(block))
+  for at, block in links {
+    count = behind.count(lacked => lacked.has(names[at]))
+    expect block.lines == ["It stands behind {count.with_noun("impossible quest")}."]
+  }
+
+  expect printed.blocks("IMPOSSIBLE QUESTS").size == behind.size
+  for at, block in printed.blocks("IMPOSSIBLE QUESTS") {
+    places = List.filled_by(names.size, n => n).filter(n => behind[at].has(names[n]))
+    expect places.size == behind[at].size
+    labels = places.first_items(50).map(n => "[{n + 1}] {names[n]}")
+    rest = if places.size > 50 { " and {places.size - 50} more" } else { "" }
+    expect block.lines.last() == "Missing links: {labels.join(", ")}{rest}"
+  }
 }

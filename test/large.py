@@ -15,6 +15,7 @@ def check(name, lines, exit_code, *expected):
     )
     print(f"{name}: {time.monotonic() - start:.1f} s, {len(run.stdout):,} characters")
     assert (run.returncode, run.stderr) == (exit_code, ""), (name, run.returncode, run.stderr)
+    assert len(run.stdout) < 30 * os.path.getsize("large.pack"), (name, len(run.stdout))
     for text in expected:
         assert text in run.stdout, (name, text, run.stdout[:500])
 
@@ -57,6 +58,13 @@ check(
     1,
     "4,000 impossible quests, 1 loop and",
     "[1] machine0 needs its own product",
+)
+check(
+    "many quests, each behind many links",
+    ["stage: s", f"group: ore\n members: {', '.join(f'absent mod{n}:ore' for n in range(10_000))}"]
+    + [f"quest: Find some ore {n}\n stage: s\n needs: any ore" for n in range(4000)],
+    1,
+    "[50] absent mod49:ore and 9,950 more\n",
 )
 
 goal = ["stage: a\n items: other", "stage: b", "quest: end\n stage: b\n needs: link200000"]
