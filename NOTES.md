@@ -38,8 +38,9 @@
   would open is listed apart if it has a tool in it, and otherwise isn't listed. Loops that share a
   member are one loop, except that a missing link's members are never counted in another.
 - A loop with tools in it is named for the one that would open the most of it, if a player had it.
-- A quest names every missing link behind any way to what it lacks, so mending some may be enough.
-  Each lack is traced under the first quest that leads to it, and later quests point there.
+- A quest has every missing link behind any way to what it lacks, so mending some may be enough. It
+  names the 50 that are behind the most quests, and counts the rest, which its trail leads to.
+- Each lack is traced under the first quest that leads to it, and later quests point there.
 - Being handed a skipped stage's item, as a by-product or a reward, doesn't count as using it.
 - A route that skips several stages is shown once for them all. Take the earliest of those that the
   item hasn't been shown for yet: no way past that stage takes fewer rounds. A quicker way past just

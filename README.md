@@ -102,9 +102,9 @@ about runs that finish, and don't rule out a crash. The rest is only tested, mos
 printed report back and comparing it with a slow model, on small random packs:
 
 - Reading the file, refusing a mistake at its line, and working out an item's stage.
-- The missing links: that each is real, that none is left out, that a quest names just those behind
-  it, and that supplying them makes it possible. That every impossible quest has one is also checked
-  on every run, which would crash without it.
+- The missing links: that each is real, that none is left out, that a quest names or counts just
+  those behind it, and that supplying them, with every member of a loop, makes it possible. That
+  every impossible quest has one is also checked on every run, which would crash without it.
 - Which machine a loop is named for, the loops whose way in is blocked, that a loop exits with 1,
   and that a sound pack exits with 0.
 - The report's text: the counts, the rounds, the order of the quests, every line of a trail, and

@@ -3,13 +3,15 @@
 // It works on a graph of what's blocked. A thing points to each action that would give it, an
 // action to each of its unmet needs, and a need to each of its options. A strongly connected part
 // that points to nothing else can't blame anything else, so it's a missing link.
+import bitset { BitSet }
 import graph { Components, Graph }
 import random
 import ./pack { ActionId, Input, NeedId, Pack, Quest, ThingId }
 import ./play { Play }
 
-// `quests` are the ones that it stands behind.
-pub data Link { fault: Fault, quests: List<Quest> = [] }
+// `quests` has the place of each quest that it stands behind, in the list that `find` was given.
+// Each takes just a bit, since thousands of links can be behind thousands of quests.
+pub data Link { fault: Fault, quests: BitSet = BitSet.new() }
 
 pub type Fault = no_provider(ThingId) | empty_group(NeedId) | circular(Loop)
 
@@ -20,7 +22,7 @@ pub data Loop { members: List<ThingId>, hops: List<Hop> }
 pub data Hop { thing: ThingId, action: ActionId, input: Input }
 
 // The links behind the most quests come first.
-pub fn find(pack: Pack, play: Play) -> List<Link> {
+pub fn find(pack: Pack, play: Play, quests: [Quest]) -> List<Link> {
   blocked = blocked_graph(pack, play)
   var is_stuck = List.filled_by(blocked.node_count, node => is_blocked(pack, play, node))
   var remaining = copy blocked, links = List<Link>()
@@ -44,8 +46,8 @@ pub fn find(pack: Pack, play: Play) -> List<Link> {
     })
   }
 
-  add_quests(pack, play, blocked, edit links)
-  links.sorted_by(link => (-link.quests.size, link.fault.line(pack)))
+  add_quests(pack, blocked, quests, edit links)
+  links.sorted_by(link => (-link.quests.count(), link.fault.line(pack)))
 }
 
 pub fn Fault.line(self, pack: Pack) -> Int {
@@ -261,24 +263,21 @@ fn freed_by(pack: Pack, blocked: Graph, effects: Map<Int, List<Int>>, start: Int
 }
 
 // Follows 64 quests at a time, with a bit for each, since thousands can be blocked at once.
-fn add_quests(pack: Pack, play: Play, blocked: Graph, edit links: List<Link>) {
+fn add_quests(pack: Pack, blocked: Graph, quests: [Quest], edit links: List<Link>) {
   effects = blocked.reversed()
   parts = effects.strongly_connected_components()
-  impossible = pack.quests().filter(quest => not play.has(quest.finished))
-  for batch in impossible.chunks(64) {
+  var words = links.map(_ => List<u64>())
+  for batch in quests.chunks(64) {
     var own_bits = List.filled(blocked.node_count, u64(0))
     for bit, quest in batch {
       own_bits[Node.thing(quest.finished).number(pack)] = u64(1) << bit
     }
 
     quest_bits = effects.gather_bits(parts, own_bits)
-    for edit link in links {
-      bits = quest_bits[link.fault.node().number(pack)]
-      for bit, quest in batch {
-        if ((bits >> bit) & 1) == 1 { link.quests.push(quest) }
-      }
-    }
+    for at, link in links { words[at].push(quest_bits[link.fault.node().number(pack)]) }
   }
+
+  for at, edit link in links { link.quests = BitSet.of_words(words[at]) }
 }
 
 // Whatever leads to one member of a loop leads to them all.

@@ -15,7 +15,7 @@ fn names_in(pack: Pack, link: Link) -> List<Text> {
 
 fn links_in(file: Str) -> List<Text> {
   pack = load.read(file)
-  find(pack, play_through(pack)).map(link => names_in(pack, link).join("+"))
+  find(pack, play_through(pack), pack.quests()).map(link => names_in(pack, link).join("+"))
 }
 
 const ingots_and_blocks = """
@@ -51,18 +51,17 @@ test "a loop is blamed when it would still be stuck" {
 test "each of more than 64 quests gets its own link" {
   file = "stage: s\n" + List.filled_by(150, n => "quest: q{n}\n stage: s\n needs: i{n}\n").join("")
   pack = load.read(file)
-  links = find(pack, play_through(pack))
+  links = find(pack, play_through(pack), pack.quests())
   expect links.size == 150
   for n, link in links {
-    expect names_in(pack, link) == ["i{n}"]
-      and link.quests.map(quest => pack.actions[quest.action].name) == ["q{n}"]
+    expect names_in(pack, link) == ["i{n}"] and link.quests.list() == [n]
   }
 }
 
 test "every missing link is real" (seed: u64) {
   world = World.from_seed(seed)
   pack = load.read(world.file)
-  for link in find(pack, play_through(pack)) {
+  for link in find(pack, play_through(pack), pack.quests()) {
     // Whatever else a player is given, every way to one of these names needs another of them.
     names = names_in(pack, link)
     for card in world.cards.filter(card => card.gives.any(name => names.has(name))) {
@@ -87,10 +86,10 @@ test "every missing link is real" (seed: u64) {
 test "a quest has links just if it's impossible, and supplying them is enough" (seed: u64) {
   world = World.from_seed(seed)
   pack = load.read(world.file)
-  links = find(pack, play_through(pack))
-  for quest in pack.quests() {
+  links = find(pack, play_through(pack), pack.quests())
+  for place, quest in pack.quests() {
     name = pack.actions[quest.action].name
-    behind = links.filter(link => link.quests.has(quest))
+    behind = links.filter(link => link.quests.has(place))
     expect behind.is_empty() == world.rounds().has(name)
 
     var mended = copy world

@@ -15,9 +15,9 @@ pub fn write(pack: Pack, shows_rounds: Bool) -> Report {
   claim if has_early_item(pack) { result.has_faults }
 
   play = play_through(pack)
-  missing = links.find(pack, play)
-  stranded = links.stranded_machines(pack, play, missing)
   quests = impossible.find(pack, play)
+  missing = links.find(pack, play, quests.map(each => each.quest))
+  stranded = links.stranded_machines(pack, play, missing)
   leaks = shortcuts.find(pack)
   loop_count = missing.count(link => link.fault is :circular(_)) + stranded.size
 
@@ -82,7 +82,7 @@ fn link_blocks(pack: Pack, missing: [Link]) -> List<Text> {
   List.filled_by(missing.size, index => {
     link = missing[index]
     var details = if link.fault is :circular(cycle) { loop_lines(pack, cycle) } else { [] }
-    details.push("It stands behind {link.quests.size.with_noun("impossible quest")}.")
+    details.push("It stands behind {link.quests.count().with_noun("impossible quest")}.")
     "[{index + 1}] {headline(pack, link.fault)}\n{lines(details, "  ")}"
   })
 }
@@ -126,18 +126,30 @@ fn loop_lines(pack: Pack, cycle: Loop) -> List<Text> {
 }
 
 fn quest_blocks(pack: Pack, play: Play, quests: [Impossible], missing: [Link]) -> List<Text> {
-  var links_behind = Map<Quest, List<Text>>()
-  for index, link in missing {
-    label = "[{index + 1}] {link_name(pack, link.fault)}"
-    for quest in link.quests { links_behind.get_or_insert(quest, []).push(label) }
-  }
-
-  quests.map((Impossible { quest, trail }) => {
+  labels = List.filled_by(missing.size, at => "[{at + 1}] {link_name(pack, missing[at].fault)}")
+  List.filled_by(quests.size, place => {
+    Impossible { quest, trail } = quests[place]
     title = "\"{quest.action.name}\" ({quest.stage.name}, line {quest.action.line})"
     var details = trail.map(clue => clue_line(pack, play, clue))
-    details.push("Missing links: {links_behind[quest].join(", ")}")
+    details.push(links_line(missing, labels, place))
     "{title} lacks {lacking(pack, play, quest.action)}\n{lines(details, "  ")}"
   })
+}
+
+// One early fault can put every link behind every quest. The trails lead to those that aren't
+// named.
+const max_links_named = 50
+
+fn links_line(missing: [Link], labels: [Text], place: Int) -> Text {
+  var named = List<Text>(), others = 0
+  for at, link in missing {
+    if not link.quests.has(place) { continue }
+    if named.size < max_links_named { named.push(labels[at]) } else { others += 1 }
+  }
+
+  if named.is_empty() { panic("every impossible quest has a missing link behind it") }
+  rest = if others == 0 { "" } else { " and {others.with_commas()} more" }
+  "Missing links: {named.join(", ")}{rest}"
 }
 
 fn lacking(pack: Pack, play: Play, action: ActionId) -> Text {
