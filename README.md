@@ -93,9 +93,10 @@ These are proved for every pack, as it stands once it has been read. src/meaning
 - Each of those items skips at least one earlier stage, and for at least one of the stages named, no
   way past it takes fewer rounds. There may be a quicker way past another of them.
 - Every item that can be had by skipping an earlier stage is in a shortcut that names that stage.
-  A stage with no quests and no items doesn't count.
-- A pack with an impossible quest or an early item never exits with 0, and nor does one whose report
-  wasn't all printed. No report is made for a pack that was refused.
+  A stage with no quests and no items doesn't count, and no shortcut names one.
+- All of the input is handed on to be read. A pack with an impossible quest or an early item exits
+  with 1, unless its report couldn't all be printed, and then no pack exits with 0 or 1. No report
+  is made for a pack that was refused.
 
 The proofs start after the file is read, and stop before the findings are put into words. They're
 about runs that finish, and don't rule out a crash. The rest is only tested, mostly by reading the

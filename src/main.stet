@@ -17,17 +17,26 @@ const found_faults: u8 = 1
 const could_not_check: u8 = 2
 
 fn main() -> u8 {
-  // Nothing is reported on a pack that was refused.
+  // The pack is all of the input, and nothing is reported on one that was refused.
+  claim before load.read(given) {
+    any io.Reader.read_all(_) returned input { given == input }
+  }
+
   claim before report.write(checked, _) {
     any load.read(_) returned pack { checked == pack }
   }
 
-  // Apart from --help, it only exits with 0 once it has printed a report that has no faults.
-  claim if result == 0 {
-    cli.report called or any report.write(_, _) returned findings {
-      not findings.has_faults and io.printed() == findings.text.bytes
-    }
+  // 0 and 1 are only for a report that was all printed, and 1 means that it has faults. Asking for
+  // --help ends the program inside `cli.read`.
+  claim result == 2 or any report.write(_, _) returned findings {
+    result == Int(findings.has_faults)
+      and io.with_stdout returned _
+      and io.printed() == findings.text.bytes
   }
+
+  // A pack that was understood gets its verdict, unless the report couldn't be written.
+  claim after load.read(_) returned _ { io.with_stdout called }
+  claim if io.with_stdout returned _ { result != 2 }
 
   options = cli.read<Options>("packcheck") catch e { return cli.report(e) }
   file = io.reader_or_stdin(options.pack.path()).read_all() catch e {

@@ -32,7 +32,8 @@ spec fn is_shown_by(pack: Pack, steps: [Step], early: EarlyItem) -> Bool {
     and is_given_within(pack, steps, early.step_count, early.item)
     and (any stage in early.skips { is_quickest_past(pack, steps, early, stage) })
     and every stage in early.skips {
-      is_later(pack, early.item, stage)
+      has_content(pack, stage)
+        and is_later(pack, early.item, stage)
         and every at in 0..early.step_count { stays_out(pack, steps[at], stage) }
     }
 }
@@ -160,7 +161,7 @@ spec fn are_grouped(
 
 fn shortcut_to(pack: Pack, play: Play, goals: [ThingId], stages: [StageId]) -> Shortcut {
   proved require play.is_fair(pack) and play.is_in_order(pack) and play.is_quickest(pack)
-  proved require not goals.is_empty()
+  proved require not goals.is_empty() and every stage in stages { has_content(pack, stage) }
   proved require play.skipped is some(skipped)
     and stages.has(skipped)
     and every goal in goals { is_later(pack, goal, skipped) }
@@ -178,7 +179,7 @@ fn shortcut_to(pack: Pack, play: Play, goals: [ThingId], stages: [StageId]) -> S
 
     invariant every early in items { is_shown_by(pack, route.steps, early) }
     invariant every stage in avoided {
-      every step in route.steps { stays_out(pack, step, stage) }
+      has_content(pack, stage) and every step in route.steps { stays_out(pack, step, stage) }
     }
 
     start = route.steps.size
