@@ -171,6 +171,7 @@ fn shortcut_to(pack: Pack, play: Play, goals: [ThingId], stages: [StageId]) -> S
 
   var route = Route.new(), items = List<EarlyItem>(), avoided = copy stages
   for at, item in goals {
+    // The route so far can be followed, and it ends at the latest item.
     invariant route.is_sound(pack, play)
     invariant are_in_order(items) and (at == 0 or items.last()?.step_count == route.steps.size)
     invariant play.skipped is some(skipped)
