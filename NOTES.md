@@ -5,10 +5,21 @@
 - **When is an item "early"?** The spec speaks of shortcuts that skip whole stages. So an item is
   early if a player can get it while finishing none of an earlier stage's quests and using none of
   that stage's items. A route that only cuts a stage short isn't reported, unless the curator names
-  the stage's `gate`: the one quest that nobody should get past it without.
+  the stage's `gate`: the one quest that nobody should get past it without. So one cheap item can
+  hide a shortcut. If the example's "First Alloy" also needed `any fuel`, coal would be a Bronze Age
+  item, and the sieve wouldn't be reported. Should every quest of a stage count as a gate?
 - **Which stage is an item meant for?** The spec gives stages to quests alone. An item takes the
   earliest stage whose quests ask for it, unless a stage lists it. An item that no quest asks for
   and no stage lists is never called early.
+- **Should a tangle list every machine in it?** If recycling ties two machines' loops together, they
+  are one missing link, named for one machine. The other is only named as a member, and gets its
+  own link once the first is mended. Listing both would take fewer runs, and more links.
+- **Should a quantity be marked, as in `log x3`?** A leading number is always taken for one, so
+  `9 volt battery` meets a need for `12 volt battery`, and nothing warns of it.
+- **Should an item that nothing uses be listed?** A slip in `makes`, such as `stel` or
+  `steel #leak`, is an item of its own, so it can hide a shortcut, and nothing warns of it.
+- **Should an empty pack be refused?** It exits with 0, even if a program that fed it had failed.
+- **Should names be quoted?** In a step, the one item `flint and steel` reads as two.
 
 ## Rules that must always hold
 

@@ -111,4 +111,6 @@ printed report back and comparing it with a slow model, on small random packs:
 - The report's text: the counts, the rounds, the order of the quests, every line of a trail, and
   that each step of a shortcut names all that it needs.
 - That a shortcut names every earlier stage that its steps skip, and which it's the quickest past.
-- Size. A pack of 200,000 recipes, 20 stages and 4,000 quests takes about a second.
+- Size. A pack of 200,000 recipes, 20 stages and 4,000 quests takes about a second. Each shortcut
+  is printed from its first step, so thousands that each take thousands of steps need gigabytes, and
+  thousands of loops that are nested in one another take several seconds.
