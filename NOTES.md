@@ -2,24 +2,7 @@
 
 ## Open questions
 
-- **When is an item "early"?** The spec speaks of shortcuts that skip whole stages. So an item is
-  early if a player can get it while finishing none of an earlier stage's quests and using none of
-  that stage's items. A route that only cuts a stage short isn't reported, unless the curator names
-  the stage's `gate`: the one quest that nobody should get past it without. So one cheap item can
-  hide a shortcut. If the example's "First Alloy" also needed `any fuel`, coal would be a Bronze Age
-  item, and the sieve wouldn't be reported. Should every quest of a stage count as a gate?
-- **Which stage is an item meant for?** The spec gives stages to quests alone. An item takes the
-  earliest stage whose quests ask for it, unless a stage lists it. An item that no quest asks for
-  and no stage lists is never called early.
-- **Should a tangle list every machine in it?** If recycling ties two machines' loops together, they
-  are one missing link, named for one machine. The other is only named as a member, and gets its
-  own link once the first is mended. Listing both would take fewer runs, and more links.
-- **Should a quantity be marked, as in `log x3`?** A leading number is always taken for one, so
-  `9 volt battery` meets a need for `12 volt battery`, and nothing warns of it.
-- **Should an item that nothing uses be listed?** A slip in `makes`, such as `stel` or
-  `steel #leak`, is an item of its own, so it can hide a shortcut, and nothing warns of it.
-- **Should an empty pack be refused?** It exits with 0, even if a program that fed it had failed.
-- **Should names be quoted?** In a step, the one item `flint and steel` reads as two.
+None.
 
 ## Rules that must always hold
 
@@ -32,12 +15,28 @@
 4. No item that can be had by skipping an earlier stage goes unreported.
 5. Every impossible quest is shown with a missing link behind it, and every missing link is real.
 6. A pack that can't be understood is refused, with the line at fault. It is never half checked.
+7. Every later item that a player can get without using an earlier stage's key is reported, by a
+   route that a new player can follow without it.
+8. Making one of a stage's own items its key never hides an early item that was reported when the
+   stage had no key or gate.
 
 ## Other rules
 
 - A player starts with nothing, and nothing is ever used up. Gathering takes a round, as a recipe or
   a quest does. A group takes none.
 - A quest's stage doesn't lock it. Only its `needs`, `requires` and `after` do.
+- An item's stage is where it's listed, or else the earliest that asks for it. An item with no stage
+  is never early.
+- A stage's key, or each member of its key's group, counts as listed by that stage. If two stages
+  list an item, in either way, the later of the two lines is refused.
+- A route skips a stage with a key if it never uses the key, or any member, as an ingredient, a tool
+  or a quest's need. It may finish that stage's quests and use its other items.
+- A second key, or a key and a gate on one stage, is refused at the later of the two lines. A key
+  whose group is empty or undeclared is refused at the key's line.
+- A leading whole number is always a quantity, so `9 volt battery` meets a need for
+  `12 volt battery`.
+- An item that nothing uses isn't listed, so a slip in `makes`, such as `stel`, gets no warning.
+- An item's name isn't quoted in a step, even if it reads as two, as `flint and steel` does.
 - Items, unlocks, quests, groups and stages each have their own names. Two recipes may share a name.
 - A stage, group or quest that's undeclared or declared twice is a mistake in the file, and so is a
   group inside a group. An item or an unlock that nothing provides is a missing link instead.
@@ -49,10 +48,12 @@
   would open is listed apart if it has a tool in it, and otherwise isn't listed. Loops that share a
   member are one loop, except that a missing link's members are never counted in another.
 - A loop with tools in it is named for the one that would open the most of it, if a player had it.
+  So a tangle of machines is one link, and another of them gets its own once the first is mended.
 - A quest has every missing link behind any way to what it lacks, so mending some may be enough. It
   names the 50 that are behind the most quests, and counts the rest, which its trail leads to.
 - Each lack is traced under the first quest that leads to it, and later quests point there.
-- Being handed a skipped stage's item, as a by-product or a reward, doesn't count as using it.
+- Being handed a skipped stage's item or key, as a by-product or a reward, isn't using it.
+- One route is shown for an item and a stage that it skips.
 - A route that skips several stages is shown once for them all. Take the earliest of those that the
   item hasn't been shown for yet: no way past that stage takes fewer rounds. A quicker way past just
   a later one, like any second way to the same item, may only show up once the first is mended.
