@@ -5,7 +5,8 @@
 import unicode
 import ./outline { Entry, Heading, Mention, Mistake }
 import ./pack {
-  Action, ActionKind, Group, Input, Need, NeedId, Pack, Stage, StageId, Thing, ThingId, ThingKind,
+  Action, ActionKind, Group, Input, Key, Need, NeedId, Pack, Stage, StageId, Thing, ThingId,
+  ThingKind,
 }
 
 pub fn read(file: [u8]) -> Pack {
@@ -13,6 +14,7 @@ pub fn read(file: [u8]) -> Pack {
   var loader = Loader {}
   for entry in entries { loader.declare(entry) }
   for entry in entries { loader.define(entry) }
+  loader.place_keys()
   check_gates(loader.pack)
   place_quest_items(edit loader.pack)
 
@@ -22,7 +24,7 @@ pub fn read(file: [u8]) -> Pack {
 fn check_gates(pack: Pack) {
   quests = pack.quests()
   for id: StageId, stage in pack.stages {
-    gate = stage.gate else continue
+    some(:gate(gate)) = stage.checkpoint else continue
     if not quests.any(quest => quest.finished == gate and quest.stage == id) {
       fail Mistake {
         line: stage.line,
@@ -55,6 +57,7 @@ type Loader {
   groups: Map<Text, NeedId> = Map(),
   things: Map<(ThingKind, Text), ThingId> = Map(),
   single_needs: Map<ThingId, NeedId> = Map(),
+  listing_lines: Map<ThingId, Int> = Map(),  // The line that put each listed item in its stage.
 }
 
 fn Loader.declare(edit self, entry: Entry) {
@@ -97,7 +100,11 @@ fn Loader.define(edit self, entry: Entry) {
     :stage => {
       stage = @stage(entry.name, entry.line)
       for mention in entry.mentions {
-        if mention.field is :gate { @set_gate(mention, stage) } else { @place(mention, stage) }
+        if mention.field is :items {
+          @place(@item(mention.name, mention.line), stage, mention.line)
+        } else {
+          @set_checkpoint(mention, stage)
+        }
       }
     }
     :group => {
@@ -127,7 +134,7 @@ fn Loader.add_action(edit self, entry: Entry, kind: ActionKind, take gives: List
       :makes | :rewards => gives.push(@item(name, line))
       :unlocks => gives.push(@thing(:unlock, name, line))
       :stage => {}  // This is already in `kind`.
-      :items | :gate | :members => panic("the outline gives an action no such field")
+      :items | :gate | :key | :members => panic("the outline gives an action no such field")
     }
   }
 
@@ -152,24 +159,53 @@ fn Loader.stage_of(self, quest: Entry) -> StageId {
   @stage(stage.name, stage.line)
 }
 
-fn Loader.set_gate(edit self, mention: Mention, stage: StageId) {
-  if stage.gate is not none {
-    fail Mistake { line: mention.line, message: "a stage can only have one gate" }
+fn Loader.set_checkpoint(edit self, mention: Mention, stage: StageId) {
+  Mention { field, name, line } = mention
+  if stage.checkpoint is some(earlier) {
+    limit = match (earlier, field) {
+      (:gate(_), :gate) | (:key(_), :key) => "can only have one {field.name}"
+      else => "can't have both a key and a gate"
+    }
+
+    fail Mistake { line, message: "a stage {limit}" }
   }
 
-  @pack.stages[stage].gate = @quest(mention.name, mention.line)
+  @pack.stages[stage].checkpoint = if field is :gate {
+    :gate(@quest(name, line))
+  } else {
+    :key(Key { need: @item_or_group(name, line), line })
+  }
 }
 
-fn Loader.place(edit self, mention: Mention, stage: StageId) {
-  item = @item(mention.name, mention.line)
+// This waits until every entry is defined, since a key's group may be further down the file.
+fn Loader.place_keys(edit self) {
+  for stage in @stages.values() {
+    some(:key(key)) = copy stage.checkpoint else continue
+    Need { options, group } = copy @pack.needs[key.need]
+    if group is some(Group { name, .. }) and options.is_empty() {
+      fail Mistake {
+        line: key.line,
+        message: "the group \"{name}\" is empty, so it can't be a key",
+      }
+    }
+
+    for item in options { @place(item, stage, key.line) }
+    @pack.stages[stage].checkpoint = :key(Key { ..key, items: Set.of(options) })
+  }
+}
+
+fn Loader.place(edit self, item: ThingId, stage: StageId, line: Int) {
+  // Keys are placed last, so the other stage may be the later of the two, and the one at fault.
   if item.stage is some(other) and other != stage {
+    first = if other < stage { other } else { stage }
     fail Mistake {
-      line: mention.line,
-      message: "\"{item.name}\" is already in the stage \"{other.name}\"",
+      line: max(line, @listing_lines[item]),
+      message: "\"{item.name}\" is already in the stage \"{first.name}\"",
     }
   }
 
   @pack.things[item].stage = stage
+  _ = @listing_lines.get_or_insert(item, line)
 }
 
 fn Loader.stage(self, name: Str, line: Int) -> StageId {

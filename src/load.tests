@@ -127,6 +127,48 @@ test "a stage's gate is one quest of its own" {
   expect mistake_in("stage: a\n gate: r{quest}") == `2: there's no quest named "r"`
 }
 
+test "a key, or each member of its group, belongs to its stage, whichever quests ask for it" {
+  pack = read("""
+    stage: early
+    stage: middle
+      key: 2 any Metal
+      items: tin
+    stage: late
+      key: 64 gem
+    group: metal
+      members: tin, zinc
+    quest: Greed
+      stage: early
+      needs: zinc, gem, log
+    """)
+  expect stages_by_item(pack)
+    == Map.of_pairs([("tin", some(1)), ("zinc", some(1)), ("gem", some(2)), ("log", some(0))])
+}
+
+test "an item that two stages list, by key or not, is refused at the later line" {
+  first = each("items: x", "key: x", "key: any g")
+  second = each("items: X", "key: X", "key: any h")
+  stages = "stage: a\n {first}\nstage: b\n {second}\n"
+  groups = "group: g\n members: y, x\ngroup: h\n members: z, x\n"
+  expect mistake_in(stages + groups).lower_ascii() == `4: "x" is already in the stage "a"`
+  expect mistake_in(groups + stages) == `8: "x" is already in the stage "a"`
+}
+
+test "a stage has one key or one gate, and the later of two is refused" {
+  quest = "\nquest: q\n stage: a"
+  both = "3: a stage can't have both a key and a gate"
+  expect mistake_in("stage: a\n key: x\n gate: q{quest}") == both
+  expect mistake_in("stage: a\n gate: q\n key: x{quest}") == both
+  expect mistake_in("stage: a\n key: x\n key: x") == "3: a stage can only have one key"
+  expect mistake_in("stage: a\n key: x, y") == "2: a stage can only have one key"
+}
+
+test "a key's group has to be declared, and to have a member" {
+  expect mistake_in("stage: a\n key: any g") == `2: there's no group named "g"`
+  expect mistake_in("stage: a\n key: any g\ngroup: G")
+    == `2: the group "G" is empty, so it can't be a key`
+}
+
 fn stages_by_item(pack: Pack) -> Map<Text, Int?> {
   items = pack.things.filter(thing => thing.kind is :item)
   Map.of(items, item => (item.name, item.stage.map(stage => Int(stage))))
@@ -211,6 +253,11 @@ const bad_lines: List<Text> = [
   "quest: q\n stage: stage0\nquest: Q",
   "stage: s\n gate: never",
   "stage: s\n items: x\nstage: t\n items: x",
+  "group: g\n members: x\nstage: s\n key: any g\nstage: t\n items: x",
+  "stage: s\n key: x\n key: y",
+  "stage: s\n key: x\n gate: quest0",
+  "stage: s\n key: any nothing",
+  "group: g\nstage: s\n key: any g",
 ]
 
 test "a mistake is refused at its own line, wherever in a pack it is" (seed: u64, position: u16) {

@@ -94,6 +94,18 @@ test "the example pack gives the example report" with scenarios {
   })
 }
 
+test "a key shows the example's sieve, even once its stage has a cheap item" with scenarios {
+  cheap = example_pack.utf8_lossy().replace("needs: bronze ingot", "needs: any fuel, bronze ingot")
+  keyed = cheap.replace("\nstage: Bronze Age", "\nstage: Bronze Age\n key: bronze ingot")
+  with_pack("", () => {
+    expect run_command("-", input: cheap).stdout.contains("and 0 shortcuts.")
+    expect run_command("-", input: keyed).stdout
+      .contains("iron ore (Steel Age) can be had by skipping Bronze Age's key \"bronze ingot\"\n")
+    mended = keyed.replace("makes: sieve", "makes: basket")
+    expect run_command("-", input: mended).stdout.contains("and 0 shortcuts.")
+  })
+}
+
 test "a loop exits with 1, and so does one whose way in is blocked" with scenarios {
   with_pack("recipe: grow\n makes: seed\n tools: seed", () => {
     expect run_command("my.pack").exit_code == 1

@@ -1,6 +1,6 @@
 // What a pack means, in the words of SPEC.md. Claims are stated in these terms, and the program
 // runs none of it.
-import ./pack { ActionId, Input, NeedId, Pack, Quest, StageId, ThingId }
+import ./pack { ActionId, Checkpoint, Input, NeedId, Pack, Quest, StageId, ThingId }
 
 // A thing is obtainable within some rounds if one action gives it, and all that the action needs
 // is obtainable in fewer.
@@ -27,18 +27,27 @@ pub spec fn would_meet(pack: Pack, skipped: StageId?, thing: ThingId, need: Need
   options(pack, need).has(thing) and is_usable(pack, skipped, thing)
 }
 
-// Skipping a stage rules out its gate, or else all of its quests.
+// Skipping a stage rules out its gate, or all of its quests if it has neither a gate nor a key.
 pub spec fn is_allowed(pack: Pack, skipped: StageId?, action: ActionId) -> Bool {
   not (skipped is some(stage)
     and pack.actions.get(Int(action))?.kind is some(:quest(quest_stage, quest))
-    and (gate(pack, stage) == quest or (gate(pack, stage) is none and quest_stage == stage)))
+    and (is_gate(pack, stage, quest) or (checkpoint(pack, stage) is none and quest_stage == stage)))
 }
 
-// Skipping a stage that has no gate rules out using its items.
+// Skipping a stage rules out using its key, or any of its items if it has neither a gate nor a key.
 pub spec fn is_usable(pack: Pack, skipped: StageId?, thing: ThingId) -> Bool {
   not (skipped is some(stage)
-    and gate(pack, stage) is none
-    and intended_stage(pack, thing) == stage)
+    and (is_key(pack, stage, thing)
+      or (checkpoint(pack, stage) is none and intended_stage(pack, thing) == stage)))
+}
+
+spec fn is_gate(pack: Pack, stage: StageId, quest: ThingId) -> Bool {
+  checkpoint(pack, stage) is some(:gate(gate)) and gate == quest
+}
+
+// The thing is the stage's key, or a member of the group that is.
+spec fn is_key(pack: Pack, stage: StageId, thing: ThingId) -> Bool {
+  checkpoint(pack, stage) is some(:key(key)) and key.items.has(thing)
 }
 
 pub spec fn is_later(pack: Pack, thing: ThingId, stage: StageId) -> Bool {
@@ -131,6 +140,6 @@ spec fn intended_stage(pack: Pack, thing: ThingId) -> StageId? {
   if Int(thing) < pack.things.size { pack.things[thing].stage } else { none }
 }
 
-spec fn gate(pack: Pack, stage: StageId) -> ThingId? {
-  if Int(stage) < pack.stages.size { pack.stages[stage].gate } else { none }
+spec fn checkpoint(pack: Pack, stage: StageId) -> Checkpoint? {
+  if Int(stage) < pack.stages.size { pack.stages[stage].checkpoint } else { none }
 }

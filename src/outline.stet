@@ -13,6 +13,7 @@ pub data Mistake { line: Int, message: Text }
 pub type Field =
   | items
   | gate
+  | key
   | members
   | makes
   | from
@@ -28,7 +29,7 @@ pub type Heading = stage | group | gather | recipe | quest
 
 fn Heading.fields(self) -> List<Field> {
   match self {
-    :stage => [:items, :gate]
+    :stage => [:items, :gate, :key]
     :group => [:members]
     :gather => [:tools, :requires, :after]
     :recipe => [:makes, :from, :tools, :requires, :after, :unlocks]

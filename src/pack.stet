@@ -15,8 +15,14 @@ pub data Pack {
   actions: List<Action> = [],
 }
 
-// `gate` is one of its quests, which every later stage's items are meant to need.
-pub data Stage { name: Text, line: Int, gate: ThingId? = none }
+pub data Stage { name: Text, line: Int, checkpoint: Checkpoint? = none }
+
+// The one part of a stage that every later stage's items are meant to need. A gate is one of its
+// quests, and a key is one of its items or a group of them.
+pub type Checkpoint = gate(quest: ThingId) | key(Key)
+
+// `items` has the need's options again, so that a large group is quick to look in.
+pub data Key { need: NeedId, line: Int, items: Set<ThingId> = Set() }
 
 // What a player can come to have. Having a quest means having finished it.
 pub data Thing {
@@ -97,20 +103,28 @@ pub fn Pack.quests(self) -> List<Quest> {
 
 // A player who skips a stage finishes none of its quests, and uses none of its items. Being handed
 // one, as a by-product or a reward, doesn't count as using it. But if the stage has a gate,
-// leaving that one quest unfinished is enough to skip it.
+// leaving that one quest unfinished is enough to skip it, and if it has a key, leaving that unused.
 pub fn Pack.may_take(self, action: ActionId, skipped: StageId?) -> Bool {
   claim result == is_allowed(self, skipped, action)
 
   stage = skipped else return true
   :quest(own_stage, finished) = @actions[action].kind else return true
-  if @stages[stage].gate is some(gate) { finished != gate } else { own_stage != stage }
+  match @stages[stage].checkpoint {
+    none => own_stage != stage
+    some(:gate(gate)) => finished != gate
+    some(:key(_)) => true
+  }
 }
 
 pub fn Pack.may_use(self, thing: ThingId, skipped: StageId?) -> Bool {
   claim result == is_usable(self, skipped, thing)
 
   stage = skipped else return true
-  @stages[stage].gate is not none or @things[thing].stage != stage
+  match @stages[stage].checkpoint {
+    none => @things[thing].stage != stage
+    some(:gate(_)) => true
+    some(:key(key)) => not key.items.has(thing)
+  }
 }
 
 // Whether a thing is meant for a later stage than this one.

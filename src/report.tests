@@ -191,6 +191,84 @@ test "with a gate, it's a shortcut to get past a stage without finishing that qu
     """
 }
 
+test "with a key, it's a shortcut to get a later item without using that one" {
+  file = """
+    stage: Bronze
+      key: bronze
+    stage: Iron
+    gather: log, gravel, copper
+    recipe: alloy
+      makes: bronze
+      from: copper
+    gather: iron
+      tools: bronze
+    quest: Alloys
+      stage: Bronze
+      needs: bronze, log
+    quest: Iron Vein
+      stage: Iron
+      needs: iron
+
+    """
+  leak = "recipe: sift\n  makes: iron\n  from: gravel, log\n"
+  expect write(load.read(file), false) == Report {
+    text: "In 4 rounds, a new player can obtain 5 of 5 items and finish 2 of 2 quests.\n{no_faults}\n",
+    has_faults: false,
+  }
+
+  expect section_of(file.replace("key: bronze", "") + leak, "SHORTCUTS") is none
+  expect section_of(file + leak, "SHORTCUTS") == """
+    iron (Iron) can be had by skipping Bronze's key "bronze"
+        1. Gather gravel [line 4]
+        2. Gather log [line 4]
+        3. Make iron from gravel and log [recipe "sift", line 16]
+    """
+}
+
+test "a route past a key may finish the stage's quests and be handed the key, but not use it" {
+  file = """
+    stage: Stone
+    stage: Bronze
+      key: any bronze
+    stage: Iron
+    group: bronze
+      members: cast bronze, forged bronze
+    gather: log, copper
+    gather: shell
+      tools: log
+    recipe: cast
+      makes: cast bronze
+      from: copper, log
+    gather: iron, gold
+      tools: any bronze
+    quest: Wood
+      stage: Stone
+      needs: log
+    quest: Beach Day
+      stage: Bronze
+      needs: shell
+      rewards: forged bronze, iron
+    quest: Metals
+      stage: Iron
+      needs: iron, gold
+    """
+  shortcut = """
+    iron (Iron) can be had by skipping Bronze's key "any bronze"
+        1. Gather log [line 7]
+        2. Gather shell using log [line 8]
+        3. Finish the quest "Beach Day" with shell, to get forged bronze and iron [line 18]
+    """
+  expect section_of(file, "SHORTCUTS") == shortcut
+  expect section_of(file.replace("key: any bronze", "key: 3 ANY Bronze"), "SHORTCUTS") == shortcut
+  expect section_of(file.replace("needs: shell", "needs: cast bronze"), "SHORTCUTS") is none
+}
+
+test "a key is spelled as it is in the rest of the report, without its quantity" {
+  file = "gather: Bronze Ingot, iron\nstage: A\n key: 4 bronze  INGOT\nstage: B\n items: iron"
+  expect section_of(file, "SHORTCUTS")
+    == "iron (B) can be had by skipping A's key \"Bronze Ingot\"\n    1. Gather iron [line 1]"
+}
+
 test "a damaged pack is checked, or else refused at one of its lines" (
   seed: u64,
   position: u16,

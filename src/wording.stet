@@ -27,7 +27,11 @@ pub fn action(pack: Pack, id: ActionId) -> Text {
 }
 
 pub fn skipped_stage(pack: Pack, id: StageId) -> Text {
-  if id.gate is some(gate) { "{id.name}'s gate \"{gate.name}\"" } else { id.name }
+  match id.checkpoint {
+    none => id.name
+    some(:gate(quest)) => "{id.name}'s gate \"{quest.name}\""
+    some(:key(key)) => "{id.name}'s key \"{need(pack, key.need)}\""
+  }
 }
 
 // An instruction that a player could follow, with where the curator can find it.
