@@ -40,7 +40,8 @@ pub data World {
   first_lines: Map<Text, Int> = Map(),  // Where each item, unlock and group first comes up.
   empty_groups: List<Text> = [],
   gates: Map<Int, Text> = Map(),
-  listed: List<(Text, Int)> = [],   // Items that a stage lists.
+  keys: Map<Int, Want> = Map(),
+  listed: List<(Text, Int)> = [],   // Items that a stage lists, or has as its key.
   named: List<(Text, Int)> = [],    // Items that a stage's quests ask for by name.
   grouped: List<(Text, Int)> = [],  // Items in groups that a stage's quests ask for.
 }
@@ -78,12 +79,14 @@ fn earliest(placings: [(Text, Int)], item: Str) -> Int? {
 
 // Whether using this item means that a player hasn't skipped the stage.
 pub fn World.item_enters(self, item: Str, stage: Int) -> Bool {
+  if @keys.get(stage) is some(key) { return key.options.has(item) }
   not @gates.has(stage) and @stage_of(item) == stage
 }
 
 // The same, for playing this card.
 pub fn World.card_enters(self, name: Str, stage: Int) -> Bool {
   if @gates.get(stage) is some(gate) { return name == gate }
+  if @keys.has(stage) { return false }
   @cards.any(card => card.name == name and card.stage == stage)
 }
 
@@ -233,7 +236,28 @@ fn Dealer.deal_stage(edit self, stage: Int) {
   if @one_in(4) and @world.cards.filter(card => card.stage == stage) is [gate, ..] {
     @write("  gate: {gate.name}")
     @world.gates[stage] = gate.name
+  } else if @one_in(3) {
+    @deal_key(stage)
   }
+}
+
+// The stage is left without a key if the one that's drawn would be refused.
+fn Dealer.deal_key(edit self, stage: Int) {
+  group = @rng.below(@shape.groups)
+  item = "item{@any_item()}"
+  key = if @one_in(2) {
+    Want { label: "any group{group}", options: @groups[group] }
+  } else {
+    Want { label: item, options: [item] }
+  }
+
+  is_taken = @world.listed.any(((name, other)) => other != stage and key.options.has(name))
+  if is_taken or key.options.is_empty() { return }
+
+  @write("  key: {key.label}")
+  @mention(key.label)
+  for name in key.options { @world.listed.push((name, stage)) }
+  @world.keys[stage] = key
 }
 
 fn Dealer.deal_group(edit self) {

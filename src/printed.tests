@@ -66,6 +66,8 @@ pub fn spoken_card(card: Card) -> Text {
 pub fn spoken_stage(world: World, stage: Int) -> Text {
   if world.gates.get(stage) is some(gate) {
     "stage{stage}'s gate \"{gate}\""
+  } else if world.keys.get(stage) is some(key) {
+    "stage{stage}'s key \"{key.label}\""
   } else {
     "stage{stage}"
   }

@@ -337,6 +337,21 @@ test "the summary, the rounds and the items nobody can make are the model's" (se
   }
 }
 
+test "but for its shortcuts, a report is the same as if each key were listed as items" (seed: u64) {
+  world = World.from_seed(seed)
+  var file = copy world.file
+  for _, key in world.keys {
+    file = file.replace("  key: {key.label}\n", "  items: {key.options.join(", ")}\n")
+  }
+
+  keyed = Printed.of(world.file)
+  listed = Printed.of(file)
+  expect keyed.summary == listed.summary
+  for heading in keyed.sections.keys() + listed.sections.keys() {
+    if heading != "SHORTCUTS" { expect keyed.blocks(heading) == listed.blocks(heading) }
+  }
+}
+
 const no_faults = "Found 0 impossible quests, 0 loops and 0 shortcuts."
 
 test "a pack has faults just if the report counts some" (seed: u64) {

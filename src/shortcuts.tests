@@ -105,16 +105,33 @@ test "a stage with nothing in it can't be skipped" {
   expect shortcuts_in("stage: Empty\n{ages}").is_empty()
 }
 
-test "the shortcuts show just the skips that the model finds" (seed: u64) {
-  world = World.from_seed(seed)
-  pack = load.read(world.file)
+// Each early item, with each stage that it's shown to skip.
+fn skips_in(file: Str) -> Set<(Text, Int)> {
+  pack = load.read(file)
   var shown = Set<(Text, Int)>()
   for early in find(pack).flat_map(shortcut => shortcut.items) {
     expect not early.skips.is_empty()
     for stage in early.skips { shown.add((pack.things[early.item].name, Int(stage))) }
   }
 
-  expect shown == Set.of(world.skips())
+  shown
+}
+
+test "the shortcuts show just the skips that the model finds" (seed: u64) {
+  world = World.from_seed(seed)
+  expect skips_in(world.file) == Set.of(world.skips())
+}
+
+test "making one of a stage's own items its key hides no early item" (seed: u64) {
+  world = World.from_seed(seed)
+  without_key = skips_in(world.file)
+  for item in world.mentioned("item") {
+    stage = world.stage_of(item) else continue
+    if world.gates.has(stage) or world.keys.has(stage) { continue }
+    heading = "\nstage: stage{stage}\n"
+    with_key = skips_in(world.file.replace(heading, "{heading}  key: {item}\n"))
+    expect without_key.difference(with_key).is_empty()
+  }
 }
 
 test "the model can follow every shortcut, without the stages that it skips" (seed: u64) {

@@ -121,3 +121,10 @@ test "the random shortcuts often have each kind of step" {
     Printed.of(world.file).early_items().any(early => early.steps.any(told => told.verb == verb))
   }) >= 5
 }
+
+test "the random shortcuts often skip each kind of stage" {
+  kind = each("'s gate ", "'s key \"item", "'s key \"any ")
+  expect percent_of_worlds(world => {
+    Printed.of(world.file).early_items().any(early => early.skips.any(skip => skip.contains(kind)))
+  }) >= 5
+}

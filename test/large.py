@@ -2,6 +2,7 @@
 """Runs the built program on packs that are larger and deeper than any real one."""
 import os
 import random
+import re
 import subprocess
 import time
 
@@ -51,6 +52,23 @@ check(
     1,
     "0 loops and 1 shortcut.",
     "machine3 (tier3) can be had by skipping tier0, tier1 and tier2\n",
+)
+check(
+    "a pack with a key for every stage, and one leak",
+    [re.sub(r"items: (machine)", r"key: \1", line) for line in tiers("base")]
+    + ["stage: last\n items: prize", "recipe: win\n makes: prize\n from: item19_0"]
+    + ["recipe: leak\n makes: prize\n from: machine3"],
+    1,
+    "0 loops and 1 shortcut.",
+    "prize (last) can be had by skipping tier4's key \"machine4\", ",
+)
+ores = ", ".join(f"ore{n}" for n in range(200_000))
+check(
+    "a key that's a large group",
+    ["stage: a\n key: any ore", "stage: b\n items: bar", f"group: ore\n members: {ores}"]
+    + [f"gather: {ores}", "recipe: smelt\n makes: bar\n from: any ore"],
+    0,
+    "0 loops and 0 shortcuts",
 )
 check(
     "a pack that's all blocked",
