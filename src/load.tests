@@ -71,6 +71,15 @@ test "a name can start with a number, if it has a quantity before it" {
     == ["tier1, log, 35:14, - x -> 7.62 ammo, 264"]
 }
 
+test "a comment with no space after its # doesn't become a part of a name" {
+  expect mistake_in("recipe: sift\n makes: steel #leak\n from: sand")
+    == `2: "#leak" can't be in a name. A comment needs a space after its #, and one before it`
+  expect mistake_in("recipe: sift #leaks, mend it\n makes: steel").starts_with(`1: "#leaks" can't`)
+  expect mistake_in("recipe: sift\n makes: steel #, slag").starts_with(`2: "#" can't`)
+  expect mistake_in("recipe: sift\n makes: steel,# slag").starts_with(`2: "#" can't`)
+  expect sketch("recipe: r #1\n makes: Chest #2, C#, mod:#ore") == [" -> Chest #2, C#, mod:#ore"]
+}
+
 test "an item, an unlock and a quest with one name are three things" {
   expect read("stage: s\nquest: x\n stage: s\n needs: x\n unlocks: x").things.size == 3
 }
