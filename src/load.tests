@@ -309,3 +309,59 @@ test "however a quantity is written, it changes nothing or is refused at its lin
 
   expect report.write(pack, true) == report.write(read(file), true)
 }
+
+// Every heading and field, with a * wherever a name goes. Each one is sound if that's "x #2".
+const places_for_items: List<Text> = [
+  "gather: *",
+  "gather: a\n tools: *",
+  "stage: s\n items: *",
+  "stage: s\n key: *",
+  "group: g\n members: a, *",
+  "recipe: r\n makes: *",
+  "recipe: r\n makes: a\n from: *",
+  "stage: s\nquest: q\n stage: s\n needs: *",
+  "stage: s\nquest: q\n stage: s\n rewards: *",
+]
+
+const places_for_other_names: List<Text> = [
+  "stage: *",
+  "group: *",
+  "group: x #2\ngather: a\n tools: any *",
+  "recipe: *\n makes: a",
+  "recipe: r\n unlocks: *",
+  "gather: a\n requires: *",
+  "stage: s\nquest: *\n stage: s",
+  "stage: x #2\nquest: q\n stage: *",
+  "stage: s\nquest: x #2\n stage: s\n after: *",
+  "quest: x #2\n stage: s\nstage: s\n gate: *",
+]
+
+fn line_of_star(place: Str) -> Int { place.cut('*').0.count("\n") + 1 }
+
+test "after any name, a # is a comment, a number or a mistake on that line" (seed: u64) {
+  var rng = random.new(seed)
+  for place in places_for_items + places_for_other_names {
+    space = one_of(edit rng, [" ", "\t", "\u{a0}", "  "])
+    words = one_of(edit rng, ["why", "#", "-2", "é", "x2", "TODO:", ","])
+      + one_of(edit rng, ["", " not", ", or not", ",", " # why"])
+
+    name = "x{space}#2"
+    expect read(place.replace("*", "{name}{space}# {words}")) == read(place.replace("*", "x #2"))
+    mistake = mistake_in(place.replace("*", "{name}{space}#{words}"))
+    expect mistake.starts_with("{line_of_star(place)}: ")
+      and mistake.contains("A comment needs a space after its #")
+  }
+}
+
+test "a name can't be a #tag, and where it's an item the advice is to use a group" {
+  item = each("#ores", "3 #ores")
+  for place in places_for_items {
+    expect mistake_in(place.replace("*", item))
+      == "{line_of_star(place)}: for a group, write \"any ores\" and not \"#ores\""
+  }
+
+  for place in places_for_other_names {
+    expect mistake_in(place.replace("*", "#ores"))
+      .starts_with("{line_of_star(place)}: \"#ores\" can't be in a name")
+  }
+}
