@@ -42,6 +42,8 @@ None.
   group inside a group. An item or an unlock that nothing provides is a missing link instead.
 - A quantity of 0 or with no item after it, a name with a comma, a control character and a recipe
   that gives nothing are refused. Only one mistake is reported at a time.
+- An item that starts with `#`, as in `#logs` or `4 #logs`, is refused with advice to write a group.
+  The digit that lets any other word start with `#` is one of 0 to 9, as in a quantity.
 - An unobtainable item that blocks no quest and is in no loop is listed, but the exit code stays 0.
 - If the report can't be written, the exit code is 2, or 141 for a closed pipe, as with `| head`.
 - A loop is a missing link only if it would stay stuck with everything outside it supplied. One that

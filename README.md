@@ -64,6 +64,8 @@ quest: First Alloy
 - If a name starts with a number, always put a quantity before it, as in `1 9 volt battery`.
   Without one, `9 volt battery` and `12 volt battery` are the same item.
 - A comment is a line that starts with `#`, or the rest of a line from a `#` that stands alone.
+  In a name, a word can only start with `#` if a digit is next, as in `Chest #2`. So `steel #leak`
+  is refused.
 
 ## What counts as a shortcut
 

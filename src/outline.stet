@@ -53,8 +53,8 @@ pub fn read(file: [u8]) -> List<Entry> {
     (word, some(list)) = content.cut(':')
       else fail Mistake { line, message: "expected a word and a colon, as in \"gather: log\"" }
 
-    names = split_names(list, line)
     keyword = unicode.name_key(word)
+    names = split_names(list, keyword, line)
     if raw_line.starts_with(content) {
       heading = read_heading(keyword, names, line)
       latest_start = entries.size
@@ -103,13 +103,49 @@ fn without_comment(line: Str) -> Str {
   content
 }
 
-fn split_names(list: Str, line: Int) -> List<Text> {
+fn split_names(list: Str, keyword: Str, line: Int) -> List<Text> {
   names = list.split(',').map(name => unicode.words(name).join(" "))
+
+  // This comes first, since a comma in such a comment would look like some other mistake.
+  for name in names {
+    if unspaced_comment(name, keyword) is some(word) {
+      advice = "A comment needs a space after its #, and one before it"
+      fail Mistake { line, message: "\"{word}\" can't be in a name. {advice}" }
+    }
+  }
+
   if names.any(name => name.is_empty()) {
     fail Mistake { line, message: "a name is missing after a colon or beside a comma" }
   }
 
   names
+}
+
+// The first word that starts with # and has no digit next. An item such as "#logs" or "4 #logs" is
+// how some mods write a group, so it's left for the loader, which has better advice.
+fn unspaced_comment(name: Str, keyword: Str) -> Str? {
+  from name
+
+  if not name.has('#') { return none }
+
+  words = name.words().list()
+  item_start = Int(words[0].bytes.all(byte => byte.is_digit()))
+  for at, word in words {
+    rest = word.strip_prefix("#") else continue
+    is_numbered = rest.get(0) is some('0'..='9')
+    is_tag = at == item_start and not rest.is_empty() and lists_items(keyword)
+    if not is_numbered and not is_tag { return word }
+  }
+
+  none
+}
+
+fn lists_items(keyword: Str) -> Bool {
+  field = Field.from_name(keyword) else return Heading.from_name(keyword) is some(:gather)
+  match field {
+    :items | :key | :members | :makes | :from | :tools | :needs | :rewards => true
+    :gate | :requires | :after | :stage | :unlocks => false
+  }
 }
 
 fn read_heading(keyword: Str, names: [Text], line: Int) -> Heading {
