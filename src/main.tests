@@ -37,6 +37,15 @@ test "a pack that can't be checked exits with 2" with scenarios {
   })
 }
 
+test "an empty pack exits with 2" with scenarios {
+  with_pack(each("", "# The export failed.\n\n"), () => {
+    expect run_command("my.pack") == CommandResult {
+      exit_code: 2,
+      stderr: "packcheck: line 1: the pack is empty: it has no entries, such as \"gather: log\"\n",
+    }
+  })
+}
+
 test "--rounds lists what each round adds" with scenarios {
   pack = """
     stage: Wood
