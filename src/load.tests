@@ -365,3 +365,25 @@ test "a name can't be a #tag, and where it's an item the advice is to use a grou
       .starts_with("{line_of_star(place)}: \"#ores\" can't be in a name")
   }
 }
+
+const lines_without_entries: List<Text> = [
+  "",
+  "  ",
+  "\t\u{a0}",
+  "#",
+  "#gather: log",
+  "  # stage: s",
+]
+
+test "a pack is refused as empty just if it has no entry of any kind" (seed: u64) {
+  var rng = random.new(seed), filler = one_of(edit rng, ["", "\u{feff}"])
+  for _ in 0..rng.below(6) {
+    filler.add(one_of(edit rng, lines_without_entries) + one_of(edit rng, ["\n", "\r\n"]))
+  }
+
+  ending = one_of(edit rng, lines_without_entries)
+  expect mistake_in(filler + ending).starts_with("1: the pack is empty")
+  for entry in ["stage: s", "group: g", "gather: log", "recipe: r\n unlocks: u"] {
+    expect mistake_in("{filler}{entry}\n{ending}") == "no mistake"
+  }
+}
