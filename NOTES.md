@@ -42,6 +42,7 @@ None.
   group inside a group. An item or an unlock that nothing provides is a missing link instead.
 - A quantity of 0 or with no item after it, a name with a comma, a control character and a recipe
   that gives nothing are refused. Only one mistake is reported at a time.
+- A pack with no entries is refused as empty, at line 1. Comments and blank lines aren't entries.
 - An item that starts with `#`, as in `#logs` or `4 #logs`, is refused with advice to write a group.
   The digit that lets any other word start with `#` is one of 0 to 9, as in a quantity.
 - An unobtainable item that blocks no quest and is in no loop is listed, but the exit code stays 0.

@@ -9,7 +9,7 @@ products, impossible quests with the missing links behind them, and shortcuts th
 
 [examples/ironworks.report](examples/ironworks.report) is what the first run prints. Give `-` to read
 standard input. The exit code is 1 if there's an impossible quest, a loop or a shortcut, 2 if the
-pack couldn't be checked, and otherwise 0.
+pack is empty or couldn't be checked, and otherwise 0.
 
 ## Writing a pack
 

@@ -11,6 +11,13 @@ import ./pack {
 
 pub fn read(file: [u8]) -> Pack {
   entries = outline.read(file)
+  if entries.is_empty() {
+    fail Mistake {
+      line: 1,
+      message: "the pack is empty: it has no entries, such as \"gather: log\"",
+    }
+  }
+
   var loader = Loader {}
   for entry in entries { loader.declare(entry) }
   for entry in entries { loader.define(entry) }

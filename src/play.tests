@@ -47,7 +47,7 @@ test "any one member meets a group, and nothing meets an empty one" {
 
 test "nothing comes from itself, or from an empty pack" {
   expect names_by_round("recipe: grow\n makes: seed\n from: seed").is_empty()
-  expect names_by_round("").is_empty()
+  expect play_through(Pack {}).rounds().is_empty()
 }
 
 test "a player who skips a stage can be handed its items, but can't use them" {

@@ -32,7 +32,7 @@ const ages = """
   """
 
 test "a pack that goes through every stage has no shortcuts" {
-  expect shortcuts_in(ages).is_empty() and shortcuts_in("").is_empty()
+  expect shortcuts_in(ages).is_empty() and find(Pack {}).is_empty()
 }
 
 test "what follows from an early item is part of the same shortcut" {
