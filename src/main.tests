@@ -46,6 +46,22 @@ test "an empty pack exits with 2" with scenarios {
   })
 }
 
+test "two files that each start with a byte-order mark can be joined" with scenarios {
+  pack = "\u{feff}gather: log\n\u{feff}# The second mod.\n"
+    + "\u{feff}recipe: chest\n  makes: Chest #2\n  from: log\n"
+  with_pack(pack, () => {
+    expect run_command("my.pack") == CommandResult {
+      stdout: "In 2 rounds, a new player can obtain 2 of 2 items and finish 0 of 0 quests.\n{no_faults}",
+    }
+
+    // Here the first file's last line has no end.
+    expect run_command("-", input: "\u{feff}gather: log\u{feff}gather: sand") == CommandResult {
+      exit_code: 2,
+      stderr: "packcheck: line 1: this line has a byte-order mark (U+FEFF) after its start\n",
+    }
+  })
+}
+
 test "--rounds lists what each round adds" with scenarios {
   pack = """
     stage: Wood
