@@ -387,3 +387,32 @@ test "a pack is refused as empty just if it has no entry of any kind" (seed: u64
     expect mistake_in("{filler}{entry}\n{ending}") == "no mistake"
   }
 }
+
+// A random pack's lines, with a comment and a blank line among them.
+fn lines_with_filler(seed: u64) -> List<Text> {
+  file =
+    World.from_seed(seed).file.replace("\nrecipe: recipe1\n", " # why\n\n# how\nrecipe: recipe1\n")
+  file.lines().map(line => "{line}")
+}
+
+test "a byte-order mark at the start of any lines changes nothing" (seed: u64) {
+  var rng = random.new(seed)
+  lines = lines_with_filler(seed)
+  marked = lines.map(line => one_of(edit rng, ["", "\u{feff}"]) + line)
+  expect read(marked.join(one_of(edit rng, ["\n", "\r\n"]))) == read(lines.join("\n"))
+}
+
+test "any other byte-order mark is refused at its line, even in a comment" (seed: u64) {
+  var rng = random.new(seed)
+  lines = lines_with_filler(seed)
+  comment = lines.find("# how") else panic("the filler has this line")
+  for index in [0, comment - 2, comment - 1, comment, rng.below(lines.size)] {
+    for at in 0..=lines[index].size {
+      // A mark that's put first would be ignored, so it gets a second.
+      var marked = copy lines
+      marked[index].insert(at, if at == 0 { "\u{feff}\u{feff}" } else { "\u{feff}" })
+      expect mistake_in(marked.join("\n"))
+        .starts_with("{index + 1}: this line has a byte-order mark")
+    }
+  }
+}
