@@ -66,6 +66,8 @@ quest: First Alloy
 - A comment is a line that starts with `#`, or the rest of a line from a `#` that stands alone.
   In a name, a word can only start with `#` if a digit is next, as in `Chest #2`. So `steel #leak`
   is refused.
+- Files can be joined, as with `cat`, if each ends its last line. One byte-order mark at the start
+  of a line is ignored, and one anywhere else is refused, even in a comment.
 
 ## What counts as a shortcut
 

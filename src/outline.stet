@@ -45,7 +45,7 @@ pub data Entry { heading: Heading, name: Text, line: Int, mentions: List<Mention
 // A heading such as `gather: log, sand` gives an entry for each name, all with the same fields.
 pub fn read(file: [u8]) -> List<Entry> {
   var entries = List<Entry>(), latest_start = 0
-  for index, raw_line in as_text(file).lines() {
+  for index, raw_line in text_lines(file) {
     line = index + 1
     content = without_comment(raw_line)
     if content.is_empty() { continue }
@@ -73,20 +73,30 @@ pub fn read(file: [u8]) -> List<Entry> {
   entries
 }
 
-// Names are printed in the report, so a character that could garble a terminal is refused.
-fn as_text(file: [u8]) -> Str {
-  var line = 0
+const byte_order_mark = "\u{feff}"
+
+// Names are printed in the report, so a character that could garble a terminal is refused. Any line
+// may start with a byte-order mark, since a pack can be several files that were joined.
+fn text_lines(file: [u8]) -> List<Str> {
+  var lines = List<Str>()
   for bytes in file.split('\n') {
-    line += 1
-    text = (bytes.strip_suffix("\r") else bytes).utf8()
+    line = lines.size + 1
+    marked = (bytes.strip_suffix("\r") else bytes).utf8()
       else fail Mistake { line, message: "this line isn't UTF-8 text" }
 
+    text = marked.strip_prefix(byte_order_mark) else marked
     if text.chars.any(char => char.is_unsafe_to_print() and char != '\t') {
       fail Mistake { line, message: "this line has a control character in it" }
     }
+
+    if text.contains(byte_order_mark) {
+      fail Mistake { line, message: "this line has a byte-order mark (U+FEFF) after its start" }
+    }
+
+    lines.push(text)
   }
 
-  file.utf8() else panic("every line is UTF-8")
+  lines
 }
 
 // After other text, a # has to stand alone, so that "Chest #2" can be a name.
