@@ -131,7 +131,7 @@ test "an item's stage is where it's listed, or else first named, or else first i
 
 test "a stage's gate is one quest of its own" {
   quest = "\nstage: b\nquest: q\n stage: b"
-  expect mistake_in("stage: a\n gate: q{quest}") == `1: the gate "q" isn't a quest of this stage`
+  expect mistake_in("stage: a\n gate: q{quest}") == `2: the gate "q" isn't a quest of this stage`
   expect mistake_in("stage: a\n gate: q, q{quest}") == "2: a stage can only have one gate"
   expect mistake_in("stage: a\n gate: r{quest}") == `2: there's no quest named "r"`
 }
