@@ -1,5 +1,5 @@
 import random
-import ./model { World }
+import ./model { World, stage_count }
 import ./report
 
 fn mistake_in(file: Str) -> Text {
@@ -261,6 +261,7 @@ const bad_lines: List<Text> = [
   "stage: s\nstage: S",
   "quest: q\n stage: stage0\nquest: Q",
   "stage: s\n gate: never",
+  "stage: s\n gate: quest0",
   "stage: s\n items: x\nstage: t\n items: x",
   "group: g\n members: x\nstage: s\n key: any g\nstage: t\n items: x",
   "stage: s\n key: x\n key: y",
@@ -279,6 +280,30 @@ test "a mistake is refused at its own line, wherever in a pack it is" (seed: u64
   for bad in bad_lines {
     file = "{lines[..at].join("\n")}\n{bad}\n{lines[at..].join("\n")}"
     expect mistake_in(file).starts_with("{at + bad.lines().size}: ")
+  }
+}
+
+test "a field that's added to a stage is refused at its own line, just if it's wrong" (seed: u64) {
+  world = World.from_seed(seed)
+  lines = world.file.lines()
+  var rng = random.new(seed)
+  for stage in 0..stage_count {
+    end = lines.find("stage: stage{stage + 1}") else lines.size
+    quest = "quest{rng.below(5)}"
+    is_taken = world.gates.has(stage) or world.keys.has(stage)
+    is_own = world.cards.any(card => card.name == quest and card.stage == stage)
+    fields: List<(Text, Bool)> = [
+      ("gate: {quest}", is_taken or not is_own),
+      ("gate: never", true),
+      ("key: fresh", is_taken),
+      ("key: any nothing", true),
+      ("items: any group0", true),
+    ]
+
+    for (field, is_wrong) in fields {
+      mistake = mistake_in("{lines[..end].join("\n")}\n  {field}\n{lines[end..].join("\n")}")
+      expect mistake.starts_with(if is_wrong { "{end + 1}: " } else { "no mistake" })
+    }
   }
 }
 
