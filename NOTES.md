@@ -2,7 +2,8 @@
 
 ## Open questions
 
-None.
+- **Should a quest with two stages be refused at the second one's line?** A second gate or key is.
+  The quest is refused at its own first line, as one with no stage is, and no ticket has named it.
 
 ## Rules that must always hold
 
@@ -33,6 +34,7 @@ None.
   or a quest's need. It may finish that stage's quests and use its other items.
 - A second key, or a key and a gate on one stage, is refused at the later of the two lines. A key
   whose group is empty or undeclared is refused at the key's line.
+- A gate that isn't one of its stage's own quests is refused at the gate's line.
 - A leading whole number is always a quantity, so `9 volt battery` meets a need for
   `12 volt battery`.
 - An item that nothing uses isn't listed, so a slip in `makes`, such as `stel`, gets no warning.

@@ -31,12 +31,9 @@ pub fn read(file: [u8]) -> Pack {
 fn check_gates(pack: Pack) {
   quests = pack.quests()
   for id: StageId, stage in pack.stages {
-    some(:gate(gate)) = stage.checkpoint else continue
+    some(:gate(gate, line)) = stage.checkpoint else continue
     if not quests.any(quest => quest.finished == gate and quest.stage == id) {
-      fail Mistake {
-        line: stage.line,
-        message: "the gate \"{gate.name}\" isn't a quest of this stage",
-      }
+      fail Mistake { line, message: "the gate \"{gate.name}\" isn't a quest of this stage" }
     }
   }
 }
@@ -170,7 +167,7 @@ fn Loader.set_checkpoint(edit self, mention: Mention, stage: StageId) {
   Mention { field, name, line } = mention
   if stage.checkpoint is some(earlier) {
     limit = match (earlier, field) {
-      (:gate(_), :gate) | (:key(_), :key) => "can only have one {field.name}"
+      (:gate(_, _), :gate) | (:key(_), :key) => "can only have one {field.name}"
       else => "can't have both a key and a gate"
     }
 
@@ -178,7 +175,7 @@ fn Loader.set_checkpoint(edit self, mention: Mention, stage: StageId) {
   }
 
   @pack.stages[stage].checkpoint = if field is :gate {
-    :gate(@quest(name, line))
+    :gate(@quest(name, line), line)
   } else {
     :key(Key { need: @item_or_group(name, line), line })
   }

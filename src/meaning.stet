@@ -42,7 +42,7 @@ pub spec fn is_usable(pack: Pack, skipped: StageId?, thing: ThingId) -> Bool {
 }
 
 spec fn is_gate(pack: Pack, stage: StageId, quest: ThingId) -> Bool {
-  checkpoint(pack, stage) is some(:gate(gate)) and gate == quest
+  checkpoint(pack, stage) is some(:gate(gate, _)) and gate == quest
 }
 
 // The thing is the stage's key, or a member of the group that is.

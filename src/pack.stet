@@ -19,7 +19,7 @@ pub data Stage { name: Text, line: Int, checkpoint: Checkpoint? = none }
 
 // The one part of a stage that every later stage's items are meant to need. A gate is one of its
 // quests, and a key is one of its items or a group of them.
-pub type Checkpoint = gate(quest: ThingId) | key(Key)
+pub type Checkpoint = gate(quest: ThingId, line: Int) | key(Key)
 
 // `items` has the need's options again, so that a large group is quick to look in.
 pub data Key { need: NeedId, line: Int, items: Set<ThingId> = Set() }
@@ -111,7 +111,7 @@ pub fn Pack.may_take(self, action: ActionId, skipped: StageId?) -> Bool {
   :quest(own_stage, finished) = @actions[action].kind else return true
   match @stages[stage].checkpoint {
     none => own_stage != stage
-    some(:gate(gate)) => finished != gate
+    some(:gate(gate, _)) => finished != gate
     some(:key(_)) => true
   }
 }
@@ -122,7 +122,7 @@ pub fn Pack.may_use(self, thing: ThingId, skipped: StageId?) -> Bool {
   stage = skipped else return true
   match @stages[stage].checkpoint {
     none => @things[thing].stage != stage
-    some(:gate(_)) => true
+    some(:gate(_, _)) => true
     some(:key(key)) => not key.items.has(thing)
   }
 }

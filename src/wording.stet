@@ -29,7 +29,7 @@ pub fn action(pack: Pack, id: ActionId) -> Text {
 pub fn skipped_stage(pack: Pack, id: StageId) -> Text {
   match id.checkpoint {
     none => id.name
-    some(:gate(quest)) => "{id.name}'s gate \"{quest.name}\""
+    some(:gate(quest, _)) => "{id.name}'s gate \"{quest.name}\""
     some(:key(key)) => "{id.name}'s key \"{need(pack, key.need)}\""
   }
 }
