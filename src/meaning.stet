@@ -118,6 +118,44 @@ pub proof fn ends_when_nothing_is_new(pack: Pack, skipped: StageId?, last: Int, 
   if rounds > 0 { ends_when_nothing_is_new(pack, skipped, last, rounds - 1) }
 }
 
+// The packs are the same, but that `keyed` has made some of one stage's own items its key, where
+// `plain` has no key or gate.
+pub spec fn adds_own_key(plain: Pack, keyed: Pack, stage: StageId) -> Bool {
+  keyed.things == plain.things
+    and keyed.needs == plain.needs
+    and keyed.actions == plain.actions
+    and keyed.stages.size == plain.stages.size
+    and checkpoint(plain, stage) is none
+    and checkpoint(keyed, stage) is some(:key(_))
+    and (every item: ThingId {
+      if is_key(keyed, stage, item) { intended_stage(plain, item) == stage }
+    })
+    and every other: StageId {
+      other == stage or checkpoint(keyed, other) == checkpoint(plain, other)
+    }
+}
+
+// Such a key closes no way past any stage.
+pub proof fn own_key_closes_nothing(
+  plain: Pack,
+  keyed: Pack,
+  stage: StageId,
+  skipped: StageId,
+  rounds: Int,
+) {
+  require adds_own_key(plain, keyed, stage)
+
+  claim every thing: ThingId {
+    if is_obtainable(plain, skipped, thing, rounds) { is_obtainable(keyed, skipped, thing, rounds) }
+  }
+
+  decreases rounds
+
+  if rounds > 0 {
+    own_key_closes_nothing(plain, keyed, stage, skipped, rounds - 1)
+  }
+}
+
 // These lookups have an answer for any id, so that a claim doesn't have to say that it's in range.
 
 pub spec fn gives(pack: Pack, action: ActionId) -> [ThingId] {

@@ -1,5 +1,5 @@
 // Finds the items that can be had by skipping an earlier stage than their own.
-import ./meaning { has_content, is_later, is_obtainable }
+import ./meaning { adds_own_key, has_content, is_later, is_obtainable, own_key_closes_nothing }
 import ./pack { ActionId, Pack, StageId, ThingId }
 import ./play { Play, entry, play_through }
 import ./route {
@@ -97,6 +97,24 @@ pub fn find(pack: Pack) -> List<Shortcut> {
   }
 
   shortcuts
+}
+
+// What's early without a key is still reported once some of the stage's own items are its key.
+pub proof fn own_key_hides_nothing(
+  plain: Pack,
+  keyed: Pack,
+  stage: StageId,
+  item: ThingId,
+  skipped: StageId,
+  rounds: Int,
+) {
+  require adds_own_key(plain, keyed, stage)
+  require has_content(plain, skipped) and is_later(plain, item, skipped)
+  require is_obtainable(plain, skipped, item, rounds)
+
+  claim if find(keyed) returns shortcuts { is_reported(shortcuts, item, skipped) }
+
+  own_key_closes_nothing(plain, keyed, stage, skipped, rounds)
 }
 
 fn note_shown(items: [EarlyItem], edit shown: Set<(ThingId, StageId)>) {
