@@ -49,14 +49,14 @@ quest: First Alloy
 
 | Entry | Its indented fields |
 |-|-|
-| `stage: NAME` | `items` that are meant for it, and its `gate` quest |
+| `stage: NAME` | `items` that are meant for it, and one `key` item or one `gate` quest |
 | `group: NAME` | `members`, which are items |
 | `gather: ITEMS` | `tools`, `requires`, `after` |
 | `recipe: NAME` | `makes`, `from`, `tools`, `unlocks`, `requires`, `after` |
 | `quest: NAME` | `stage`, which it has to have, `needs`, `rewards`, `unlocks`, `requires`, `after` |
 
 - `unlocks` grants unlocks, `requires` asks for them, and `after` asks for finished quests.
-- In `from`, `tools` and `needs`, `any fuel` means any one member of the group `fuel`.
+- In `from`, `tools`, `needs` and `key`, `any fuel` means any one member of the group `fuel`.
 - Names are separated by commas, and a field can be repeated. Case doesn't matter. A name can have
   spaces and colons in it, as in `minecraft:iron_ingot`.
 - A whole number before an item is a quantity, and is ignored. Other numbers, such as `1,200`, `0.5`
@@ -71,12 +71,27 @@ quest: First Alloy
 
 ## What counts as a shortcut
 
-An item is meant for the stage that lists it under `items`. Failing that, it's the earliest stage
-with a quest that needs it by name, and failing that, the earliest with one that needs its group.
+An item is meant for the stage that lists it under `items` or has it as its `key`, alone or in a
+group. Only one stage can do so. Failing that, it's the earliest stage with a quest that needs it by
+name, and failing that, the earliest with one that needs its group.
 
 A shortcut gets an item while skipping an earlier stage: it finishes none of that stage's quests
-and uses none of its items. If the stage has a `gate`, the check is stricter, and any way to a later
-item that leaves that one quest unfinished is a shortcut.
+and uses none of its items.
+
+**So one cheap item can hide a shortcut past a stage that has no key or gate.** If "First Alloy" in
+examples/ironworks.pack also needed `any fuel`, coal would be a Bronze Age item. The sieve burns
+coal, so it would no longer be reported, though it still gives iron without any bronze. To make the
+check stricter, give the stage a key or a gate. It can't have both.
+
+- **Choose a `key` if the pack is paced by items,** so that later things are made from or with one
+  material or machine. Write `key: bronze ingot`, or `key: any bronze` for a group. Any way to a
+  later item that never uses the key, or any member, as an ingredient, a tool or a quest's need is
+  a shortcut. It may finish the stage's quests and use its other items, and being handed the key
+  isn't using it.
+- **Choose a `gate` if the pack is paced by quests,** so that later things wait for one quest, by
+  `after`, an unlock or a reward. Any way to a later item that leaves that quest unfinished is a
+  shortcut. In a pack that's paced by items, nothing makes a player finish it, so a gate would call
+  every later item early.
 
 If a late quest asks for something common, such as sand, it shows up as a shortcut. List it under
 an earlier stage's `items` to say that it's meant to be there.
@@ -98,6 +113,10 @@ These are proved for every pack, as it stands once it has been read. src/meaning
   way past it takes fewer rounds. There may be a quicker way past another of them.
 - Every item that can be had by skipping an earlier stage is in a shortcut that names that stage.
   A stage with no quests and no items doesn't count, and no shortcut names one.
+- For a stage with a key, that's every later item that can be had without using the key, and the
+  shortcut doesn't use it.
+- If a stage has no key or gate, and nothing changes but that some of its own items become its key,
+  every item that was early is still reported, for each stage that it could be had without.
 - All of the input is handed on to be read. A pack with an impossible quest or an early item exits
   with 1, unless its report couldn't all be printed, and then no pack exits with 0 or 1. No report
   is made for a pack that was refused.
@@ -106,7 +125,9 @@ The proofs start after the file is read, and stop before the findings are put in
 about runs that finish, and don't rule out a crash. The rest is only tested, mostly by reading the
 printed report back and comparing it with a slow model, on small random packs:
 
-- Reading the file, refusing a mistake at its line, and working out an item's stage.
+- Reading the file, refusing an empty pack or a mistake at its line, and working out an item's stage
+  and which items a key stands for. So it's also only tested that writing a `key` line for one of a
+  stage's own items changes nothing else that could hide an early item.
 - The missing links: that each is real, that none is left out, that a quest names or counts just
   those behind it, and that supplying them, with every member of a loop, makes it possible. That
   every impossible quest has one is also checked on every run, which would crash without it.
