@@ -166,6 +166,8 @@ pub fn play_through(pack: Pack, skipped: StageId? = none) -> Play {
     new_things = obtain(pack, ready, round, edit sources)
     new_needs = meet(new_things, needs_met_by, edit picks)
     due = new_needs.flat_map(need => waiting[need])
+
+    // What was obtainable a round ago still is.
     prove every thing: ThingId {
       if is_obtainable(pack, skipped, thing, round - 1) {
         is_obtainable(pack, skipped, thing, round)

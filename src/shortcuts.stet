@@ -189,8 +189,10 @@ fn shortcut_to(pack: Pack, play: Play, goals: [ThingId], stages: [StageId]) -> S
 
   var route = Route.new(), items = List<EarlyItem>(), avoided = copy stages
   for at, item in goals {
-    // The route so far can be followed, and it ends at the latest item.
+    // The route so far can be followed.
     invariant route.is_sound(pack, play)
+
+    // It ends at the latest item.
     invariant are_in_order(items) and (at == 0 or items.last()?.step_count == route.steps.size)
     invariant play.skipped is some(skipped)
       and avoided.has(skipped)
