@@ -2,8 +2,9 @@
 
 ## Open questions
 
-- **Should a quest with two stages be refused at the second one's line?** A second gate or key is.
-  The quest is refused at its own first line, as one with no stage is, and no ticket has named it.
+- **Is an unlock's cut sorted by its name, or by the words `the unlock`?** The ticket says
+  "alphabetically by what's cut". It's by the name, whatever its case, and an item comes before an
+  unlock of the same name. Accented letters come after z.
 
 ## Rules that must always hold
 
@@ -20,14 +21,23 @@
    route that a new player can follow without it.
 8. Making one of a stage's own items its key never hides an early item that was reported when the
    stage had no key or gate.
+9. With all of a plan's cuts made, a player loses nothing, and just the items that it calls still
+   early are early, past just the stages named. Every item, unlock, quest and group that could be
+   had still can, and so can every one that could be had without item rewards.
+10. Every cut in a plan is needed: putting any one back reopens some item past some stage.
+11. Calling an item common never hides another early item.
 
 ## Other rules
 
 - A player starts with nothing, and nothing is ever used up. Gathering takes a round, as a recipe or
   a quest does. A group takes none.
 - A quest's stage doesn't lock it. Only its `needs`, `requires` and `after` do.
-- An item's stage is where it's listed, or else the earliest that asks for it. An item with no stage
-  is never early.
+- An item's stage is where it's listed, or else the earliest that asks for it. A common item has
+  none, whichever quests need it. An item with no stage is never early.
+- An item that's common and that a stage lists, under `items` or `key`, alone or in a group, is
+  refused at the later of the two lines. If there are several such lines, it's the first.
+- `common` may name an item twice, or an empty group. It mentions an item as any entry does, so one
+  that nothing provides is counted, and listed as one that nobody can make.
 - A stage's key, or each member of its key's group, counts as listed by that stage. If two stages
   list an item, in either way, the later of the two lines is refused.
 - A route skips a stage with a key if it never uses the key, or any member, as an ingredient, a tool
@@ -35,6 +45,8 @@
 - A second key, or a key and a gate on one stage, is refused at the later of the two lines. A key
   whose group is empty or undeclared is refused at the key's line.
 - A gate that isn't one of its stage's own quests is refused at the gate's line.
+- A quest's second stage is refused at that field's line, even if it's the same stage again. A quest
+  with no stage is refused at its own first line.
 - A leading whole number is always a quantity, so `9 volt battery` meets a need for
   `12 volt battery`.
 - An item that nothing uses isn't listed, so a slip in `makes`, such as `stel`, gets no warning.
@@ -63,3 +75,10 @@
   item hasn't been shown for yet: no way past that stage takes fewer rounds. A quicker way past just
   a later one, like any second way to the same item, may only show up once the first is mended.
 - To take the fewest rounds, a route may fetch something that a slower step also gives on the side.
+- A plan never cuts a common item, or any member of a group that's a key or that a quest needs.
+- No further cuts could close an item past a stage without loss. Where something helps to obtain
+  itself, several are still looked for, but it's only promised that no single further cut would.
+- A pack always gets the same plan. It needn't be the shortest, or close the most.
+- If a `gather` line names an item twice, one cut takes out both.
+- FIXES has the cuts by line and then by name, and then what's still early. Items are in the order
+  that SHORTCUTS first calls them early, and a stage is named without its key or gate.
