@@ -157,8 +157,11 @@ fn Loader.add_action(edit self, entry: Entry, kind: ActionKind, take gives: List
 }
 
 fn Loader.stage_of(self, quest: Entry) -> StageId {
-  [stage] = quest.mentions.filter(mention => mention.field is :stage)
-    else fail Mistake { line: quest.line, message: "a quest needs exactly one stage" }
+  stages = quest.mentions.filter(mention => mention.field is :stage)
+  [stage] = stages else {
+    line = stages.get(1)?.line else quest.line
+    fail Mistake { line, message: "a quest needs exactly one stage" }
+  }
 
   @stage(stage.name, stage.line)
 }

@@ -95,14 +95,19 @@ test "a name that's undeclared, or declared twice, is refused" {
 
 test "an entry that makes no sense is refused" {
   expect mistake_in("quest: q") == "1: a quest needs exactly one stage"
-  expect mistake_in("stage: a\nstage: b\nquest: q\n stage: a, b")
-    == "3: a quest needs exactly one stage"
   expect mistake_in("recipe: r\n from: a") == "1: this recipe makes nothing and unlocks nothing"
   expect mistake_in("recipe: r\n makes: 0 a") == "2: a quantity can't be 0"
   expect mistake_in("group: g\n members: any g")
     == `2: "any g" stands for a group, and only an item can go here`
   expect mistake_in("gather: a\n tools: #axes")
     == `2: for a group, write "any axes" and not "#axes"`
+}
+
+test "a quest's second stage is refused at that field's line" {
+  quest = "stage: a\nstage: b\nquest: q\n stage: a"
+  expect mistake_in("{quest}, b") == "4: a quest needs exactly one stage"
+  expect mistake_in("{quest}\n needs: log\n stage: {each("a", "b", "b\n stage: a")}")
+    == "6: a quest needs exactly one stage"
 }
 
 test "an item's stage is where it's listed, or else first named, or else first in a group" {
@@ -254,6 +259,7 @@ const bad_lines: List<Text> = [
   "recipe: empty",
   "quest: stageless",
   "quest: q\n stage: nowhere",
+  "quest: q\n stage: stage0\n needs: log\n stage: stage1",
   "gather: a\n tools: any nothing",
   "gather: a\n after: never",
   "group: g\n members: any group0",
