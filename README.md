@@ -54,9 +54,11 @@ quest: First Alloy
 | `gather: ITEMS` | `tools`, `requires`, `after` |
 | `recipe: NAME` | `makes`, `from`, `tools`, `unlocks`, `requires`, `after` |
 | `quest: NAME` | `stage`, which it has to have, `needs`, `rewards`, `unlocks`, `requires`, `after` |
+| `common: ITEMS` | none |
 
 - `unlocks` grants unlocks, `requires` asks for them, and `after` asks for finished quests.
 - In `from`, `tools`, `needs` and `key`, `any fuel` means any one member of the group `fuel`.
+  In `common`, it means all of them.
 - Names are separated by commas, and a field can be repeated. Case doesn't matter. A name can have
   spaces and colons in it, as in `minecraft:iron_ingot`.
 - A whole number before an item is a quantity, and is ignored. Other numbers, such as `1,200`, `0.5`
@@ -93,8 +95,10 @@ check stricter, give the stage a key or a gate. It can't have both.
   shortcut. In a pack that's paced by items, nothing makes a player finish it, so a gate would call
   every later item early.
 
-If a late quest asks for something common, such as sand, it shows up as a shortcut. List it under
-an earlier stage's `items` to say that it's meant to be there.
+If a late quest asks for something harmless, such as water, it shows up as a shortcut. To accept it,
+write `common: water`, or `common: any fuel` for a group's members. A common item belongs to no
+stage, whichever quests need it. So it's never early, and using it never counts as playing a stage,
+which also stops a cheap item from hiding a shortcut. No stage can list it under `items` or `key`.
 
 ## What's proved, and what's only tested
 

@@ -22,6 +22,7 @@ pub fn read(file: [u8]) -> Pack {
   for entry in entries { loader.declare(entry) }
   for entry in entries { loader.define(entry) }
   loader.place_keys()
+  loader.mark_common_items()
   check_gates(loader.pack)
   place_quest_items(edit loader.pack)
 
@@ -47,7 +48,9 @@ fn place_quest_items(edit pack: Pack) {
         if (input.need.group is not none) != through_group { continue }
         for id in copy input.need.options {
           edit thing = pack.things[id]
-          if thing.kind is :item and thing.stage is none { thing.stage = quest.stage }
+          if thing.kind is :item and thing.stage is none and not thing.is_common {
+            thing.stage = quest.stage
+          }
         }
       }
     }
@@ -61,7 +64,9 @@ type Loader {
   groups: Map<Text, NeedId> = Map(),
   things: Map<(ThingKind, Text), ThingId> = Map(),
   single_needs: Map<ThingId, NeedId> = Map(),
-  listing_lines: Map<ThingId, Int> = Map(),  // The line that put each listed item in its stage.
+  // The first line that put each listed item in its stage.
+  listing_lines: Map<ThingId, Int> = Map(),
+  common_lines: Map<NeedId, Int> = Map(),  // The first line that called each item or group common.
 }
 
 fn Loader.declare(edit self, entry: Entry) {
@@ -84,7 +89,7 @@ fn Loader.declare(edit self, entry: Entry) {
       first_line = @pack.things[@thing(:quest, entry.name, entry.line)].line
       if first_line != entry.line { fail repeated(entry, first_line) }
     }
-    :gather | :recipe => {}
+    :gather | :recipe | :common => {}
   }
 }
 
@@ -123,6 +128,10 @@ fn Loader.define(edit self, entry: Entry) {
     :quest => {
       finished = @quest(entry.name, entry.line)
       @add_action(entry, :quest(@stage_of(entry), finished), [finished])
+    }
+    :common => {
+      need = @item_or_group(entry.name, entry.line)
+      _ = @common_lines.get_or_insert(need, entry.line)
     }
   }
 }
@@ -201,6 +210,23 @@ fn Loader.place_keys(edit self) {
   }
 }
 
+// This waits for the groups too, and for every item that a stage lists.
+fn Loader.mark_common_items(edit self) {
+  var clashes = List<Mistake>()
+  for need, line in @common_lines {
+    for item in copy @pack.needs[need].options {
+      @pack.things[item].is_common = true
+      stage = item.stage else continue
+      clashes.push(Mistake {
+        line: max(line, @listing_lines[item]),
+        message: "\"{item.name}\" can't be both common and in the stage \"{stage.name}\"",
+      })
+    }
+  }
+
+  if clashes.min_by(clash => clash.line) is some(first) { fail first }
+}
+
 fn Loader.place(edit self, item: ThingId, stage: StageId, line: Int) {
   // Keys are placed last, so the other stage may be the later of the two, and the one at fault.
   if item.stage is some(other) and other != stage {
@@ -212,7 +238,8 @@ fn Loader.place(edit self, item: ThingId, stage: StageId, line: Int) {
   }
 
   @pack.things[item].stage = stage
-  _ = @listing_lines.get_or_insert(item, line)
+  edit first_line = @listing_lines.get_or_insert(item, line)
+  first_line = min(first_line, line)
 }
 
 fn Loader.stage(self, name: Str, line: Int) -> StageId {

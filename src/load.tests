@@ -183,6 +183,38 @@ test "a key's group has to be declared, and to have a member" {
     == `2: the group "G" is empty, so it can't be a key`
 }
 
+test "a common item, or each member of a common group, has no stage, whichever quests need it" {
+  pack = read("""
+    common: 2 Water, any fuel
+    stage: s
+    group: fuel
+      members: coal, log
+    group: drink
+      members: water, milk
+    group: nothing
+    quest: q
+      stage: s
+      needs: water, log, any drink, sand, gem
+    common: sand, water, any nothing
+    """)
+  expect pack.things.filter(thing => thing.is_common).map(thing => thing.name)
+    == ["Water", "coal", "log", "sand"]
+  expect stages_by_item(pack).filter_map((name, stage) => stage.map(_ => name)) == ["milk", "gem"]
+}
+
+test "an item that's common and that a stage lists is refused at the later line" {
+  common = "common: y, {each("x", "any g")}\n"
+  stage = "stage: a\n {each("items: x", "key: x", "key: any h", "key: x\n items: x")}\n"
+  groups = "group: g\n members: y, x\ngroup: h\n members: z, x\n"
+  message = `"x" can't be both common and in the stage "a"`
+  expect mistake_in(common + stage + common + groups) == "3: {message}"
+  expect mistake_in(groups + stage + common + common) == "{5 + stage.count("\n")}: {message}"
+}
+
+test "of several lines that clash over common items, the first is refused" {
+  expect mistake_in("common: x\ncommon: y\nstage: a\n items: y\n items: x").starts_with(`4: "y"`)
+}
+
 fn stages_by_item(pack: Pack) -> Map<Text, Int?> {
   items = pack.things.filter(thing => thing.kind is :item)
   Map.of(items, item => (item.name, item.stage.map(stage => Int(stage))))
@@ -274,6 +306,10 @@ const bad_lines: List<Text> = [
   "stage: s\n key: x\n gate: quest0",
   "stage: s\n key: any nothing",
   "group: g\nstage: s\n key: any g",
+  "common: any nothing",
+  "common: x\n items: y",
+  "common: x\nstage: s\n key: x",
+  "stage: s\n items: x\ncommon: x",
 ]
 
 test "a mistake is refused at its own line, wherever in a pack it is" (seed: u64, position: u16) {
@@ -344,6 +380,7 @@ test "however a quantity is written, it changes nothing or is refused at its lin
 // Every heading and field, with a * wherever a name goes. Each one is sound if that's "x #2".
 const places_for_items: List<Text> = [
   "gather: *",
+  "common: *",
   "gather: a\n tools: *",
   "stage: s\n items: *",
   "stage: s\n key: *",
@@ -414,7 +451,7 @@ test "a pack is refused as empty just if it has no entry of any kind" (seed: u64
 
   ending = one_of(edit rng, lines_without_entries)
   expect mistake_in(filler + ending).starts_with("1: the pack is empty")
-  for entry in ["stage: s", "group: g", "gather: log", "recipe: r\n unlocks: u"] {
+  for entry in ["stage: s", "group: g", "gather: log", "common: log", "recipe: r\n unlocks: u"] {
     expect mistake_in("{filler}{entry}\n{ending}") == "no mistake"
   }
 }

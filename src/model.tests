@@ -41,6 +41,7 @@ pub data World {
   empty_groups: List<Text> = [],
   gates: Map<Int, Text> = Map(),
   keys: Map<Int, Want> = Map(),
+  common: List<Text> = [],
   listed: List<(Text, Int)> = [],   // Items that a stage lists, or has as its key.
   named: List<(Text, Int)> = [],    // Items that a stage's quests ask for by name.
   grouped: List<(Text, Int)> = [],  // Items in groups that a stage's quests ask for.
@@ -54,6 +55,7 @@ pub fn World.from_seed(seed: u64) -> World {
   for item in 0..shape.gathered { dealer.deal_gathering("item{item}") }
   for recipe in 0..shape.recipes { dealer.deal_recipe(recipe) }
   for quest in 0..quest_count { dealer.deal_quest("quest{quest}") }
+  while dealer.one_in(3) { dealer.deal_common() }
   for stage in 0..stage_count { dealer.deal_stage(stage) }
 
   take dealer.world
@@ -70,6 +72,7 @@ pub fn percent_of_worlds<E>(has_it: fn(World) -> Bool fails E) -> Int {
 }
 
 pub fn World.stage_of(self, item: Str) -> Int? {
+  if @common.has(item) { return none }
   earliest(@listed, item) else earliest(@named, item) else earliest(@grouped, item)
 }
 
@@ -225,10 +228,28 @@ fn Dealer.item_or_group(edit self, field: Str, item: Int) -> Want {
   Want { label: name, options: [name], is_tool }
 }
 
+fn Dealer.any_item_or_group(edit self) -> Want {
+  group = @rng.below(@shape.groups)
+  item = "item{@any_item()}"
+  if @one_in(2) {
+    Want { label: "any group{group}", options: @groups[group] }
+  } else {
+    Want { label: item, options: [item] }
+  }
+}
+
+fn Dealer.deal_common(edit self) {
+  common = @any_item_or_group()
+  @write("common: {common.label}")
+  @mention(common.label)
+  @world.common += common.options
+}
+
 fn Dealer.deal_stage(edit self, stage: Int) {
   @write("stage: stage{stage}")
   item = @any_item()
-  if @one_in(3) and earliest(@world.listed, "item{item}") is none {
+  is_free = earliest(@world.listed, "item{item}") is none and not @world.common.has("item{item}")
+  if @one_in(3) and is_free {
     name = @field("items", "item", item)
     @world.listed.push((name, stage))
   }
@@ -243,15 +264,9 @@ fn Dealer.deal_stage(edit self, stage: Int) {
 
 // The stage is left without a key if the one that's drawn would be refused.
 fn Dealer.deal_key(edit self, stage: Int) {
-  group = @rng.below(@shape.groups)
-  item = "item{@any_item()}"
-  key = if @one_in(2) {
-    Want { label: "any group{group}", options: @groups[group] }
-  } else {
-    Want { label: item, options: [item] }
-  }
-
+  key = @any_item_or_group()
   is_taken = @world.listed.any(((name, other)) => other != stage and key.options.has(name))
+    or key.options.any(name => @world.common.has(name))
   if is_taken or key.options.is_empty() { return }
 
   @write("  key: {key.label}")

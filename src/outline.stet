@@ -25,7 +25,7 @@ pub type Field =
   | rewards
   | unlocks
 
-pub type Heading = stage | group | gather | recipe | quest
+pub type Heading = stage | group | gather | recipe | quest | common
 
 fn Heading.fields(self) -> List<Field> {
   match self {
@@ -34,6 +34,7 @@ fn Heading.fields(self) -> List<Field> {
     :gather => [:tools, :requires, :after]
     :recipe => [:makes, :from, :tools, :requires, :after, :unlocks]
     :quest => [:stage, :needs, :requires, :after, :rewards, :unlocks]
+    :common => []
   }
 }
 
@@ -151,7 +152,7 @@ fn unspaced_comment(name: Str, keyword: Str) -> Str? {
 }
 
 fn lists_items(keyword: Str) -> Bool {
-  field = Field.from_name(keyword) else return Heading.from_name(keyword) is some(:gather)
+  field = Field.from_name(keyword) else return Heading.from_name(keyword) is some(:gather | :common)
   match field {
     :items | :key | :members | :makes | :from | :tools | :needs | :rewards => true
     :gate | :requires | :after | :stage | :unlocks => false
@@ -167,7 +168,7 @@ fn read_heading(keyword: Str, names: [Text], line: Int) -> Heading {
     }
   }
 
-  if names.size > 1 and heading is not :gather {
+  if names.size > 1 and heading is not :gather | :common {
     fail Mistake { line, message: "a {heading.name}'s name can't have a comma in it" }
   }
 
@@ -176,6 +177,10 @@ fn read_heading(keyword: Str, names: [Text], line: Int) -> Heading {
 
 fn read_field(keyword: Str, heading: Heading, line: Int) -> Field {
   if Field.from_name(keyword) is some(field) and heading.fields().has(field) { return field }
+
+  if heading is :common {
+    fail Mistake { line, message: "a common entry has no fields" }
+  }
 
   choices = heading.fields().map(field => field.name).join(", ")
   fail Mistake {

@@ -46,9 +46,10 @@ test "a line that can't be understood is refused, with its number" {
   expect mistake_in("gather: a,,b") == "1: a name is missing after a colon or beside a comma"
   expect mistake_in("quest: Hot, Hot") == "1: a quest's name can't have a comma in it"
   expect mistake_in("recipe: a\nmakes: b")
-    == `2: "makes" can't start an entry. Indent it, or use one of: stage, group, gather, recipe, quest`
+    == `2: "makes" can't start an entry. Indent it, or use one of: stage, group, gather, recipe, quest, common`
   expect mistake_in("gather: a\n  makes: b")
     == `2: a gather entry has no field "makes". It can have: tools, requires, after`
+  expect mistake_in("common: a\n  tools: b") == "2: a common entry has no fields"
   expect mistake_in("\n\ngather: \u{1b}[2J") == "3: this line has a control character in it"
   expect mistake_in("# old Mac\rgather: log") == "1: this line has a control character in it"
   expect mistake_in(['\n', 0xff]) == "2: this line isn't UTF-8 text"

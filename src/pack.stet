@@ -29,7 +29,8 @@ pub data Thing {
   kind: ThingKind,
   name: Text,
   line: Int,
-  stage: StageId? = none,  // The stage that an item is meant for, if the pack says.
+  stage: StageId? = none,   // The stage that an item is meant for, if the pack says.
+  is_common: Bool = false,  // A common item has no stage, and is never cut.
 }
 
 pub type ThingKind = item | unlock | quest

@@ -269,6 +269,52 @@ test "a key is spelled as it is in the rest of the report, without its quantity"
     == "iron (B) can be had by skipping A's key \"Bronze Ingot\"\n    1. Gather iron [line 1]"
 }
 
+test "a common item is never early, and using one doesn't count as playing a stage" {
+  file = """
+    stage: Bronze
+    stage: Electric
+    gather: water, copper, gravel
+    recipe: alloy
+      makes: bronze
+      from: copper
+    recipe: draw
+      makes: wire
+      from: copper
+    gather: redstone
+      tools: bronze
+    recipe: solder
+      makes: circuit
+      from: wire, redstone
+    quest: Alloys
+      stage: Bronze
+      needs: bronze
+    quest: Power
+      stage: Electric
+      needs: water, wire, circuit
+    common: water, wire
+
+    """
+  leak = "recipe: sift\n  makes: redstone\n  from: gravel\n"
+  expect write(load.read(file), false) == Report {
+    text: "In 5 rounds, a new player can obtain 7 of 7 items and finish 2 of 2 quests.\n{no_faults}\n",
+    has_faults: false,
+  }
+
+  shortcut = """
+    circuit (Electric) can be had by skipping Bronze
+        1. Gather copper [line 3]
+        2. Make wire from copper [recipe "draw", line 7]
+        3. Gather gravel [line 3]
+        4. Make redstone from gravel [recipe "sift", line 22]
+        5. Make circuit from wire and redstone [recipe "solder", line 12]
+    """
+  expect section_of(file + leak, "SHORTCUTS") == shortcut
+
+  cheap = file.replace("needs: bronze", "needs: bronze, gravel") + leak
+  expect section_of(cheap, "SHORTCUTS") is none
+  expect section_of("{cheap}common: gravel", "SHORTCUTS") == shortcut
+}
+
 test "a damaged pack is checked, or else refused at one of its lines" (
   seed: u64,
   position: u16,

@@ -134,6 +134,17 @@ test "making one of a stage's own items its key hides no early item" (seed: u64)
   }
 }
 
+test "calling an item common hides no other early item, and it's never early itself" (seed: u64) {
+  world = World.from_seed(seed)
+  before = skips_in(world.file)
+  for item in world.mentioned("item") {
+    if world.listed.any(placing => placing.0 == item) { continue }
+    after = skips_in("{world.file}common: {item}\n")
+    expect before.difference(after).all(skip => skip.0 == item)
+    expect not after.any(skip => skip.0 == item)
+  }
+}
+
 test "the model can follow every shortcut, without the stages that it skips" (seed: u64) {
   world = World.from_seed(seed)
   pack = load.read(world.file)
