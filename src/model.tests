@@ -34,9 +34,13 @@ pub data Card {
   stage: Int? = none,  // Only a quest has one.
 }
 
+// `label` is how the file names it.
+pub data Group { label: Text, line: Int, members: List<Text> }
+
 pub data World {
   file: Text = "",
   cards: List<Card> = [],
+  groups: List<Group> = [],
   first_lines: Map<Text, Int> = Map(),  // Where each item, unlock and group first comes up.
   empty_groups: List<Text> = [],
   gates: Map<Int, Text> = Map(),
@@ -179,14 +183,67 @@ pub fn World.rounds_taken(self, steps: [(Text, List<Text>)]) -> Map<Text, Int> {
   rounds
 }
 
-// Writes each random choice twice: as a line of the file, and on a card.
-type Dealer {
-  rng: random.Rng,
-  shape: Shape,
-  world: World = World {},
-  groups: List<List<Text>> = [],
-  line: Int = 0,
+// A cut, as the line where its entry starts and the name that it takes out.
+pub data Snip { line: Int, name: Text }
+
+pub fn World.allowed_snips(self) -> List<Snip> {
+  var snips = List<Snip>()
+  for card in @cards {
+    snips += card.gives.map(name => Snip { line: card.line, name })
+  }
+
+  for group in @groups {
+    is_key = @keys.values().any(key => key.label == group.label)
+    is_needed = @cards.any(card => {
+      card.stage is not none and card.needs.any(need => need.label == group.label)
+    })
+
+    if is_key or is_needed { continue }
+    snips += group.members.map(name => Snip { line: group.line, name })
+  }
+
+  snips.filter(snip => not snip.name.starts_with("quest") and not @common.has(snip.name))
 }
+
+// The cards and groups with these cuts made. The file stays as it was.
+pub fn World.snipped(self, snips: [Snip]) -> World {
+  var groups = copy @groups, cards = copy @cards
+  for edit group in groups {
+    line = group.line
+    group.members.retain(name => not snips.has(Snip { line, name }))
+  }
+
+  for edit card in cards {
+    line = card.line
+    card.gives.retain(name => not snips.has(Snip { line, name }))
+    for edit need in card.needs {
+      if groups.first_where(group => group.label == need.label) is some(group) {
+        need.options = group.members
+      }
+    }
+  }
+
+  World { ..self, groups, cards }
+}
+
+// Every item, unlock, quest and group that can be had, with item rewards and without them.
+pub fn World.holdings(self) -> (Set<Text>, Set<Text>) {
+  var cards = copy @cards
+  for edit card in cards {
+    if card.stage is not none { card.gives.retain(name => not name.starts_with("item")) }
+  }
+
+  (@within_reach(), World { ..self, cards }.within_reach())
+}
+
+fn World.within_reach(self) -> Set<Text> {
+  names = @rounds().keys()
+  groups = @groups.filter(group => group.members.any(member => names.has(member)))
+  Set.of(names + groups.map(group => group.label))
+}
+
+// Writes each random choice twice: as a line of the file, and on a card.
+type Dealer { rng: random.Rng, shape: Shape, world: World = World {}, line: Int = 0 }
 
 fn Dealer.write(edit self, line: Str) {
   @world.file.add("{line}\n")
@@ -221,7 +278,8 @@ fn Dealer.item_or_group(edit self, field: Str, item: Int) -> Want {
   is_tool = field == "tools"
   if @one_in(4) {
     group = @rng.below(@shape.groups)
-    return Want { label: @field(field, "any group", group), options: @groups[group], is_tool }
+    label = @field(field, "any group", group)
+    return Want { label, options: @world.groups[group].members, is_tool }
   }
 
   name = @field(field, "item", item)
@@ -232,7 +290,7 @@ fn Dealer.any_item_or_group(edit self) -> Want {
   group = @rng.below(@shape.groups)
   item = "item{@any_item()}"
   if @one_in(2) {
-    Want { label: "any group{group}", options: @groups[group] }
+    Want { label: "any group{group}", options: @world.groups[group].members }
   } else {
     Want { label: item, options: [item] }
   }
@@ -276,15 +334,18 @@ fn Dealer.deal_key(edit self, stage: Int) {
 }
 
 fn Dealer.deal_group(edit self) {
-  @write("group: group{@groups.size}")
-  @mention("any group{@groups.size}")
+  name = "group{@world.groups.size}"
+  label = "any {name}"
+  @write("group: {name}")
+  @mention(label)
+  line = @line
   var members = List<Text>()
   for _ in 0..@rng.below(@shape.longest_list + 1) {
     members.push_unique(@field("members", "item", @any_item()))
   }
 
-  if members.is_empty() { @world.empty_groups.push("any group{@groups.size}") }
-  @groups.push(members)
+  if members.is_empty() { @world.empty_groups.push(label) }
+  @world.groups.push(Group { label, line, members })
 }
 
 fn Dealer.deal_gathering(edit self, item: Str) {

@@ -1,0 +1,91 @@
+// What a cut is, which cuts a plan may make, and what it would mean for a player to lose by them.
+import ./pack { Action, Need, NeedId, Pack, ThingId }
+import ./play { play_through }
+
+// Takes a thing out of what the entry that starts on this line gives, or out of its members. It
+// goes by the line, since `gather: log, log` is two actions and one cut.
+pub data Cut { line: Int, thing: ThingId }
+
+// The pack as it would be with the cuts made. All of its ids stay as they were.
+pub fn made(pack: Pack, cuts: Set<Cut>) -> Pack {
+  Pack {
+    ..pack,
+    needs: pack.needs.map(need => Need {
+      ..need,
+      options: need.options.filter(thing => {
+        not (need.group is some(group) and cuts.has(Cut { line: group.line, thing }))
+      }),
+    }),
+    actions: pack.actions.map(action => Action {
+      ..action,
+      gives: action.gives.filter(thing => not cuts.has(Cut { line: action.line, thing })),
+    }),
+  }
+}
+
+// Every cut that a plan may make.
+pub fn allowed(pack: Pack) -> Set<Cut> {
+  var cuts = Set<Cut>()
+  for action in pack.actions {
+    for thing in action.gives {
+      if thing.kind is not :quest and not thing.is_common {
+        cuts.add(Cut { line: action.line, thing })
+      }
+    }
+  }
+
+  protected = staged_needs(pack)
+  for id: NeedId, need in pack.needs {
+    group = need.group else continue
+    if protected.has(id) { continue }
+    for thing in need.options {
+      if not thing.is_common { cuts.add(Cut { line: group.line, thing }) }
+    }
+  }
+
+  cuts
+}
+
+// The keys, and what quests need. Taking a member out of one could change that item's stage.
+fn staged_needs(pack: Pack) -> Set<NeedId> {
+  var needs = Set<NeedId>()
+  for stage in pack.stages {
+    if stage.checkpoint is some(:key(key)) { needs.add(key.need) }
+  }
+
+  for quest in pack.quests() { needs.extend(quest.action.inputs.map(input => input.need)) }
+  needs
+}
+
+// A reward comes only once, so a player can't rely on it for an item. An unlock lasts.
+pub fn is_item_reward(pack: Pack, action: Action, thing: ThingId) -> Bool {
+  action.kind is :quest(_, _) and thing.kind is :item
+}
+
+pub fn without_item_rewards(pack: Pack) -> Pack {
+  actions = pack.actions.map(action => Action {
+    ..action,
+    gives: action.gives.filter(thing => not is_item_reward(pack, action, thing)),
+  })
+
+  Pack { ..pack, actions }
+}
+
+// Whatever could be had before the cuts still can, and the same goes without item rewards.
+pub fn loses_nothing(pack: Pack, mended: Pack) -> Bool {
+  keeps_all(pack, mended) and keeps_all(without_item_rewards(pack), without_item_rewards(mended))
+}
+
+fn keeps_all(pack: Pack, mended: Pack) -> Bool {
+  before = play_through(pack)
+  after = play_through(mended)
+  for thing: ThingId, _ in pack.things {
+    if before.has(thing) and not after.has(thing) { return false }
+  }
+
+  for need: NeedId, _ in pack.needs {
+    if before.meets(need) and not after.meets(need) { return false }
+  }
+
+  true
+}

@@ -1,0 +1,72 @@
+import ./load
+import ./model { Snip, World, percent_of_worlds }
+
+fn snips(pack: Pack, cuts: Set<Cut>) -> Set<Snip> {
+  Set.of(cuts.map(cut => Snip { line: cut.line, name: cut.thing.name }))
+}
+
+fn loses_by(file: Str, line: Int, name: Str) -> Bool {
+  pack = load.read(file)
+  cuts = allowed(pack).filter(cut => cut.line == line and pack.things[cut.thing].name == name)
+  expect cuts.size == 1
+  not loses_nothing(pack, made(pack, cuts))
+}
+
+test "a common item is never cut, nor is a group that's a key or that a quest needs" {
+  pack = load.read("""
+    group: key
+      members: a
+    group: wanted
+      members: b
+    group: other
+      members: b, water
+    gather: water, a
+    stage: s
+      key: any key
+    quest: q
+      stage: s
+      needs: any wanted
+      rewards: water, b
+      unlocks: water
+    common: water
+    """)
+  expect allowed(pack)
+      .map(cut => "{pack.things[cut.thing].kind.name} {pack.things[cut.thing].name} {cut.line}")
+    == ["item a 7", "item b 10", "unlock water 10", "item b 5"]
+}
+
+test "it's a loss to be left with only a reward for an item, but not for an unlock" {
+  file =
+    "gather: gem\nrecipe: r\n unlocks: u\nstage: s\nquest: q\n stage: s\n rewards: gem\n unlocks: u"
+  expect loses_by(file, 1, "gem") and not loses_by(file, 5, "gem")
+  expect not loses_by(file, 2, "u")
+  expect loses_by(file.replace("gather: gem", "gather: log"), 5, "gem")
+}
+
+test "it's a loss to leave a group with no member that can be had, even if nothing needs it" {
+  file = "group: g\n members: log, ghost\ngather: log"
+  expect loses_by(file, 1, "log") and not loses_by(file, 1, "ghost")
+}
+
+test "one cut takes out an item that a line gathers twice" {
+  expect loses_by("gather: log, log", 1, "log")
+  expect not loses_by("gather: log, log\ngather: log", 1, "log")
+}
+
+test "the cuts that are allowed, and those that lose something, are the model's" (seed: u64) {
+  world = World.from_seed(seed)
+  pack = load.read(world.file)
+  expect snips(pack, allowed(pack)) == Set.of(world.allowed_snips())
+  for pair in allowed(pack).keys().chunks(2) {
+    cuts = Set.of(pair)
+    expect loses_nothing(pack, made(pack, cuts))
+      == (world.snipped(snips(pack, cuts).keys()).holdings() == world.holdings())
+  }
+}
+
+test "the random packs often have something that only a reward gives" {
+  expect percent_of_worlds(world => {
+    (all, lasting) = world.holdings()
+    all != lasting
+  }) >= 10
+}
