@@ -1,0 +1,162 @@
+// A pack as a network, for trying thousands of cuts without playing through it again for each.
+// Edges lead from an action to what it gives, from a thing to the needs that it meets, and from a
+// need to the actions that have it. An action takes all of its edges, and anything else takes one.
+import ./cuts { Cut, is_item_reward }
+import ./pack { ActionId, NeedId, Pack, StageId, ThingId }
+
+pub type NodeId = index of Network.nodes
+pub type EdgeId = index of Network.edges
+
+pub data Network { nodes: List<Node>, edges: List<Edge> = [] }
+
+pub type Part = thing(ThingId) | need(NeedId) | action(ActionId)
+
+pub data Node { part: Part, edges_in: List<EdgeId> = [], edges_out: List<EdgeId> = [] }
+
+// `cut` would take the edge away, if a plan may make one that does.
+pub data Edge { source: NodeId, target: NodeId, cut: Cut? }
+
+pub fn Network.of(pack: Pack) -> Network {
+  var network = Network {
+    nodes: List.filled_by(pack.things.size, at => Node { part: :thing(ThingId(at)) }),
+  }
+
+  allowed = cuts.allowed(pack)
+  first_need = network.nodes.size
+  for id: NeedId, need in pack.needs {
+    node = network.add_node(:need(id))
+    for thing in need.options {
+      cut = need.group.map(group => Cut { line: group.line, thing })
+      network.add_edge(NodeId(Int(thing)), node, cut, allowed)
+    }
+  }
+
+  // A cut has just one edge, even if a line gathers its item twice.
+  var given = Set<Cut>()
+  for id: ActionId, action in pack.actions {
+    node = network.add_node(:action(id))
+    for input in action.inputs {
+      network.add_edge(NodeId(first_need + Int(input.need)), node, none, allowed)
+    }
+
+    for thing in action.gives {
+      cut = Cut { line: action.line, thing }
+      if given.add(cut) { network.add_edge(node, NodeId(Int(thing)), cut, allowed) }
+    }
+  }
+
+  network
+}
+
+fn Network.add_node(edit self, part: Part) -> NodeId {
+  @nodes.push(Node { part })
+  NodeId(@nodes.size - 1)
+}
+
+fn Network.add_edge(edit self, source: NodeId, target: NodeId, cut: Cut?, allowed: Set<Cut>) {
+  @nodes[source].edges_out.push(EdgeId(@edges.size))
+  @nodes[target].edges_in.push(EdgeId(@edges.size))
+  is_allowed = cut is some(wanted) and allowed.has(wanted)
+  @edges.push(Edge { source, target, cut: if is_allowed { cut } else { none } })
+}
+
+pub fn Network.thing(self, node: NodeId) -> ThingId? {
+  if node.part is :thing(thing) { thing } else { none }
+}
+
+// Whether a player who skips the stage may go along the edge.
+pub fn Network.keeps_out(self, pack: Pack, edge: EdgeId, skipped: StageId) -> Bool {
+  match edge.source.part {
+    :thing(thing) => pack.may_use(thing, skipped)
+    :need(_) => true
+    :action(action) => pack.may_take(action, skipped)
+  }
+}
+
+pub fn Network.is_reward(self, pack: Pack, edge: EdgeId) -> Bool {
+  (edge.source.part, edge.target.part) is (:action(action), :thing(thing))
+    and is_item_reward(pack, pack.actions[action], thing)
+}
+
+// All that a new player can get to, along the edges that are open to them.
+pub type Reach {
+  pub readonly is_open: SideTable<EdgeId, Bool>,
+  pub readonly order: List<NodeId> = [],  // Each node can be had by way of those before it.
+  places: SideTable<NodeId, Int?>,        // Where each node is in `order`.
+  lacking: SideTable<NodeId, Int>,        // How many more edges it takes. It goes on below 0.
+}
+
+pub fn Reach.of(network: Network, is_open: fn(EdgeId) -> Bool) -> Reach {
+  var reach = Reach {
+    is_open: SideTable { items: List.filled_by(network.edges.size, at => is_open(EdgeId(at))) },
+    places: SideTable.filled(network.nodes, none),
+    lacking: SideTable.filled_by(network.nodes, node => {
+      if node.part is :action(_) { node.edges_in.size } else { 1 }
+    }),
+  }
+
+  for node: NodeId, _ in network.nodes { reach.add_if_ready(node) }
+  reach.spread(network, 0)
+  reach
+}
+
+pub fn Reach.has(self, node: NodeId) -> Bool { @places[node] is not none }
+
+// Whether the player gets to the edge and goes along it.
+pub fn Reach.takes(self, network: Network, edge: EdgeId) -> Bool {
+  @is_open[edge] and @has(edge.source)
+}
+
+// Opens an edge that's shut.
+pub fn Reach.open(edit self, network: Network, edge: EdgeId) {
+  require not @is_open[edge]
+
+  @is_open[edge] = true
+  if not @has(edge.source) { return }
+
+  known = @order.size
+  @arrive(edge.target)
+  @spread(network, known)
+}
+
+// The nodes that opening the edge would add. It leaves the reach as it found it.
+pub fn Reach.gains_by(edit self, network: Network, edge: EdgeId) -> List<NodeId> {
+  known = @order.size
+  was_reached = @has(edge.source)
+  @open(network, edge)
+  @is_open[edge] = false
+  if was_reached { @lacking[edge.target] += 1 }
+
+  gains = @order.split_off(known)
+  for node in gains {
+    @places[node] = none
+    for onward in node.edges_out {
+      if @is_open[onward] { @lacking[onward.target] += 1 }
+    }
+  }
+
+  gains
+}
+
+fn Reach.spread(edit self, network: Network, start: Int) {
+  var done = start
+  while done < @order.size {
+    node = @order[done]
+    for edge in node.edges_out {
+      if @is_open[edge] { @arrive(edge.target) }
+    }
+
+    done += 1
+  }
+}
+
+fn Reach.arrive(edit self, node: NodeId) {
+  @lacking[node] -= 1
+  @add_if_ready(node)
+}
+
+fn Reach.add_if_ready(edit self, node: NodeId) {
+  if @lacking[node] != 0 { return }
+  @places[node] = @order.size
+  @order.push(node)
+}
