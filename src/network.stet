@@ -102,6 +102,8 @@ pub fn Reach.of(network: Network, is_open: fn(EdgeId) -> Bool) -> Reach {
 
 pub fn Reach.has(self, node: NodeId) -> Bool { @places[node] is not none }
 
+pub fn Reach.place(self, node: NodeId) -> Int { @places[node] else panic("the node is in reach") }
+
 // Whether the player gets to the edge and goes along it.
 pub fn Reach.takes(self, network: Network, edge: EdgeId) -> Bool {
   @is_open[edge] and @has(edge.source)
