@@ -14,6 +14,24 @@ pub fn is_plain(network: Network, reach: Reach, edge: EdgeId) -> Bool {
   reach.takes(network, edge) and reach.place(edge.source) < reach.place(edge.target)
 }
 
+// Whether each edge is an entrance. Every edge to an action that's in reach is one.
+pub fn all(network: Network, reach: Reach) -> SideTable<EdgeId, Bool> {
+  var is_entrance = SideTable<EdgeId, Bool>.filled(network.edges, false)
+  var doubtful = List<NodeId>()
+  for node in reach.order {
+    for edge in node.edges_in { is_entrance[edge] = is_plain(network, reach, edge) }
+    if node.edges_in.any(edge => reach.takes(network, edge) and not is_entrance[edge]) {
+      doubtful.push(node)
+    }
+  }
+
+  for found in find(network, reach, doubtful, []) {
+    for edge in found.edges { is_entrance[edge] = true }
+  }
+
+  is_entrance
+}
+
 // The nodes and the goals have to be in reach, and none can be an action.
 pub fn find(network: Network, reach: Reach, nodes: [NodeId], goals: [NodeId]) -> List<Entrances> {
   var found = List<Entrances>()

@@ -28,11 +28,13 @@ test "the entrances are those that playing again without each node finds" (seed:
   goals = nodes.filter(_ => rng.below(8) == 0)
   found = find(network, reach, nodes, goals)
   expect found.map(each => each.node) == nodes
+  is_entrance = all(network, reach)
   for Entrances { node, edges, is_vital } in found {
     edges_in = network.nodes[node].edges_in
     without = Reach.of(network, edge => reach.is_open[edge] and not edges_in.has(edge))
     expect edges
       == edges_in.filter(edge => reach.is_open[edge] and without.has(network.edges[edge].source))
+    expect edges == edges_in.filter(edge => is_entrance[edge])
     expect is_vital == goals.any(goal => not without.has(goal))
     expect edges_in.all(edge => edges.has(edge) or not is_plain(network, reach, edge))
   }

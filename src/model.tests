@@ -55,12 +55,31 @@ pub fn World.from_seed(seed: u64) -> World {
   var rng = random.new(seed)
   shape = Shape.all[rng.below(Shape.all.size)]
   var dealer = Dealer { rng, shape }
-  for _ in 0..shape.groups { dealer.deal_group() }
+  for _ in 0..shape.groups { dealer.deal_group(shape.items) }
   for item in 0..shape.gathered { dealer.deal_gathering("item{item}") }
   for recipe in 0..shape.recipes { dealer.deal_recipe(recipe) }
   for quest in 0..quest_count { dealer.deal_quest("quest{quest}") }
   while dealer.one_in(3) { dealer.deal_common() }
-  for stage in 0..stage_count { dealer.deal_stage(stage) }
+  for stage in 0..stage_count { dealer.deal_stage(stage, dealer.any_item(), 3) }
+
+  take dealer.world
+}
+
+// A pack for planning cuts in: most things have several sources, and each of those needs only what
+// was dealt before. So nothing helps to obtain itself, unless some needs may be for any item.
+pub fn World.layered(seed: u64, has_loops: Bool) -> World {
+  var dealer = Dealer { rng: random.new(seed), shape: :small }
+  for item in 0..dealer.shape.items {
+    for _ in 0..=dealer.rng.below(3) { dealer.deal_source(item, has_loops) }
+    if item % 3 == 2 and dealer.world.groups.size < dealer.shape.groups {
+      dealer.deal_group(item + 1)
+    }
+  }
+
+  while dealer.one_in(3) { dealer.deal_common() }
+  for stage in 0..stage_count {
+    dealer.deal_stage(stage, (stage + 1) * dealer.shape.items / stage_count - 1, 1)
+  }
 
   take dealer.world
 }
@@ -303,11 +322,11 @@ fn Dealer.deal_common(edit self) {
   @world.common += common.options
 }
 
-fn Dealer.deal_stage(edit self, stage: Int) {
+// It lists the item one time in `odds`, if nothing else has a claim on it.
+fn Dealer.deal_stage(edit self, stage: Int, item: Int, odds: Int) {
   @write("stage: stage{stage}")
-  item = @any_item()
   is_free = earliest(@world.listed, "item{item}") is none and not @world.common.has("item{item}")
-  if @one_in(3) and is_free {
+  if @one_in(odds) and is_free {
     name = @field("items", "item", item)
     @world.listed.push((name, stage))
   }
@@ -333,7 +352,7 @@ fn Dealer.deal_key(edit self, stage: Int) {
   @world.keys[stage] = key
 }
 
-fn Dealer.deal_group(edit self) {
+fn Dealer.deal_group(edit self, item_count: Int) {
   name = "group{@world.groups.size}"
   label = "any {name}"
   @write("group: {name}")
@@ -341,7 +360,7 @@ fn Dealer.deal_group(edit self) {
   line = @line
   var members = List<Text>()
   for _ in 0..@rng.below(@shape.longest_list + 1) {
-    members.push_unique(@field("members", "item", @any_item()))
+    members.push_unique(@field("members", "item", @rng.below(item_count)))
   }
 
   if members.is_empty() { @world.empty_groups.push(label) }
@@ -394,12 +413,71 @@ fn Dealer.deal_quest(edit self, name: Str) {
   if @one_in(2) { card.gives.push(@unlock("unlocks")) }
   for _ in 0..@rng.below(@shape.longest_list + 1) {
     need = @item_or_group("needs", @any_item())
-    edit placings = if need.is_group() { @world.grouped } else { @world.named }
-    for item in need.options { placings.push((item, stage)) }
+    @note_need(need, stage)
     card.needs.push_unique(need)
   }
 
   @finish(card)
+}
+
+// A gathering, a recipe or a quest of a layered pack. It gives this item, or a later one, and only
+// the first half of the pack grants unlocks, which only the second half asks for.
+fn Dealer.deal_source(edit self, item: Int, has_loops: Bool) {
+  is_gathered = item == 0 or @one_in(8)
+  is_quest = not is_gathered and @one_in(3)
+  is_early = item < @shape.items / 2
+  var card = Card { name: "item{item}", line: @line + 1, gives: ["item{item}"] }
+  if is_gathered {
+    @write("gather: {card.name}")
+    @mention(card.name)
+  } else if is_quest {
+    stage = item * stage_count / @shape.items
+    name = "quest{@world.cards.size}"
+    card = Card { ..card, name, gives: [name], stage }
+    @write("quest: {name}")
+    @write("  stage: stage{stage}")
+    card.gives.push(@field("rewards", "item", item))
+  } else {
+    card.name = "recipe{@world.cards.size}"
+    @write("recipe: {card.name}")
+    _ = @field("makes", "item", item)
+    if @one_in(4) {
+      card.gives.push_unique(@field("makes", "item", item + @rng.below(@shape.items - item)))
+    }
+  }
+
+  if not is_gathered and is_early and @one_in(4) { card.gives.push(@unlock("unlocks")) }
+  field = if is_gathered { "tools" } else if is_quest { "needs" } else { "from" }
+  for _ in 0..min(item, if @one_in(3) { 2 } else { 1 }) {
+    need = @layered_need(field, if has_loops and @one_in(4) { @shape.items } else { item })
+    if card.stage is some(stage) { @note_need(need, stage) }
+    card.needs.push_unique(need)
+  }
+
+  if not is_early and @one_in(8) {
+    name = @unlock("requires")
+    card.needs.push(Want { label: name, options: [name] })
+  }
+
+  @world.cards.push(card)
+}
+
+// Asks for one of the first items, more often a recent one, or for a group that has been dealt.
+fn Dealer.layered_need(edit self, field: Str, item_count: Int) -> Want {
+  is_tool = field == "tools"
+  if not @world.groups.is_empty() and @one_in(4) {
+    group = @rng.below(@world.groups.size)
+    label = @field(field, "any group", group)
+    return Want { label, options: @world.groups[group].members, is_tool }
+  }
+
+  name = @field(field, "item", max(@rng.below(item_count), @rng.below(item_count)))
+  Want { label: name, options: [name], is_tool }
+}
+
+fn Dealer.note_need(edit self, need: Want, stage: Int) {
+  edit placings = if need.is_group() { @world.grouped } else { @world.named }
+  for item in need.options { placings.push((item, stage)) }
 }
 
 fn Dealer.unlock(edit self, field: Str) -> Text {

@@ -109,6 +109,28 @@ pub fn Reach.takes(self, network: Network, edge: EdgeId) -> Bool {
   @is_open[edge] and @has(edge.source)
 }
 
+// The nodes on one quickest way to each of the goals, with the last to be reached first.
+pub fn Reach.route(self, network: Network, goals: [NodeId]) -> List<NodeId> {
+  var is_needed = SideTable<NodeId, Bool>.filled(network.nodes, false)
+  for goal in goals { is_needed[goal] = true }
+  for _, node in reverse @order {
+    if not is_needed[node] { continue }
+    if node.part is :action(_) {
+      for edge in node.edges_in { is_needed[edge.source] = true }
+    } else {
+      is_needed[@first_edge(network, node).source] = true
+    }
+  }
+
+  @order.filter(node => is_needed[node]).reversed()
+}
+
+// The edge by which a thing or a need was reached.
+pub fn Reach.first_edge(self, network: Network, node: NodeId) -> EdgeId {
+  node.edges_in.filter(edge => @takes(network, edge)).min_by(edge => @place(edge.source))
+    else panic("the node is in reach")
+}
+
 // Opens an edge that's shut.
 pub fn Reach.open(edit self, network: Network, edge: EdgeId) {
   require not @is_open[edge]

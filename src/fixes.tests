@@ -1,0 +1,69 @@
+import ./load
+import ./model { Snip, World }
+
+// A plan, in the model's terms.
+data Sketch { snips: List<Snip>, reopens: List<Set<Text>>, left: Set<(Text, Int)> }
+
+fn sketch(file: Str) -> Sketch {
+  pack = load.read(file)
+  plan = find(pack, shortcuts.find(pack))
+  Sketch {
+    snips: plan.fixes.map(fix => Snip {
+      line: fix.cut.line,
+      name: pack.things[fix.cut.thing].name,
+    }),
+    reopens: plan.fixes.map(fix => Set.of(fix.reopens.map(item => pack.things[item].name))),
+    left: Set.of(plan.still_early.flat_map(early => {
+      early.stages.map(stage => (pack.things[early.item].name, Int(stage)))
+    })),
+  }
+}
+
+fn worlds(seed: u64) -> List<World> {
+  [
+    World.from_seed(seed),
+    World.layered(seed, has_loops: false),
+    World.layered(seed, has_loops: true),
+  ]
+}
+
+test "a plan loses nothing, and leaves early just what it says" (seed: u64) {
+  for world in worlds(seed) {
+    plan = sketch(world.file)
+    mended = world.snipped(plan.snips)
+    expect Set.of(world.allowed_snips()).has_all(Set.of(plan.snips))
+    expect mended.holdings() == world.holdings()
+    expect Set.of(mended.skips()) == plan.left
+  }
+}
+
+test "putting back any one cut reopens something, and just what the plan says" (seed: u64) {
+  for world in worlds(seed) {
+    plan = sketch(world.file)
+    for at, snip in plan.snips {
+      skips = world.snipped(plan.snips.filter(other => other != snip)).skips()
+      reopened = skips.filter(skip => not plan.left.has(skip)).map(skip => skip.0)
+      expect not reopened.is_empty() and Set.of(reopened) == plan.reopens[at]
+    }
+  }
+}
+
+test "no single further cut would close an item past a stage without loss" (seed: u64) {
+  for world in worlds(seed) {
+    plan = sketch(world.file)
+    if plan.left.is_empty() { continue }
+    mended = world.snipped(plan.snips)
+    holdings = world.holdings()
+    for snip in mended.allowed_snips() {
+      further = mended.snipped([snip])
+      expect further.holdings() != holdings or Set.of(further.skips()) == plan.left
+    }
+  }
+}
+
+test "the layered packs often need several cuts, and often keep an early item" {
+  has_loops = each(false, true)
+  plans = List.filled_by(50, seed => sketch(World.layered(u64(seed), has_loops).file))
+  expect plans.count(plan => plan.snips.size >= 2) >= 10
+  expect plans.count(plan => not plan.snips.is_empty() and not plan.left.is_empty()) >= 10
+}
