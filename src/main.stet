@@ -1,4 +1,4 @@
-// packcheck [--rounds] PACK
+// packcheck [--rounds] [--fixes] PACK
 import cli
 import io
 import system
@@ -9,6 +9,7 @@ import ./report
 data Options {
   pack: cli.FileOrDash,  // the pack's file, or - for standard input
   rounds: Bool,          // also list what a player gains in each round
+  fixes: Bool,           // also plan cuts that would close the shortcuts
 }
 
 Options is cli.Cli { pack as "PACK" }
@@ -22,13 +23,13 @@ fn main() -> u8 {
     any io.Reader.read_all(_) returned input { given == input }
   }
 
-  claim before report.write(checked, _) {
+  claim before report.write(checked, _, _) {
     any load.read(_) returned pack { checked == pack }
   }
 
   // 0 and 1 are only for a report that was all printed, and 1 means that it has faults. Asking for
   // --help ends the program inside `cli.read`.
-  claim result == 2 or any report.write(_, _) returned findings {
+  claim result == 2 or any report.write(_, _, _) returned findings {
     result == Int(findings.has_faults)
       and io.with_stdout returned _
       and io.printed() == findings.text.bytes
@@ -48,7 +49,7 @@ fn main() -> u8 {
     return io.report(could_not_check, "packcheck: line {mistake.line}: {message}")
   }
 
-  findings = report.write(pack, options.rounds)
+  findings = report.write(pack, options.rounds, options.fixes)
   io.with_stdout(add => add(findings.text)) catch e {
     return io.report(could_not_check, "packcheck: the report is incomplete: {e}")
   }

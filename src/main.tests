@@ -100,6 +100,59 @@ test "--rounds lists what each round adds" with scenarios {
   })
 }
 
+test "--fixes adds a plan after the shortcuts, and leaves the exit code alone" with scenarios {
+  pack = """
+    stage: Bronze
+    stage: Iron
+    group: fuel
+      members: coal
+    gather: copper, gravel, coal
+    recipe: alloy
+      makes: bronze
+      from: copper
+    recipe: crush
+      makes: gravel
+      from: copper
+      tools: bronze
+    gather: iron
+      tools: bronze
+    recipe: sift
+      makes: iron
+      from: gravel, any fuel
+    quest: Alloys
+      stage: Bronze
+      needs: bronze, any fuel
+    quest: Iron Vein
+      stage: Iron
+      needs: iron
+    common: any fuel
+    common: gravel
+    """
+  expected = """
+    In 3 rounds, a new player can obtain 5 of 5 items and finish 2 of 2 quests.
+    Found 0 impossible quests, 0 loops and 1 shortcut.
+
+    SHORTCUTS
+
+    iron (Iron) can be had by skipping Bronze
+        1. Gather gravel [line 5]
+        2. Gather coal [line 5]
+        3. Make iron from gravel and coal (for any fuel) [recipe "sift", line 15]
+
+    FIXES
+
+    Cut iron from the recipe "sift" (line 15), for iron
+    No shortcuts would be left.
+
+    """
+  with_pack(pack, () => {
+    expect run_command("--fixes my.pack") == CommandResult { exit_code: 1, stdout: expected }
+    expect run_command("--fixes -", input: "{pack}, iron") == CommandResult {
+      stdout: "In 3 rounds, a new player can obtain 5 of 5 items and finish 2 of 2 quests.\n{no_faults}",
+    }
+  })
+}
+
 test "an impossible quest exits with 1" with scenarios {
   with_pack("stage: s\nquest: q\n stage: s\n needs: gem", () => {
     expect run_command("my.pack").exit_code == 1

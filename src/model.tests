@@ -245,6 +245,21 @@ pub fn World.snipped(self, snips: [Snip]) -> World {
   World { ..self, groups, cards }
 }
 
+// The file as a curator would leave it after these cuts. Each name has a line of its own, and an
+// entry goes once it gives nothing.
+pub fn World.snipped_file(self, snips: [Snip]) -> Text {
+  emptied = @snipped(snips).cards.filter(card => card.gives.is_empty()).map(card => card.line)
+  var file = "", start = 0
+  for index, line in @file.lines() {
+    if not line.starts_with(" ") { start = index + 1 }
+    is_cut = line.trim().cut_text(": ") is ("makes" | "rewards" | "unlocks" | "members", some(name))
+      and snips.has(Snip { line: start, name })
+    file.add(if is_cut or emptied.has(start) { "\n" } else { "{line}\n" })
+  }
+
+  file
+}
+
 // Every item, unlock, quest and group that can be had, with item rewards and without them.
 pub fn World.holdings(self) -> (Set<Text>, Set<Text>) {
   var cards = copy @cards

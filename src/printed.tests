@@ -14,8 +14,8 @@ pub data Printed {
   has_faults: Bool,
 }
 
-pub fn Printed.of(file: Str) -> Printed {
-  written = report.write(load.read(file), true)
+pub fn Printed.of(file: Str, shows_fixes: Bool = false) -> Printed {
+  written = report.write(load.read(file), true, shows_fixes)
   blocks = written.text.trim().split_text("\n\n").map(paragraph => {
     lines: List<Text> = paragraph.lines().map(line => "{line.trim()}")
     Block { title: lines[0], lines: lines[1..] }

@@ -1,15 +1,16 @@
 // Writes what was found, for a curator to read.
+import ./fixes { Plan }
 import ./impossible { Clue, Impossible }
 import ./links { Fault, Link, Loop }
 import ./meaning { has_early_item, is_impossible }
-import ./pack { ActionId, Pack, Quest, ThingKind }
+import ./pack { ActionId, Pack, Quest, ThingId, ThingKind }
 import ./play { Play, play_through }
 import ./shortcuts { EarlyItem, Shortcut }
 import ./wording
 
 pub data Report { text: Text, has_faults: Bool }
 
-pub fn write(pack: Pack, shows_rounds: Bool) -> Report {
+pub fn write(pack: Pack, shows_rounds: Bool, shows_fixes: Bool = false) -> Report {
   // A pack with an impossible quest or an early item is never passed as sound.
   claim if any quest: Quest { is_impossible(pack, quest) } { result.has_faults }
   claim if has_early_item(pack) { result.has_faults }
@@ -33,6 +34,10 @@ pub fn write(pack: Pack, shows_rounds: Bool) -> Report {
   )
   blocks += section("IMPOSSIBLE QUESTS", quest_blocks(pack, play, quests, missing))
   blocks += section("SHORTCUTS", leaks.map(shortcut => shortcut_block(pack, shortcut)))
+  if shows_fixes and not leaks.is_empty() {
+    blocks += section("FIXES", [lines(plan_lines(pack, fixes.find(pack, leaks)))])
+  }
+
   blocks += section("ITEMS NOBODY CAN MAKE", [lines(unobtainable_lines(pack, play))])
 
   Report { text: blocks.join("\n"), has_faults: quests.size + loop_count + leaks.size > 0 }
@@ -196,7 +201,24 @@ fn shortcut_block(pack: Pack, shortcut: Shortcut) -> Text {
 }
 
 fn early_line(pack: Pack, early: EarlyItem) -> Text {
-  stage = early.item.stage else panic("only an item with a stage can be early")
   skips = wording.list(early.skips.map(skipped => wording.skipped_stage(pack, skipped)))
-  "{early.item.name} ({stage.name}) can be had by skipping {skips}\n"
+  "{staged_name(pack, early.item)} can be had by skipping {skips}\n"
+}
+
+fn staged_name(pack: Pack, item: ThingId) -> Text {
+  stage = item.stage else panic("only an item with a stage can be early")
+  "{item.name} ({stage.name})"
+}
+
+fn plan_lines(pack: Pack, plan: Plan) -> List<Text> {
+  cut_lines = plan.fixes.map(fix => {
+    "{wording.cut(pack, fix.cut)}, for {wording.list(fix.reopens.map(item => item.name))}"
+  })
+
+  early_lines = plan.still_early.map(early => {
+    stages = wording.list(early.stages.map(stage => stage.name))
+    "Still early: {staged_name(pack, early.item)}, past {stages}"
+  })
+
+  cut_lines + if early_lines.is_empty() { ["No shortcuts would be left."] } else { early_lines }
 }

@@ -1,11 +1,11 @@
 import ./load
-import ./model { World, percent_of_worlds }
+import ./model { Snip, World, percent_of_worlds }
 import ./outline { Mistake }
-import ./printed { Printed, spoken_name }
+import ./printed { Printed, bare_name, between, spoken_card, spoken_list, spoken_name }
 
 // The text under one of the report's titles, or none if that section is left out.
 fn section_of(file: Str, title: Str) -> Text? {
-  blocks = write(load.read(file), false).text.trim().split_text("\n\n").list()
+  blocks = write(load.read(file), false, true).text.trim().split_text("\n\n").list()
   rest = blocks[1 + (try blocks.find(title))..]
   end = rest.find_where(block => block == block.upper_ascii()) else rest.size
   rest[..end].join("\n\n")
@@ -295,7 +295,7 @@ test "a common item is never early, and using one doesn't count as playing a sta
 
     """
   leak = "recipe: sift\n  makes: redstone\n  from: gravel\n"
-  expect write(load.read(file), false) == Report {
+  expect write(load.read(file), false, true) == Report {
     text: "In 5 rounds, a new player can obtain 7 of 7 items and finish 2 of 2 quests.\n{no_faults}\n",
     has_faults: false,
   }
@@ -315,6 +315,157 @@ test "a common item is never early, and using one doesn't count as playing a sta
   expect section_of("{cheap}common: gravel", "SHORTCUTS") == shortcut
 }
 
+test "a plan may cut a group's member, a gathering and a quest's unlock" {
+  file = """
+    stage: Stone
+    stage: Bronze
+      gate: Alloys
+    stage: Iron
+      items: iron, steel, gold
+    group: ore
+      members: rich ore, poor ore
+    gather: log, poor ore
+    gather: rich ore, gold
+      after: Alloys
+    gather: gold
+      tools: log
+    recipe: smelt
+      makes: iron
+      from: any ore
+    recipe: temper
+      makes: steel
+      from: log
+      requires: tempering
+    quest: Wood
+      stage: Stone
+      needs: log
+      unlocks: tempering
+    quest: Alloys
+      stage: Bronze
+      after: Wood
+      unlocks: tempering
+    """
+  expect section_of(file, "FIXES") == """
+    Cut poor ore from the group "ore" (line 6), for iron
+    Cut gold from gathering (line 11), for gold
+    Cut the unlock "tempering" from the quest "Wood" (line 20), for steel
+    No shortcuts would be left.
+    """
+}
+
+test "an item stays early if its only other source is a reward" {
+  file = """
+    stage: Bronze
+    stage: Iron
+    gather: copper, gravel
+    recipe: alloy
+      makes: bronze
+      from: copper
+    recipe: sift
+      makes: iron
+      from: gravel
+    quest: Alloys
+      stage: Bronze
+      needs: bronze
+      rewards: iron
+    quest: Iron Vein
+      stage: Iron
+      needs: iron
+    """
+  expect section_of(file, "FIXES") == "Still early: iron (Iron), past Bronze"
+}
+
+test "one line's cuts are in order of name, whatever its case, and each is printed once" {
+  file = """
+    stage: A
+      items: pick
+    stage: B
+      items: Zinc, tin, Gem, alloy, ring
+    gather: pick, Zinc, tin, zinc
+    recipe: leak
+      makes: gem
+      unlocks: gem, Alloying
+    recipe: honest
+      makes: zinc, tin, gem
+      unlocks: gem, alloying
+      tools: pick
+    gather: alloy
+      requires: alloying
+    gather: ring
+      requires: gem
+    """
+  expect section_of(file, "FIXES") == """
+    Cut tin from gathering (line 5), for tin
+    Cut Zinc from gathering (line 5), for Zinc
+    Cut the unlock "Alloying" from the recipe "leak" (line 6), for alloy
+    Cut Gem from the recipe "leak" (line 6), for Gem
+    Cut the unlock "gem" from the recipe "leak" (line 6), for ring
+    No shortcuts would be left.
+    """
+}
+
+fn printed_snips(printed: Printed) -> List<Snip> {
+  printed.lines("FIXES").filter(line => line.starts_with("Cut ")).map(line => Snip {
+    line: between(line, "(line ", ")").to_int() else panic("a cut has a line: {line}"),
+    name: bare_name(between(line, "Cut ", " from ")),
+  })
+}
+
+// What FIXES should say of these cuts, with items in the order of `early`.
+fn spoken_plan(world: World, snips: [Snip], early: [Text]) -> List<Text> {
+  left = world.snipped(snips).skips()
+  var lines = snips.sorted_by(snip => (snip.line, snip.name[..])).map(snip => {
+    source = if world.groups.first_where(group => group.line == snip.line) is some(group) {
+      "the group \"{group.label.trim_prefix("any ")}\" (line {group.line})"
+    } else {
+      spoken_card(world.card_at(snip.line))
+    }
+
+    skips = world.snipped(snips.filter(other => other != snip)).skips()
+    reopened = early.filter(item => skips.any(skip => skip.0 == item and not left.has(skip)))
+    "Cut {spoken_name(snip.name)} from {source}, for {spoken_list(reopened)}"
+  })
+
+  for item in early {
+    stages = left.filter(skip => skip.0 == item).map(skip => "stage{skip.1}")
+    if stages.is_empty() { continue }
+    own_stage = world.stage_of(item) else panic("an early item has a stage")
+    lines.push("Still early: {item} (stage{own_stage}), past {spoken_list(stages)}")
+  }
+
+  if left.is_empty() and not early.is_empty() { lines.push("No shortcuts would be left.") }
+  lines
+}
+
+test "a printed plan is the model's, line for line, and nothing else changes" (seed: u64) {
+  for world in [World.from_seed(seed), World.layered(seed, has_loops: true)] {
+    var printed = Printed.of(world.file, shows_fixes: true)
+    early = Set.of(printed.early_items().map(each => each.item)).keys()
+    expect printed.lines("FIXES") == spoken_plan(world, printed_snips(printed), early)
+
+    headings = printed.sections.keys()
+    expect headings.find("FIXES") == headings.find("SHORTCUTS").map(at => at + 1)
+    _ = printed.sections.swap_remove("FIXES")
+    expect printed == Printed.of(world.file)
+  }
+}
+
+test "once a plan's cuts are made in the file, just what it calls still early is left" (seed: u64) {
+  for world in [World.from_seed(seed), World.layered(seed, has_loops: true)] {
+    before = Printed.of(world.file, shows_fixes: true)
+    after = Printed.of(world.snipped_file(printed_snips(before)), shows_fixes: true)
+    expect after.lines("FIXES").sorted()
+      == before.lines("FIXES").filter(line => line.starts_with("Still early: ")).sorted()
+    expect obtained_in(after) == obtained_in(before)
+  }
+}
+
+fn obtained_in(printed: Printed) -> Set<Text> {
+  Set.of(printed.lines("ROUNDS").flat_map(line => {
+    between(line, ": ", "\n").split_text(", ").map(name => "{name}")
+  }))
+}
+
 test "a damaged pack is checked, or else refused at one of its lines" (
   seed: u64,
   position: u16,
@@ -329,7 +480,7 @@ test "a damaged pack is checked, or else refused at one of its lines" (
     return
   }
 
-  expect write(pack, true).text.starts_with("In ")
+  expect write(pack, true, true).text.starts_with("In ")
 }
 
 test "a machine's loop is still shown when its other way in is the missing link" {

@@ -1,4 +1,5 @@
 // How the report names the parts of a pack.
+import ./cuts { Cut }
 import ./pack { ActionId, Input, NeedId, Pack, StageId, ThingId }
 import ./route { Step }
 
@@ -24,6 +25,20 @@ pub fn action(pack: Pack, id: ActionId) -> Text {
     :recipe => "the recipe \"{id.name}\" (line {id.line})"
     :quest(_, _) => "the quest \"{id.name}\" (line {id.line})"
   }
+}
+
+pub fn cut(pack: Pack, made: Cut) -> Text {
+  "Cut {thing(pack, made.thing)} from {entry_at(pack, made.line)}"
+}
+
+// Actions are in the order of the file.
+fn entry_at(pack: Pack, line: Int) -> Text {
+  at = pack.actions.partition_point(each => each.line < line)
+  if pack.actions.get(at)?.line == line { return action(pack, ActionId(at)) }
+
+  name = pack.needs.first_where(each => each.group?.line == line)?.group?.name
+    else panic("a cut is from an action or a group")
+  "the group \"{name}\" (line {line})"
 }
 
 pub fn skipped_stage(pack: Pack, id: StageId) -> Text {
