@@ -61,6 +61,40 @@ test "no single further cut would close an item past a stage without loss" (seed
   }
 }
 
+// Whether any set of these cuts closes the skip without loss. Such a set has to break each way to
+// the item, so it finds one way, and tries each cut along it.
+fn can_close(world: World, snips: [Snip], skip: (Text, Int)) -> Bool {
+  (item, stage) = skip
+  if not world.rounds(stage).has(item) { return true }
+
+  var aside = List<Snip>(), along = List<Snip>()
+  for snip in snips {
+    edit side = if world.snipped(aside + [snip]).rounds(stage).has(item) { aside } else { along }
+    side.push(snip)
+  }
+
+  holdings = world.holdings()
+  along.retain(snip => world.snipped([snip]).holdings() == holdings)
+  while along.pop() is some(snip) {
+    if can_close(world.snipped([snip]), aside + along, skip) { return true }
+  }
+
+  false
+}
+
+fn can_close_more(world: World) -> Bool {
+  holdings = world.holdings()
+  harmless = world.allowed_snips().filter(snip => world.snipped([snip]).holdings() == holdings)
+  world.skips().any(skip => can_close(world, harmless, skip))
+}
+
+test "where nothing helps to obtain itself, no further cuts could close an item" (seed: u64) {
+  world = World.layered(seed, has_loops: false)
+  plan = sketch(world.file)
+  expect not can_close_more(world.snipped(plan.snips))
+  expect plan.snips.is_empty() or can_close_more(world.snipped(plan.snips[1..]))
+}
+
 test "the layered packs often need several cuts, and often keep an early item" {
   has_loops = each(false, true)
   plans = List.filled_by(50, seed => sketch(World.layered(u64(seed), has_loops).file))

@@ -4,6 +4,7 @@
 // that was put back may let it close more. Each time around leaves fewer items early, so it ends.
 import ./cuts { Cut }
 import ./entrances
+import ./keepers { Choices }
 import ./network { EdgeId, Network, NodeId, Reach }
 import ./pack { Pack, StageId, ThingId }
 
@@ -56,28 +57,50 @@ fn Planner.reach_past(self, stage: StageId) -> Reach {
   Reach.of(@network, edge => not @is_cut[edge] and @network.keeps_out(@pack, edge, stage))
 }
 
-fn Planner.later_item(self, node: NodeId, stage: StageId) -> ThingId? {
-  thing = try @network.thing(node)
-  if @pack.comes_after(thing, stage) { thing } else { none }
+fn Planner.is_later(self, node: NodeId, stage: StageId) -> Bool {
+  node.part is :thing(thing) and @pack.comes_after(thing, stage)
 }
 
 // Returns whether it closed anything. Later stages go first, since the way that's left for one of
 // them tends to go through the earlier ones too.
 fn Planner.close_more(edit self, stages: [StageId]) -> Bool {
-  can_keep = entrances.all(@network, @reliable_reach())
+  choices = Choices.of(@network, @reliable_reach())
   var has_closed = false
   for _, stage in reverse stages {
-    if @close_bottlenecks(stage, can_keep) { has_closed = true }
+    if @close_together(stage, choices) { has_closed = true }
+  }
+
+  if has_closed { return true }
+
+  // This is slower, and only finds what a wrong guess in a loop has missed.
+  for _, stage in reverse stages {
+    if @close_bottlenecks(stage, choices.can_keep) { has_closed = true }
   }
 
   has_closed
+}
+
+fn Planner.close_together(edit self, stage: StageId, choices: Choices) -> Bool {
+  reach = @reach_past(stage)
+  if not reach.order.any(node => @is_later(node, stage)) { return false }
+
+  edges = keepers.propose(
+    @network,
+    choices,
+    @is_cut,
+    reach,
+    node => @is_later(node, stage),
+    edge => edge.cut is not none,
+  )
+
+  @try_cuts(edges, stage)
 }
 
 // Cuts off a node that an early item can't do without, if it has an entrance that goes through the
 // stage. Any single cut that would close an item without loss is of this kind.
 fn Planner.close_bottlenecks(edit self, stage: StageId, can_keep: SideTable<EdgeId, Bool>) -> Bool {
   reach = @reach_past(stage)
-  early = reach.order.filter(node => @later_item(node, stage) is not none)
+  early = reach.order.filter(node => @is_later(node, stage))
   suspects = reach.route(@network, early).filter(node => {
     node.edges_in.any(edge => can_keep[edge] and not entrances.is_plain(@network, reach, edge))
   })
@@ -129,7 +152,8 @@ fn Planner.reopened_by(
   var items = Set<ThingId>()
   for at, stage in stages {
     if not @network.keeps_out(@pack, edge, stage) { continue }
-    items.extend(reaches[at].gains_by(@network, edge).filter_map(node => @later_item(node, stage)))
+    early = reaches[at].gains_by(@network, edge).filter(node => @is_later(node, stage))
+    items.extend(early.filter_map(node => @network.thing(node)))
   }
 
   items

@@ -353,6 +353,60 @@ test "a plan may cut a group's member, a gathering and a quest's unlock" {
     """
 }
 
+test "an item that leaks in two ways gets two cuts, even if it's in a loop" {
+  file = """
+    stage: Stone
+      items: pick
+    stage: Bronze
+      key: bronze
+    stage: Iron
+      items: iron, diamond, water
+    gather: log, gravel, water
+    recipe: carve
+      makes: pick
+      from: log
+    gather: bronze
+      tools: pick
+    gather: ore, diamond
+      tools: bronze
+    recipe: smelt
+      makes: iron
+      from: ore
+    recipe: pack
+      makes: block
+      from: 9 iron
+    recipe: unpack
+      makes: 9 iron
+      from: block
+    recipe: sift
+      makes: ore, flint, diamond
+      from: gravel
+    recipe: pan
+      makes: nugget
+      from: flint
+    recipe: lump
+      makes: iron
+      from: 9 nugget
+    recipe: bottle
+      makes: potion
+      from: ghost
+    """
+  expect write(load.read(file), false, true).text.ends_with("""
+    FIXES
+
+    Cut diamond from the recipe "sift" (line 24), for diamond
+    Cut ore from the recipe "sift" (line 24), for iron
+    Cut iron from the recipe "lump" (line 30), for iron
+    Still early: water (Iron), past Stone and Bronze
+
+    ITEMS NOBODY CAN MAKE
+
+    potion (line 34)
+    ghost (line 35)
+
+    """)
+}
+
 test "an item stays early if its only other source is a reward" {
   file = """
     stage: Bronze
