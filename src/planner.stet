@@ -80,20 +80,46 @@ fn Planner.close_more(edit self, stages: [StageId]) -> Bool {
   has_closed
 }
 
+// Any early item could be closed at its very first ingredient, if a later machine also makes that.
+// A curator would sooner hear of the faulty recipe, so the first try spares the basics.
 fn Planner.close_together(edit self, stage: StageId, choices: Choices) -> Bool {
-  reach = @reach_past(stage)
-  if not reach.order.any(node => @is_later(node, stage)) { return false }
+  var has_closed = false
+  for spares_basics in [true, false] {
+    reach = @reach_past(stage)
+    if not reach.order.any(node => @is_later(node, stage)) { break }
 
-  edges = keepers.propose(
-    @network,
-    choices,
-    @is_cut,
-    reach,
-    node => @is_later(node, stage),
-    edge => edge.cut is not none,
-  )
+    spared = if spares_basics { @basic_edges(reach, stage) } else { Set() }
+    edges = keepers.propose(
+      @network,
+      choices,
+      @is_cut,
+      reach,
+      node => @is_later(node, stage),
+      edge => edge.cut is not none and not spared.has(edge),
+    )
 
-  @try_cuts(edges, stage)
+    if @try_cuts(edges, stage) { has_closed = true }
+  }
+
+  has_closed
+}
+
+// The quickest ways to the items that are meant to be had by this stage, and what takes nothing.
+fn Planner.basic_edges(self, reach: Reach, stage: StageId) -> Set<EdgeId> {
+  timely = reach.order.filter(node => {
+    node.part is :thing(thing) and thing.stage is some(own) and own <= stage
+  })
+
+  var edges = Set<EdgeId>()
+  for node in reach.route(@network, timely) {
+    if node.part is not :action(_) { edges.add(reach.first_edge(@network, node)) }
+  }
+
+  for node in reach.order {
+    if node.edges_in.is_empty() { edges.extend(node.edges_out) }
+  }
+
+  edges
 }
 
 // Cuts off a node that an early item can't do without, if it has an entrance that goes through the

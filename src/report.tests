@@ -407,6 +407,44 @@ test "an item that leaks in two ways gets two cuts, even if it's in a loop" {
     """)
 }
 
+test "a plan cuts the faulty recipe, before a basic ingredient that a later machine also makes" {
+  file = """
+    stage: Stone
+      items: pick
+    stage: Bronze
+      key: bronze
+    stage: Iron
+      items: iron
+    gather: log, gravel
+    recipe: split
+      makes: plank
+      from: log
+    recipe: carve
+      makes: pick
+      from: log
+    gather: bronze
+      tools: pick
+    gather: iron
+      tools: bronze
+    recipe: grind
+      makes: plank, gravel
+      tools: bronze
+    recipe: sift
+      makes: iron
+      from: gravel, plank
+    quest: Carpentry
+      stage: Stone
+      needs: plank
+    """
+  expect section_of(file, "FIXES")
+    == "Cut iron from the recipe \"sift\" (line 21), for iron\nNo shortcuts would be left."
+
+  // A basic is still cut if nothing else will do.
+  only_sifted = file.replace("gather: iron", "gather: tin").replace("plank, gravel", "gravel")
+  expect section_of(only_sifted, "FIXES")
+    == "Cut gravel from gathering (line 7), for iron\nNo shortcuts would be left."
+}
+
 test "an item stays early if its only other source is a reward" {
   file = """
     stage: Bronze
