@@ -18,8 +18,14 @@ pub fn is_plain(network: Network, reach: Reach, edge: EdgeId) -> Bool {
 pub fn all(network: Network, reach: Reach) -> SideTable<EdgeId, Bool> {
   var is_entrance = SideTable<EdgeId, Bool>.filled(network.edges, false)
   var doubtful = List<NodeId>()
+  tiers = network.tiers(edge => reach.takes(network, edge))
   for node in reach.order {
-    for edge in node.edges_in { is_entrance[edge] = is_plain(network, reach, edge) }
+    // An edge that's in no loop can't need the node that it leads to.
+    for edge in node.edges_in {
+      is_entrance[edge] = is_plain(network, reach, edge)
+        or (reach.takes(network, edge) and tiers[edge.source] < tiers[node])
+    }
+
     if node.edges_in.any(edge => reach.takes(network, edge) and not is_entrance[edge]) {
       doubtful.push(node)
     }

@@ -7,27 +7,21 @@
 //
 // Where nothing helps to obtain itself, a node is settled after all of its sources, so this closes
 // all that any cuts could. In a loop, it may have to guess which node to leave open.
-import graph { Graph }
 import ./entrances
 import ./network { EdgeId, Network, NodeId, Reach }
 
-pub type Choices {
-  pub readonly can_keep: SideTable<EdgeId, Bool>,
-  tiers: SideTable<NodeId, u32>,  // A node's sources are in lower tiers, unless they're in a loop.
-}
+pub type Choices { pub readonly can_keep: SideTable<EdgeId, Bool>, tiers: SideTable<NodeId, u32> }
 
 // `reliable` goes along the edges that a player can count on.
 pub fn Choices.of(network: Network, reliable: Reach) -> Choices {
   can_keep = entrances.all(network, reliable)
-  sources = Graph.of(network.nodes, (sources, node) => {
-    for edge in node.edges_in {
-      // An edge that can't be counted on still holds a node open, if it can't be cut.
-      holds_open = edge.cut is none and not reliable.is_open[edge] and reliable.has(edge.source)
-      if can_keep[edge] or holds_open { sources.add(Int(edge.source)) }
-    }
+  tiers = network.tiers(edge => {
+    // An edge that can't be counted on still holds a node open, if it can't be cut.
+    holds_open = edge.cut is none and not reliable.is_open[edge] and reliable.has(edge.source)
+    can_keep[edge] or holds_open
   })
 
-  Choices { can_keep, tiers: SideTable { items: sources.strongly_connected_components().labels } }
+  Choices { can_keep, tiers }
 }
 
 type State = unsettled | open | closed

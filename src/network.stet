@@ -1,6 +1,7 @@
 // A pack as a network, for trying thousands of cuts without playing through it again for each.
 // Edges lead from an action to what it gives, from a thing to the needs that it meets, and from a
 // need to the actions that have it. An action takes all of its edges, and anything else takes one.
+import graph { Graph }
 import ./cuts { Cut, is_item_reward }
 import ./pack { ActionId, NeedId, Pack, StageId, ThingId }
 
@@ -76,6 +77,17 @@ pub fn Network.keeps_out(self, pack: Pack, edge: EdgeId, skipped: StageId) -> Bo
 pub fn Network.is_reward(self, pack: Pack, edge: EdgeId) -> Bool {
   (edge.source.part, edge.target.part) is (:action(action), :thing(thing))
     and is_item_reward(pack, pack.actions[action], thing)
+}
+
+// Numbers the nodes so that each edge that counts leads to a higher tier, unless it's in a loop.
+pub fn Network.tiers(self, counts: fn(EdgeId) -> Bool) -> SideTable<NodeId, u32> {
+  sources = Graph.of(@nodes, (sources, node) => {
+    for edge in node.edges_in {
+      if counts(edge) { sources.add(Int(edge.source)) }
+    }
+  })
+
+  SideTable { items: sources.strongly_connected_components().labels }
 }
 
 // All that a new player can get to, along the edges that are open to them.

@@ -445,6 +445,26 @@ test "a plan cuts the faulty recipe, before a basic ingredient that a later mach
     == "Cut gravel from gathering (line 7), for iron\nNo shortcuts would be left."
 }
 
+test "a cut is still found in a loop whose only way in is an early item" {
+  file = """
+    stage: A
+      gate: Show
+    stage: B
+      items: gem, ring
+    gather: gem, gold
+    quest: Show
+      stage: A
+      needs: gem
+    gather: gold
+      after: Show
+    recipe: trade
+      makes: gem, ring
+      from: gold
+    """
+  expect section_of(file, "FIXES")
+    == "Cut gold from gathering (line 5), for ring\nStill early: gem (B), past A"
+}
+
 test "an item stays early if its only other source is a reward" {
   file = """
     stage: Bronze

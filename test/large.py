@@ -7,18 +7,19 @@ import subprocess
 import time
 
 
-def check(name, lines, exit_code, *expected):
+def check(name, lines, exit_code, *expected, option="--rounds"):
     with open("large.pack", "w") as pack:
         pack.write("\n".join(lines))
     start = time.monotonic()
     run = subprocess.run(
-        [os.environ["PROGRAM"], "--rounds", "large.pack"], capture_output=True, text=True, timeout=60
+        [os.environ["PROGRAM"], option, "large.pack"], capture_output=True, text=True, timeout=60
     )
     print(f"{name}: {time.monotonic() - start:.1f} s, {len(run.stdout):,} characters")
     assert (run.returncode, run.stderr) == (exit_code, ""), (name, run.returncode, run.stderr)
     assert len(run.stdout) < 30 * os.path.getsize("large.pack"), (name, len(run.stdout))
     for text in expected:
         assert text in run.stdout, (name, text, run.stdout[:500])
+    return run.stdout
 
 
 def chain(length):
@@ -26,21 +27,22 @@ def chain(length):
     return [f"recipe: r{n}\n makes: link{n + 1}\n from: link{n}" for n in reversed(range(length))]
 
 
-def tiers(first_machine_from):
-    """20 stages, each with a machine, 2,500 items, a group of 500, 10,000 recipes and 200 quests."""
+def tiers(first_machine_from, size=2500):
+    """20 stages, each with a machine, 2,500 items, a group of 500, 10,000 recipes and 200 quests.
+    A smaller size has fewer of each."""
     rng = random.Random(1)
     lines = ["gather: base", f"recipe: start\n makes: machine0\n from: {first_machine_from}"]
     for tier in range(20):
-        items = [f"item{tier}_{n}" for n in range(2500)]
+        items = [f"item{tier}_{n}" for n in range(size)]
         lines.append(f"stage: tier{tier}\n items: machine{tier}")
-        lines.append(f"group: group{tier}\n members: {', '.join(items[:500])}")
+        lines.append(f"group: group{tier}\n members: {', '.join(items[:size // 5])}")
         lines.append(f"recipe: first\n makes: {items[0]}\n tools: machine{tier}")
         lines.append(f"recipe: next\n makes: machine{tier + 1}\n from: {items[-1]}")
-        for n in range(1, 2500):
+        for n in range(1, size):
             for _ in range(4):
                 parts = ", ".join(items[rng.randrange(n)] for _ in range(3))
                 lines.append(f"recipe: r\n makes: {items[n]}\n from: {parts}, any group{tier}")
-        for n in range(200):
+        for n in range(size * 2 // 25):
             lines.append(f"quest: q{tier}_{n}\n stage: tier{tier}\n needs: {rng.choice(items)}")
     return lines
 
@@ -107,3 +109,42 @@ check(
     1,
     "50,000 loops",
 )
+
+
+def check_plan(name, lines, *expected):
+    """Returns the cuts of a plan that took seconds, and is the same on a second run."""
+    start = time.monotonic()
+    report = check(name, lines, 1, *expected, option="--fixes")
+    assert time.monotonic() - start < 30, name
+    assert report == check(f"{name}, again", lines, 1, option="--fixes"), name
+    return re.findall(r"^Cut (\S+) from (.*) \(line", report, re.MULTILINE)
+
+
+rng = random.Random(2)
+faulty = [f"item{tier}_0" for tier in range(3, 15)]
+leaky = tiers("base", 250) + [f"recipe: leak\n makes: {item}\n from: base" for item in faulty]
+recycling = [
+    f"recipe: recycle\n makes: item{rng.randrange(tier + 1)}_{rng.randrange(250)}\n"
+    f" from: item{tier}_{rng.randrange(250)}"
+    for tier in list(range(20)) * 150
+]
+for name, pack in [("a plan for a dozen leaks", leaky), ("the same, in one loop", leaky + recycling)]:
+    cuts = check_plan(name, pack, "No shortcuts would be left.")
+    assert cuts == [(item, 'the recipe "leak"') for item in faulty], (name, cuts)
+
+check_plan(
+    "a plan for a pack in one loop, with a leak that's the only way on",
+    [line.replace("machine10\n from: item9_249", "machine10\n from: base") for line in leaky]
+    + recycling,
+    "Still early: machine10 (tier10), past tier0, tier1, ",
+)
+cuts = check_plan(
+    "a plan for a long chain that can be walked both ways",
+    ["gather: link0"]
+    + [f"stage: s{n}\n items: link{n * 500 + 5}" for n in range(20)]
+    + chain(10_000)
+    + [f"recipe: back\n makes: link{n}\n from: link{n + 1}" for n in range(10_000)]
+    + [f"recipe: leak\n makes: link{n * 800}\n from: link0" for n in range(1, 13)],
+    "No shortcuts would be left.",
+)
+assert cuts == [(f"link{n * 800}", 'the recipe "leak"') for n in range(1, 13)], cuts
