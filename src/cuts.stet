@@ -1,5 +1,6 @@
 // What a cut is, which cuts a plan may make, and what it would mean for a player to lose by them.
-import ./pack { Action, Need, NeedId, Pack, ThingId }
+import ./meaning { gives, keeps_everything, options }
+import ./pack { Action, ActionId, Need, NeedId, Pack, ThingId }
 import ./play { play_through }
 
 // Takes a thing out of what the entry that starts on this line gives, or out of its members. It
@@ -8,6 +9,24 @@ pub data Cut { line: Int, thing: ThingId }
 
 // The pack as it would be with the cuts made. All of its ids stay as they were.
 pub fn made(pack: Pack, cuts: Set<Cut>) -> Pack {
+  claim has_same_entries(pack, result)
+  claim every action: ActionId {
+    every thing: ThingId {
+      gives(result, action).has(thing)
+        == (gives(pack, action).has(thing)
+          and not cuts.has(Cut { line: pack.actions[action].line, thing }))
+    }
+  }
+
+  claim every need: NeedId {
+    every thing: ThingId {
+      options(result, need).has(thing)
+        == (options(pack, need).has(thing)
+          and not (pack.needs[need].group is some(group)
+            and cuts.has(Cut { line: group.line, thing })))
+    }
+  }
+
   Pack {
     ..pack,
     needs: pack.needs.map(need => Need {
@@ -21,6 +40,17 @@ pub fn made(pack: Pack, cuts: Set<Cut>) -> Pack {
       gives: action.gives.filter(thing => not cuts.has(Cut { line: action.line, thing })),
     }),
   }
+}
+
+// The packs can only differ in what their actions give, and in their needs' options.
+spec fn has_same_entries(pack: Pack, other: Pack) -> Bool {
+  other.stages == pack.stages
+    and other.things == pack.things
+    and other.needs.size == pack.needs.size
+    and other.actions.size == pack.actions.size
+    and every at, action in pack.actions {
+      other.actions[at].kind == action.kind and other.actions[at].inputs == action.inputs
+    }
 }
 
 // Every cut that a plan may make.
@@ -63,6 +93,16 @@ pub fn is_item_reward(pack: Pack, action: Action, thing: ThingId) -> Bool {
 }
 
 pub fn without_item_rewards(pack: Pack) -> Pack {
+  claim has_same_entries(pack, result) and result.needs == pack.needs
+  claim every action: ActionId {
+    every thing: ThingId {
+      gives(result, action).has(thing)
+        == (gives(pack, action).has(thing)
+          and not (pack.actions[action].kind is :quest(_, _)
+            and pack.things.get(Int(thing))?.kind is some(:item)))
+    }
+  }
+
   actions = pack.actions.map(action => Action {
     ..action,
     gives: action.gives.filter(thing => not is_item_reward(pack, action, thing)),
@@ -73,18 +113,25 @@ pub fn without_item_rewards(pack: Pack) -> Pack {
 
 // Whatever could be had before the cuts still can, and the same goes without item rewards.
 pub fn loses_nothing(pack: Pack, mended: Pack) -> Bool {
+  claim if result {
+    keeps_everything(pack, mended)
+      and keeps_everything(without_item_rewards(pack), without_item_rewards(mended))
+  }
+
   keeps_all(pack, mended) and keeps_all(without_item_rewards(pack), without_item_rewards(mended))
 }
 
 fn keeps_all(pack: Pack, mended: Pack) -> Bool {
+  claim if result { keeps_everything(pack, mended) }
+
   before = play_through(pack)
   after = play_through(mended)
-  for thing: ThingId, _ in pack.things {
-    if before.has(thing) and not after.has(thing) { return false }
+  for at, source in before.sources.items {
+    if source is not none and not after.has(ThingId(at)) { return false }
   }
 
-  for need: NeedId, _ in pack.needs {
-    if before.meets(need) and not after.meets(need) { return false }
+  for at, pick in before.picks.items {
+    if pick is not none and not after.meets(NeedId(at)) { return false }
   }
 
   true

@@ -86,6 +86,23 @@ pub spec fn has_content(pack: Pack, stage: StageId) -> Bool {
       }))
 }
 
+// The item can be had by skipping that earlier stage.
+pub spec fn is_early(pack: Pack, item: ThingId, stage: StageId) -> Bool {
+  has_content(pack, stage)
+    and is_later(pack, item, stage)
+    and any rounds: Int { is_obtainable(pack, stage, item, rounds) }
+}
+
+// Every item, unlock, quest and group that can be had in the first pack can be in the second.
+pub spec fn keeps_everything(pack: Pack, mended: Pack) -> Bool {
+  (every thing: ThingId {
+    if is_out_of_reach(mended, thing) { is_out_of_reach(pack, thing) }
+  })
+    and every need: NeedId {
+      if is_never_met(mended, need) { is_never_met(pack, need) }
+    }
+}
+
 pub spec fn has_early_item(pack: Pack) -> Bool {
   any stage: StageId {
     has_content(pack, stage) and any item: ThingId {
@@ -153,6 +170,51 @@ pub proof fn own_key_closes_nothing(
 
   if rounds > 0 {
     own_key_closes_nothing(plain, keyed, stage, skipped, rounds - 1)
+  }
+}
+
+// The packs are the same, but that `shared` has made some items common, which takes them out of
+// their stages. Only a quest can have put them there, since a stage can't list a common item.
+pub spec fn adds_common_items(plain: Pack, shared: Pack) -> Bool {
+  shared.stages == plain.stages
+    and shared.needs == plain.needs
+    and shared.actions == plain.actions
+    and shared.things.size == plain.things.size
+    and every at, thing in plain.things {
+      if shared.things[at].is_common {
+        shared.things[at].stage is none
+          and if thing.stage is some(stage) { has_quest(plain, stage) }
+      } else {
+        shared.things[at].stage == thing.stage
+      }
+    }
+}
+
+pub spec fn is_common(pack: Pack, thing: ThingId) -> Bool {
+  Int(thing) < pack.things.size and pack.things[thing].is_common
+}
+
+spec fn has_quest(pack: Pack, stage: StageId) -> Bool {
+  any action in pack.actions {
+    action.kind is :quest(quest_stage, _) and quest_stage == stage
+  }
+}
+
+// Common items close no way past any stage.
+pub proof fn common_items_close_nothing(plain: Pack, shared: Pack, skipped: StageId, rounds: Int) {
+  require adds_common_items(plain, shared)
+
+  claim if has_content(plain, skipped) { has_content(shared, skipped) }
+  claim every thing: ThingId {
+    if is_obtainable(plain, skipped, thing, rounds) {
+      is_obtainable(shared, skipped, thing, rounds)
+    }
+  }
+
+  decreases rounds
+
+  if rounds > 0 {
+    common_items_close_nothing(plain, shared, skipped, rounds - 1)
   }
 }
 

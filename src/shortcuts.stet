@@ -1,5 +1,8 @@
 // Finds the items that can be had by skipping an earlier stage than their own.
-import ./meaning { adds_own_key, has_content, is_later, is_obtainable, own_key_closes_nothing }
+import ./meaning {
+  adds_common_items, adds_own_key, common_items_close_nothing, has_content, is_common, is_later,
+  is_obtainable, own_key_closes_nothing,
+}
 import ./pack { ActionId, Pack, StageId, ThingId }
 import ./play { Play, entry, play_through }
 import ./route {
@@ -115,6 +118,23 @@ pub proof fn own_key_hides_nothing(
   claim if find(keyed) returns shortcuts { is_reported(shortcuts, item, skipped) }
 
   own_key_closes_nothing(plain, keyed, stage, skipped, rounds)
+}
+
+// What's early is still reported once other items are common.
+pub proof fn common_items_hide_nothing(
+  plain: Pack,
+  shared: Pack,
+  item: ThingId,
+  skipped: StageId,
+  rounds: Int,
+) {
+  require adds_common_items(plain, shared) and not is_common(shared, item)
+  require has_content(plain, skipped) and is_later(plain, item, skipped)
+  require is_obtainable(plain, skipped, item, rounds)
+
+  claim if find(shared) returns shortcuts { is_reported(shortcuts, item, skipped) }
+
+  common_items_close_nothing(plain, shared, skipped, rounds)
 }
 
 fn note_shown(items: [EarlyItem], edit shown: Set<(ThingId, StageId)>) {
