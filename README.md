@@ -6,6 +6,7 @@ products, impossible quests with the missing links behind them, and shortcuts th
     stet build -o tmp/packcheck
     tmp/packcheck examples/ironworks.pack
     tmp/packcheck --rounds examples/ironworks.pack    # also lists what each round adds
+    tmp/packcheck --fixes examples/ironworks.pack     # also plans cuts that close the shortcuts
 
 [examples/ironworks.report](examples/ironworks.report) is what the first run prints. Give `-` to read
 standard input. The exit code is 1 if there's an impossible quest, a loop or a shortcut, 2 if the
@@ -100,6 +101,30 @@ write `common: water`, or `common: any fuel` for a group's members. A common ite
 stage, whichever quests need it. So it's never early, and using it never counts as playing a stage,
 which also stops a cheap item from hiding a shortcut. No stage can list it under `items` or `key`.
 
+## A plan of cuts
+
+If there are shortcuts, `--fixes` adds a section FIXES after them. The rest of the report and the
+exit code stay the same.
+
+    Cut ore from the recipe "sift" (line 24), for iron and steel
+    Still early: water (Iron), past Stone and Bronze
+
+A cut takes one item or unlock out of what one recipe, gathering or quest gives, or one member out
+of a group. If that leaves a recipe or a gathering with nothing to give, delete it. After "for" come
+the items that would be early again, past some stage, if you left that cut out. "Still early" names
+each item that the plan can't close, with every stage that it could still be had past.
+
+- **The plan loses nothing.** Every item, unlock, quest and group that could be had still can.
+  Rewards come only once, so whatever could be had without item rewards still can be, too.
+- **Every cut is needed.** Putting any one back reopens some item past some stage.
+- **No further cuts could close an item past a stage without loss, with one limit.** In a pack where
+  something helps to obtain itself, as ingots and blocks do, it still looks for several cuts, but
+  only promises that no single further cut would.
+- **If several plans fit, you get any one of them, but always the same one.** It needn't be the
+  shortest, and it may cut a recipe that you like.
+- **`common` protects an item from cuts.** So if the plan takes away gravel, write `common: gravel`
+  and run it again. A group that's a key, or that a quest needs, is never cut either.
+
 ## What's proved, and what's only tested
 
 These are proved for every pack, as it stands once it has been read. src/meaning.stet has the terms.
@@ -121,6 +146,11 @@ These are proved for every pack, as it stands once it has been read. src/meaning
   shortcut doesn't use it.
 - If a stage has no key or gate, and nothing changes but that some of its own items become its key,
   every item that was early is still reported, for each stage that it could be had without.
+- If nothing changes but that some items that no stage lists become common, every other item that
+  was early is still reported, for each stage that it could be had without.
+- With all of a plan's cuts made, just the items that it calls still early are early, past just the
+  stages named. That a player loses nothing by them, with item rewards or without, is checked on
+  every run, which would crash rather than print a plan that loses something.
 - All of the input is handed on to be read. A pack with an impossible quest or an early item exits
   with 1, unless its report couldn't all be printed, and then no pack exits with 0 or 1. No report
   is made for a pack that was refused.
@@ -131,15 +161,20 @@ printed report back and comparing it with a slow model, on small random packs:
 
 - Reading the file, refusing an empty pack or a mistake at its line, and working out an item's stage
   and which items a key stands for. So it's also only tested that writing a `key` line for one of a
-  stage's own items changes nothing else that could hide an early item.
+  stage's own items, or a `common` line, changes nothing else that could hide an early item, and
+  that a common item is never early.
+- That a plan is found, that every cut is needed and is for just the items named, that it leaves
+  common items and protected groups alone, and that no further cuts could close more. The model
+  tries every single further cut, and every set of them where nothing helps to obtain itself.
 - The missing links: that each is real, that none is left out, that a quest names or counts just
   those behind it, and that supplying them, with every member of a loop, makes it possible. That
   every impossible quest has one is also checked on every run, which would crash without it.
 - Which machine a loop is named for, the loops whose way in is blocked, that a loop exits with 1,
   and that a sound pack exits with 0.
-- The report's text: the counts, the rounds, the order of the quests, every line of a trail, and
-  that each step of a shortcut names all that it needs.
+- The report's text: the counts, the rounds, the order of the quests, every line of a trail or
+  a plan, and that each step of a shortcut names all that it needs.
 - That a shortcut names every earlier stage that its steps skip, and which it's the quickest past.
 - Size. A pack of 200,000 recipes, 20 stages and 4,000 quests takes about a second. Each shortcut
   is printed from its first step, so thousands that each take thousands of steps need gigabytes, and
-  thousands of loops that are nested in one another take several seconds.
+  thousands of loops that are nested in one another take several seconds. A plan for 20,000 recipes
+  with a dozen faulty ones takes a second or two, and one for 200,000 took half a minute.

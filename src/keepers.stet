@@ -1,9 +1,8 @@
 // Finds cuts that only close an item together, as when it leaks in several ways.
 //
 // Nothing is lost if each thing and need keeps one entrance, and those never go in a circle. So the
-// nodes are settled one at a time, each after a source of its own. If one of those sources is
-// closed to the player who skips the stage, the node keeps that, and is closed by cutting its open
-// ways.
+// nodes are settled one at a time, each after a source of its own. If a settled source is closed to
+// the player who skips the stage, the node keeps that one, and is closed by cutting its open ways.
 //
 // Where nothing helps to obtain itself, a node is settled after all of its sources, so this closes
 // all that any cuts could. In a loop, it may have to guess which node to leave open.
@@ -49,6 +48,7 @@ pub fn propose(
   var awaited = SideTable<NodeId, Int>.new(), hopes = SideTable<NodeId, Int>.new()
   var turns = Heap<Turn>(), cuts = List<EdgeId>()
   for id: NodeId, node in network.nodes {
+    // An early item is the worst one to leave open, and then a node with a way that's closed.
     has_closed_way = node.edges_in.any(edge => can_keep[edge] and not reach.takes(network, edge))
     hopes.push(1 + Int(has_closed_way) + 2 * Int(is_early(id)))
     awaited.push(node.edges_in.count(edge => can_keep[edge]))
