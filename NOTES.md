@@ -2,9 +2,10 @@
 
 ## Open questions
 
-- **Is an unlock's cut sorted by its name, or by the words `the unlock`?** The ticket says
-  "alphabetically by what's cut". It's by the name, whatever its case, and an item comes before an
-  unlock of the same name. Accented letters come after z.
+- **Where should a gathering go if it needs something that its own heading makes?** The ticket puts
+  gathering ahead of recipes and quests, but nobody can gather coal with a pickaxe before making the
+  pickaxe. Rule 3 comes first, so that gathering stays in its place among the recipes and quests,
+  and takes a second trip. All other gathering moves.
 
 ## Rules that must always hold
 
@@ -26,6 +27,8 @@
    had still can, and so can every one that could be had without item rewards.
 10. Every cut in a plan is needed: putting any one back reopens some item past some stage.
 11. Calling an item common never hides another early item.
+12. Bringing gathering forward leaves each heading of a shortcut with just the steps that it had,
+    with none added, lost or repeated.
 
 ## Other rules
 
@@ -75,6 +78,10 @@
   item hasn't been shown for yet: no way past that stage takes fewer rounds. A quicker way past just
   a later one, like any second way to the same item, may only show up once the first is mended.
 - To take the fewest rounds, a route may fetch something that a slower step also gives on the side.
+- A gathering moves to the top of its heading if the player has, by then, every tool, unlock and
+  quest that its step names: from an earlier heading, even as a by-product, or from a gathering that
+  moved. The steps that move keep their order, and so do those that stay.
+- A step never changes its group member in order to move, even if the player has another one.
 - A plan never cuts a common item, or any member of a group that's a key or that a quest needs.
 - No further cuts could close an item past a stage without loss. Where something helps to obtain
   itself, several are still looked for, but it's only promised that no single further cut would.
@@ -82,3 +89,5 @@
 - If a `gather` line names an item twice, one cut takes out both.
 - FIXES has the cuts by line and then by name, and then what's still early. Items are in the order
   that SHORTCUTS first calls them early, and a stage is named without its key or gate.
+- A cut is sorted by its name alone, whatever its case, and an item comes before an unlock of the
+  same name. Accented letters come after z.
