@@ -101,6 +101,27 @@ write `common: water`, or `common: any fuel` for a group's members. A common ite
 stage, whichever quests need it. So it's never early, and using it never counts as playing a stage,
 which also stops a cheap item from hiding a shortcut. No stage can list it under `items` or `key`.
 
+## The order of a shortcut's steps
+
+The top of a shortcut reads as a shopping list: its gathering comes first, and then its recipes and
+quests. Where it carries on with "Then", each heading has its own steps, with its own gathering at
+the top of those, so you can stop at any item. The numbers run straight through.
+
+    iron ore (Steel Age) can be had by skipping Bronze Age
+        1. Gather gravel [line 12]
+        2. Gather cobblestone [line 12]
+        3. Gather log [line 12]
+        4. Make stone pickaxe from cobblestone and log [recipe "stone pickaxe", line 18]
+        5. Gather coal using stone pickaxe (for any pickaxe) [line 13]
+        6. Make sieve from log [recipe "sieve", line 47]
+        7. Make iron ore from gravel and coal (for any fuel) using sieve [recipe "sift gravel", line 50]
+
+- **A gathering stays among the recipes and quests if it has to wait for one of them,** as the coal
+  waits for its pickaxe. One whose tools, unlocks and quests you already have, from an earlier
+  heading or from the list itself, goes to the top with the rest.
+- At the top and below it, steps are in the order that they're called for, whatever their lines in
+  the pack: all that's left to do for a step's first need, then for its second, and then the step.
+
 ## A plan of cuts
 
 If there are shortcuts, `--fixes` adds a section FIXES after them. The rest of the report and the

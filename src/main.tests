@@ -153,6 +153,261 @@ test "--fixes adds a plan after the shortcuts, and leaves the exit code alone" w
   })
 }
 
+test "a shortcut's gathering comes before its recipes" with scenarios {
+  pack = """
+    stage: Bronze
+      key: bronze
+    stage: Iron
+      items: iron
+    gather: bronze, log, string, gravel
+    recipe: saw
+      makes: 4 planks
+      from: log
+    recipe: sieve
+      makes: sieve
+      from: planks, string
+    recipe: sift
+      makes: iron
+      from: gravel
+      tools: sieve
+    """
+  expected = """
+    In 4 rounds, a new player can obtain 7 of 7 items and finish 0 of 0 quests.
+    Found 0 impossible quests, 0 loops and 1 shortcut.
+
+    SHORTCUTS
+
+    iron (Iron) can be had by skipping Bronze's key "bronze"
+        1. Gather gravel [line 5]
+        2. Gather log [line 5]
+        3. Gather string [line 5]
+        4. Make planks from log [recipe "saw", line 6]
+        5. Make sieve from planks and string [recipe "sieve", line 9]
+        6. Make iron from gravel using sieve [recipe "sift", line 12]
+
+    """
+  with_pack(pack, () => {
+    expect run_command("my.pack") == CommandResult { exit_code: 1, stdout: expected }
+  })
+}
+
+test "gathering keeps the order that it's wanted in, whatever its lines" with scenarios {
+  pack = """
+    stage: Bronze
+      key: bronze
+    stage: Iron
+      items: iron
+    gather: bronze, clay
+    gather: sand
+    gather: log
+    recipe: char
+      makes: charcoal
+      from: log
+    recipe: melt
+      makes: glass
+      from: charcoal, sand
+    recipe: transmute
+      makes: iron
+      from: glass, clay
+    """
+  expected = """
+    In 4 rounds, a new player can obtain 7 of 7 items and finish 0 of 0 quests.
+    Found 0 impossible quests, 0 loops and 1 shortcut.
+
+    SHORTCUTS
+
+    iron (Iron) can be had by skipping Bronze's key "bronze"
+        1. Gather log [line 7]
+        2. Gather sand [line 6]
+        3. Gather clay [line 5]
+        4. Make charcoal from log [recipe "char", line 8]
+        5. Make glass from charcoal and sand [recipe "melt", line 11]
+        6. Make iron from glass and clay [recipe "transmute", line 14]
+
+    """
+  with_pack(pack, () => {
+    expect run_command("my.pack") == CommandResult { exit_code: 1, stdout: expected }
+  })
+}
+
+test "each heading keeps its own gathering" with scenarios {
+  pack = """
+    stage: Bronze
+      key: bronze
+    stage: Iron
+      items: iron, anvil
+    gather: bronze, gravel, log, clay, sand
+    recipe: crush
+      makes: dust
+      from: gravel
+    recipe: smelt
+      makes: iron
+      from: dust, log
+    recipe: fire
+      makes: brick
+      from: clay, log
+    recipe: cast
+      makes: anvil
+      from: iron, brick, sand
+    """
+  expected = """
+    In 4 rounds, a new player can obtain 9 of 9 items and finish 0 of 0 quests.
+    Found 0 impossible quests, 0 loops and 1 shortcut.
+
+    SHORTCUTS
+
+    iron (Iron) can be had by skipping Bronze's key "bronze"
+        1. Gather gravel [line 5]
+        2. Gather log [line 5]
+        3. Make dust from gravel [recipe "crush", line 6]
+        4. Make iron from dust and log [recipe "smelt", line 9]
+      Then anvil (Iron) can be had by skipping Bronze's key "bronze"
+        5. Gather clay [line 5]
+        6. Gather sand [line 5]
+        7. Make brick from clay and log [recipe "fire", line 12]
+        8. Make anvil from iron, brick and sand [recipe "cast", line 15]
+
+    """
+  with_pack(pack, () => {
+    expect run_command("my.pack") == CommandResult { exit_code: 1, stdout: expected }
+  })
+}
+
+test "gathering comes before a quest too" with scenarios {
+  pack = """
+    stage: Stone
+    stage: Bronze
+      gate: Alloys
+    stage: Iron
+      items: steel
+    group: fuel
+      members: coal
+    gather: log, coal
+    quest: Wood
+      stage: Stone
+      needs: log
+      rewards: scrap
+    quest: Alloys
+      stage: Bronze
+      after: Wood
+    recipe: melt
+      makes: steel
+      from: scrap, any fuel
+    """
+  expected = """
+    In 3 rounds, a new player can obtain 4 of 4 items and finish 2 of 2 quests.
+    Found 0 impossible quests, 0 loops and 1 shortcut.
+
+    ROUNDS
+
+    Round 1: coal, log
+    Round 2: the quest "Wood", scrap
+    Round 3: the quest "Alloys", steel
+
+    SHORTCUTS
+
+    steel (Iron) can be had by skipping Bronze's gate "Alloys"
+        1. Gather log [line 8]
+        2. Gather coal [line 8]
+        3. Finish the quest "Wood" with log, to get scrap [line 9]
+        4. Make steel from scrap and coal (for any fuel) [recipe "melt", line 16]
+
+    """
+  with_pack(pack, () => {
+    expect run_command("--rounds my.pack") == CommandResult { exit_code: 1, stdout: expected }
+  })
+}
+
+test "two shortcuts each have their own gathering" with scenarios {
+  pack = """
+    stage: Bronze
+      key: bronze
+    stage: Iron
+      items: iron, gold
+    gather: bronze, log, gravel, water
+    recipe: carve
+      makes: pan
+      from: log
+    recipe: sift
+      makes: iron
+      from: pan, gravel
+    recipe: wash
+      makes: gold
+      from: pan, water
+    """
+  expected = """
+    In 3 rounds, a new player can obtain 7 of 7 items and finish 0 of 0 quests.
+    Found 0 impossible quests, 0 loops and 2 shortcuts.
+
+    SHORTCUTS
+
+    iron (Iron) can be had by skipping Bronze's key "bronze"
+        1. Gather log [line 5]
+        2. Gather gravel [line 5]
+        3. Make pan from log [recipe "carve", line 6]
+        4. Make iron from pan and gravel [recipe "sift", line 9]
+
+    gold (Iron) can be had by skipping Bronze's key "bronze"
+        1. Gather log [line 5]
+        2. Gather water [line 5]
+        3. Make pan from log [recipe "carve", line 6]
+        4. Make gold from pan and water [recipe "wash", line 12]
+
+    """
+  with_pack(pack, () => {
+    expect run_command("my.pack") == CommandResult { exit_code: 1, stdout: expected }
+  })
+}
+
+test "a plan of cuts follows a shortcut whose gathering has moved" with scenarios {
+  pack = """
+    stage: Bronze
+      key: bronze
+    stage: Iron
+      items: iron, steel
+    gather: bronze, log, gravel
+    recipe: research
+      makes: iron
+      from: bronze
+      unlocks: quenching
+    recipe: carve
+      makes: pan
+      from: log
+    recipe: sift
+      makes: steel, iron, flint
+      from: pan, gravel
+      unlocks: quenching
+    recipe: temper
+      makes: steel
+      from: log
+      requires: quenching
+    """
+  expected = """
+    In 3 rounds, a new player can obtain 7 of 7 items and finish 0 of 0 quests.
+    Found 0 impossible quests, 0 loops and 1 shortcut.
+
+    SHORTCUTS
+
+    iron (Iron) can be had by skipping Bronze's key "bronze"
+        1. Gather log [line 5]
+        2. Gather gravel [line 5]
+        3. Make pan from log [recipe "carve", line 10]
+        4. Make steel, iron, flint and the unlock "quenching" from pan and gravel [recipe "sift", line 13]
+      Then steel (Iron) can be had by skipping Bronze's key "bronze"
+
+    FIXES
+
+    Cut iron from the recipe "sift" (line 13), for iron
+    Cut the unlock "quenching" from the recipe "sift" (line 13), for steel
+    Cut steel from the recipe "sift" (line 13), for steel
+    No shortcuts would be left.
+
+    """
+  with_pack(pack, () => {
+    expect run_command("--fixes my.pack") == CommandResult { exit_code: 1, stdout: expected }
+  })
+}
+
 test "an impossible quest exits with 1" with scenarios {
   with_pack("stage: s\nquest: q\n stage: s\n needs: gem", () => {
     expect run_command("my.pack").exit_code == 1

@@ -303,8 +303,8 @@ test "a common item is never early, and using one doesn't count as playing a sta
   shortcut = """
     circuit (Electric) can be had by skipping Bronze
         1. Gather copper [line 3]
-        2. Make wire from copper [recipe "draw", line 7]
-        3. Gather gravel [line 3]
+        2. Gather gravel [line 3]
+        3. Make wire from copper [recipe "draw", line 7]
         4. Make redstone from gravel [recipe "sift", line 22]
         5. Make circuit from wire and redstone [recipe "solder", line 12]
     """

@@ -49,7 +49,12 @@ pub spec fn stays_out(pack: Pack, step: Step, skipped: StageId?) -> Bool {
 }
 
 // A route starts with empty hands.
-pub type Route { pub readonly steps: List<Step> = [], obtained: Set<ThingId> = Set() }
+pub type Route {
+  pub readonly steps: List<Step> = [],
+  obtained: Set<ThingId> = Set(),
+  held: Set<ThingId> = Set(),  // All that the first `noted` steps give, with every by-product.
+  pub readonly noted: Size = 0,
+}
 
 pub fn Route.new() -> Route { Route {} }
 
@@ -94,6 +99,28 @@ pub fn Route.reach(edit self, pack: Pack, play: Play, goal: ThingId) {
       wanted.extend(missing.reversed())
     }
   }
+}
+
+// Brings the gathering to the top of the steps from `start` on. But one that needs something that
+// the player wouldn't have up there stays among the recipes and quests.
+pub fn Route.gather_first(edit self, pack: Pack, start: Size) {
+  var staying = List<Step>()
+  for step in take @steps.split_off(start) {
+    if step.action.kind is :gather and step.uses.all(used => @gives(pack, used)) {
+      @steps.push(step)
+    } else {
+      staying.push(step)
+    }
+  }
+
+  @steps.append(staying)
+}
+
+// Most gathering needs nothing, so what the steps give is only noted once it's asked for.
+fn Route.gives(edit self, pack: Pack, thing: ThingId) -> Bool {
+  for step in @steps[@noted..] { @held.extend(step.action.gives) }
+  @noted = @steps.size
+  @held.has(thing)
 }
 
 // The step by which the play first obtained a thing.

@@ -225,6 +225,7 @@ fn shortcut_to(pack: Pack, play: Play, goals: [ThingId], stages: [StageId]) -> S
 
     start = route.steps.size
     route.reach(pack, play, item)
+    route.gather_first(pack, start)
     avoided.retain(stage => route.steps[start..].all(step => keeps_out(pack, step, stage)))
     skips = avoided.filter(stage => pack.comes_after(item, stage))
     items.push(EarlyItem { item, step_count: route.steps.size, skips })

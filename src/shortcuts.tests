@@ -76,7 +76,7 @@ test "a route doesn't wait for a by-product that's quicker to get another way" {
       makes: rail
       from: grit, glass
     """)
-    == ["dirt, sift, sand, melt, cast"]
+    == ["dirt, sand, sift, melt, cast"]
 }
 
 test "two faulty recipes are two shortcuts" {

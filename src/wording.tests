@@ -110,7 +110,7 @@ test "a step of each kind names every need, in every role" {
   given = `given the unlock "u", the unlock "v", the quest "P" and the quest "Q"`
   expect Printed.of(file).lines("SHORTCUTS").filter(line => line.contains("given")) == [
     "5. Gather d using a and c (for any g), {given} [line 15]",
-    "6. Finish the quest \"R\" with d and c (for any g), {given}, to get e and the unlock \"w\" [line 19]",
+    "7. Finish the quest \"R\" with d and c (for any g), {given}, to get e and the unlock \"w\" [line 19]",
     "8. Make gem and the unlock \"x\" from e and c (for any g) using b and c (for any g), {given} [recipe \"cut\", line 26]",
   ]
 }
