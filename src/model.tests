@@ -190,16 +190,38 @@ pub fn World.follow(self, steps: [(Text, List<Text>)]) -> List<Text>? {
 }
 
 // The round in which each name is had, by a player who takes each of these steps as soon as they
-// can.
+// can, wherever it is in the list.
 pub fn World.rounds_taken(self, steps: [(Text, List<Text>)]) -> Map<Text, Int> {
   var rounds = Map<Text, Int>()
-  for (name, uses) in steps {
-    card = @cards.first_where(card => card.name == name) else panic("there's no {name}")
-    round = 1 + (uses.map(used => rounds[used]).max() else 0)
-    for gain in card.gives { rounds[gain] = min(rounds.get(gain) else round, round) }
+  for round in 1..=steps.size {
+    for (name, _) in steps.filter(((_, uses)) => uses.all(used => rounds.has(used))) {
+      card = @cards.first_where(card => card.name == name) else panic("there's no {name}")
+      for gain in card.gives { _ = rounds.get_or_insert(gain, round) }
+    }
   }
 
   rounds
+}
+
+// Moves each gathering from `start` on up to those that have moved, unless a player then couldn't
+// follow the steps.
+pub fn World.gathering_first(
+  self,
+  take steps: List<(Text, List<Text>)>,
+  start: Int,
+) -> List<(Text, List<Text>)> {
+  var top = start
+  for at in start..steps.size {
+    var moved = copy steps
+    step = moved.remove(at)
+    moved.insert(top, step)
+    if step.0.starts_with("item") and @follow(moved) is not none {
+      steps = moved
+      top += 1
+    }
+  }
+
+  steps
 }
 
 // A cut, as the line where its entry starts and the name that it takes out.

@@ -103,8 +103,15 @@ pub data Instruction {
 
 pub fn Instruction.brought(self) -> List<Brought> { @ingredients + @tools + @conditions }
 
-// An early item, with all of its shortcut's steps down to the next early item.
-pub data Early { item: Text, stage: Text, skips: List<Text>, steps: List<Instruction> }
+// An early item, with all of its shortcut's steps down to the next early item. Those from
+// `start` on are under its own heading.
+pub data Early { item: Text, stage: Text, skips: List<Text>, start: Int, steps: List<Instruction> }
+
+// How many steps come before the first recipe or quest under its heading.
+pub fn Early.top_size(self) -> Int {
+  own = @steps[@start..]
+  @start + (own.find_where(told => told.verb != "Gather") else own.size)
+}
 
 pub fn Printed.early_items(self) -> List<Early> {
   var items = List<Early>()
@@ -125,7 +132,13 @@ pub fn Printed.early_items(self) -> List<Early> {
 
 fn read_early(title: Str, take steps: List<Instruction>) -> Early {
   (subject, skips) = split_clause(title, " can be had by skipping ")
-  Early { item: subject.cut(' ').0, stage: between(subject, "(", ")"), skips, steps }
+  Early {
+    item: subject.cut(' ').0,
+    stage: between(subject, "(", ")"),
+    skips,
+    start: steps.size,
+    steps,
+  }
 }
 
 pub fn read_instruction(text: Str) -> Instruction {

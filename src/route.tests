@@ -1,3 +1,4 @@
+import random
 import ./load
 import ./model { World }
 import ./play { play_through }
@@ -53,5 +54,23 @@ test "the steps of a route, alone, get there in as few rounds as the whole pack"
     var route = Route.new()
     route.reach(pack, play, id)
     expect world.rounds_taken(named_steps(pack, route))[thing.name] == fewest[thing.name]
+  }
+}
+
+test "gathering is brought forward just as the model does it, goal after goal" (seed: u64) {
+  world = World.from_seed(seed)
+  pack = load.read(world.file)
+  play = play_through(pack)
+  var goals = pack.things_of_kind(:item).filter(item => play.has(item)), rng = random.new(seed)
+  rng.shuffle(edit goals)
+
+  var route = Route.new(), unmoved = Route.new(), expected = List<(Text, List<Text>)>()
+  for goal in goals {
+    start = route.steps.size
+    route.reach(pack, play, goal)
+    route.gather_first(pack, start)
+    unmoved.reach(pack, play, goal)
+    expected = world.gathering_first(expected + named_steps(pack, unmoved)[start..], start)
+    expect named_steps(pack, route) == expected
   }
 }

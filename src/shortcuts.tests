@@ -79,6 +79,89 @@ test "a route doesn't wait for a by-product that's quicker to get another way" {
     == ["dirt, sand, sift, melt, cast"]
 }
 
+const metals = """
+  stage: Bronze
+    items: bronze
+  stage: Iron
+    items: iron, gem
+  gather: log, sand, flint
+
+  """
+
+test "a gathering stays behind the recipe or quest that it waits for, and holds up no other" {
+  need = each("tools: pick", "requires: mining", "after: learn")
+  file = "{metals}gather: ore\n {need}\ngather: coal\n tools: ore\n"
+    + "recipe: smelt\n makes: iron\n from: coal, sand\n"
+  quest = "quest: learn\n stage: Iron\n needs: flint\n rewards: pick\n unlocks: mining\n"
+  expect steps_in("{file}{quest}common: flint") == ["flint, sand, learn, ore, coal, smelt"]
+  if need == "after: learn" { return }
+
+  recipe = "recipe: knap\n makes: pick\n unlocks: mining\n from: flint\n"
+  expect steps_in(file + recipe) == ["flint, sand, knap, ore, coal, smelt"]
+}
+
+test "a gathering moves if its tool is gathered too, or comes from an earlier heading" {
+  file = """
+    {metals}
+    gather: reed
+      tools: flint
+    gather: ore
+      tools: pick
+    recipe: carve
+      makes: pick
+      from: log
+    recipe: smelt
+      makes: iron
+      from: pick, reed
+    recipe: melt
+      makes: glass
+      from: sand
+    recipe: polish
+      makes: gem
+      from: iron, glass, ore
+    """
+  expect steps_in(file) == ["log, flint, reed, carve, smelt, sand, ore, melt, polish"]
+}
+
+test "a gathering moves if its tool is a by-product from an earlier heading" {
+  file = """
+    {metals}
+    recipe: saw
+      makes: plank
+      from: log
+    recipe: smelt
+      makes: iron, pick
+      from: plank
+    recipe: knap
+      makes: pick
+      from: flint
+    gather: ore
+      tools: pick
+    recipe: polish
+      makes: gem
+      from: iron, ore
+    """
+  expect steps_in(file) == ["log, saw, smelt, flint, ore, knap, polish"]
+}
+
+test "a gathering waits for the group member that its step names, though another is at hand" {
+  file = """
+    {metals}
+    group: blade
+      members: knife, reed
+    gather: reed
+      tools: sand
+    gather: hemp
+      tools: any blade
+    recipe: find
+      makes: knife
+    recipe: weave
+      makes: iron
+      from: reed, hemp
+    """
+  expect steps_in(file) == ["sand, reed, find, hemp, weave"]
+}
+
 test "two faulty recipes are two shortcuts" {
   expect shortcuts_in(
     "{ages}recipe: a\n makes: rail\n from: log\nrecipe: b\n makes: steel\n from: log"

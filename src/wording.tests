@@ -41,6 +41,18 @@ test "each printed step names all that it needs, and a new player has it by then
   }
 }
 
+test "under each heading, only a gathering that has to wait is below other steps" (seed: u64) {
+  for world in [World.from_seed(seed), World.layered(seed, has_loops: true)] {
+    for early in Printed.of(world.file).early_items() {
+      top = early.top_size()
+      held = early.steps[..top].flat_map(told => told.gains)
+      for told in early.steps[top..] {
+        expect told.verb != "Gather" or told.brought().any(each => not held.has(each.name))
+      }
+    }
+  }
+}
+
 fn enters(world: World, told: Instruction, stage: Int) -> Bool {
   world.card_enters(world.card_at(told.line).name, stage)
     or told.brought().any(each => world.item_enters(each.name, stage))
@@ -120,6 +132,23 @@ test "the random shortcuts often have each kind of step" {
   expect percent_of_worlds(world => {
     Printed.of(world.file).early_items().any(early => early.steps.any(told => told.verb == verb))
   }) >= 5
+}
+
+test "the random shortcuts often have a gathering with needs, both at the top and below it" {
+  is_at_top = each(true, false)
+  var count = 0
+  for seed in 0..100 {
+    steps = Printed.of(World.layered(u64(seed), has_loops: true).file)
+      .early_items()
+      .flat_map(early => {
+        top = early.top_size()
+        if is_at_top { early.steps[early.start..top] } else { early.steps[top..] }
+      })
+
+    if steps.any(told => told.verb == "Gather" and not told.brought().is_empty()) { count += 1 }
+  }
+
+  expect count >= 5
 }
 
 test "the random shortcuts often skip each kind of stage" {
