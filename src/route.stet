@@ -92,11 +92,14 @@ pub fn Route.reach(edit self, pack: Pack, play: Play, goal: ThingId) {
     missing = step.uses.filter(used => not @obtained.has(used))
     if missing.is_empty() {
       // A by-product that the play had sooner doesn't count, or later steps would wait for it.
-      @obtained.extend(step.action.gives.filter(gain => play.sources[gain]?.round == step.round))
+      for gain in step.action.gives {
+        if play.sources[gain]?.round == step.round { @obtained.add(gain) }
+      }
+
       @steps.push(step)
     } else {
       // These all came in earlier rounds than `thing`, so the search can't go around in a circle.
-      wanted.extend(missing.reversed())
+      for used in reverse missing { wanted.push(used) }
     }
   }
 }
@@ -105,12 +108,11 @@ pub fn Route.reach(edit self, pack: Pack, play: Play, goal: ThingId) {
 // the player wouldn't have up there stays among the recipes and quests.
 pub fn Route.gather_first(edit self, pack: Pack, start: Size) {
   var staying = List<Step>()
+  staying.reserve(@steps.size - start)
   for step in take @steps.split_off(start) {
-    if step.action.kind is :gather and step.uses.all(used => @gives(pack, used)) {
-      @steps.push(step)
-    } else {
-      staying.push(step)
-    }
+    goes_first = step.action.kind is :gather
+      and (staying.is_empty() or step.uses.all(used => @gives(pack, used)))
+    if goes_first { @steps.push(step) } else { staying.push(step) }
   }
 
   @steps.append(staying)

@@ -89,6 +89,29 @@ check(
 
 goal = ["stage: a\n items: other", "stage: b", "quest: end\n stage: b\n needs: link200000"]
 check("a long shortcut", goal + chain(200_000) + ["gather: link0"], 1, "200001. Make link200000")
+check(
+    "a long shortcut, with gathering all along it that moves or has to wait",
+    goal
+    + [f"{recipe}, ore{n}, gem{n}" for n, recipe in enumerate(reversed(chain(200_000)))]
+    + [f"gather: ore{n}\ngather: gem{n}\n tools: link{n}" for n in range(200_000)]
+    + ["gather: link0"],
+    1,
+    "    3. Gather gem0 using link0 [",
+    "    200002. Gather ore199999 [",
+    "    200003. Make link1 from",
+    "    200004. Gather gem1 using link1 [",
+    "    600001. Make link200000",
+)
+check(
+    "a shortcut with many headings, each with a tool from the one before",
+    ["stage: a\n items: other", f"stage: b\n items: {', '.join(f'bar{n + 1}' for n in range(50_000))}"]
+    + [f"recipe: r\n makes: mold{n}\ngather: ore{n}\n tools: bar{n}" for n in range(50_000)]
+    + [f"recipe: r\n makes: bar{n + 1}\n from: mold{n}, ore{n}" for n in range(50_000)]
+    + ["gather: bar0"],
+    1,
+    "0 loops and 1 shortcut.",
+    "Then bar50000 (b) can be had by skipping a\n    149999. Gather ore49999 using bar49999 [",
+)
 check("a long trail", goal + chain(200_000), 1, "Missing links: [1] link0\n")
 check(
     "a long loop",
