@@ -159,6 +159,8 @@ These are proved for every pack, as it stands once it has been read. src/meaning
   unfinished quest is left to its own trail. Nobody can get any of what a trail traces.
 - A player with empty hands can follow every shortcut in the order given. It gets the items that it
   names, and keeps out of the stages that it says it skips.
+- Bringing a heading's gathering forward adds, loses and repeats no step, and leaves the headings
+  above it alone. The order that it puts the steps in is only tested.
 - Each of those items skips at least one earlier stage, and for at least one of the stages named, no
   way past it takes fewer rounds. There may be a quicker way past another of them.
 - Every item that can be had by skipping an earlier stage is in a shortcut that names that stage.
@@ -194,6 +196,8 @@ printed report back and comparing it with a slow model, on small random packs:
   and that a sound pack exits with 0.
 - The report's text: the counts, the rounds, the order of the quests, every line of a trail or
   a plan, and that each step of a shortcut names all that it needs.
+- That each heading's gathering is at its top unless it has to wait, and that the steps that move
+  and those that stay each keep their order.
 - That a shortcut names every earlier stage that its steps skip, and which it's the quickest past.
 - Size. A pack of 200,000 recipes, 20 stages and 4,000 quests takes about a second. Each shortcut
   is printed from its first step, so thousands that each take thousands of steps need gigabytes, and

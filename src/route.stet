@@ -28,11 +28,14 @@ pub spec fn is_given_within(pack: Pack, steps: [Step], count: Int, thing: ThingI
   any at, step in steps { at < count and gives(pack, step.action).has(thing) }
 }
 
-// Each step can be taken in its round, since all that it brings is given in an earlier one.
-pub spec fn keeps_time(pack: Pack, steps: [Step]) -> Bool {
+// Each of the first `count` steps can be taken in its round, since they give all that it brings in
+// an earlier one.
+pub spec fn keeps_time(pack: Pack, steps: [Step], count: Int) -> Bool {
   every at, step in steps {
-    step.round >= 1
-      and every used in step.uses { is_given_by(pack, steps, at, used, step.round - 1) }
+    if at < count {
+      step.round >= 1
+        and every used in step.uses { is_given_by(pack, steps, count, used, step.round - 1) }
+    }
   }
 }
 
@@ -60,9 +63,14 @@ pub fn Route.new() -> Route { Route {} }
 
 pub spec fn Route.is_sound(self, pack: Pack, play: Play) -> Bool {
   can_follow(pack, @steps)
-    and keeps_time(pack, @steps)
+    and @has_true_notes(pack)
+    and keeps_time(pack, @steps, @steps.size)
     and (every step in @steps { stays_out(pack, step, play.skipped) })
     and every thing in @obtained { @keeps_up(pack, play, thing) }
+}
+
+spec fn Route.has_true_notes(self, pack: Pack) -> Bool {
+  @noted <= @steps.size and every thing in @held { is_given_within(pack, @steps, @noted, thing) }
 }
 
 // The route gets the thing as soon as the play did.
@@ -91,8 +99,15 @@ pub fn Route.reach(edit self, pack: Pack, play: Play, goal: ThingId) {
     step = step_to(pack, play, thing)
     missing = step.uses.filter(used => not @obtained.has(used))
     if missing.is_empty() {
+      spec before = @obtained
+
       // A by-product that the play had sooner doesn't count, or later steps would wait for it.
       for gain in step.action.gives {
+        invariant every had in @obtained {
+          before.has(had)
+            or (gives(pack, step.action).has(had) and entry(play.sources, had)?.round == step.round)
+        }
+
         if play.sources[gain]?.round == step.round { @obtained.add(gain) }
       }
 
@@ -107,9 +122,20 @@ pub fn Route.reach(edit self, pack: Pack, play: Play, goal: ThingId) {
 // Brings the gathering to the top of the steps from `start` on. But one that needs something that
 // the player wouldn't have up there stays among the recipes and quests.
 pub fn Route.gather_first(edit self, pack: Pack, start: Size) {
+  proved require @noted <= start <= @steps.size
+  proved require can_follow(pack, @steps) and @has_true_notes(pack)
+  claim can_follow(pack, @steps) and @has_true_notes(pack)
+  claim is_reordered(old @steps, @steps, start)
+
+  added = @steps.split_off(start)
   var staying = List<Step>()
-  staying.reserve(@steps.size - start)
-  for step in take @steps.split_off(start) {
+  staying.reserve(added.size)
+  for at, step in take added {
+    invariant @has_true_notes(pack) and can_follow(pack, @steps)
+    invariant can_follow(pack, @steps + staying)
+    invariant (old @steps)[..start].is_prefix_of(@steps)
+    invariant is_permutation(@steps + staying, (old @steps)[..start + at])
+
     goes_first = step.action.kind is :gather
       and (staying.is_empty() or step.uses.all(used => @gives(pack, used)))
     if goes_first { @steps.push(step) } else { staying.push(step) }
@@ -118,8 +144,29 @@ pub fn Route.gather_first(edit self, pack: Pack, start: Size) {
   @steps.append(staying)
 }
 
+// The first `start` steps are as they were, and no other is added, lost or repeated.
+pub spec fn is_reordered(before: [Step], after: [Step], start: Size) -> Bool {
+  start <= before.size and before[..start].is_prefix_of(after) and is_permutation(before, after)
+}
+
+// The same steps in another order give the same things, in the same rounds.
+pub proof fn reordering_keeps_up(pack: Pack, play: Play, before: Route, after: Route, start: Size) {
+  require before.is_sound(pack, play) and is_reordered(before.steps, after.steps, start)
+  require can_follow(pack, after.steps) and after.has_true_notes(pack)
+  require identical(before.obtained, after.obtained)
+
+  claim after.is_sound(pack, play)
+  claim every thing: ThingId {
+    if before.keeps_up(pack, play, thing) { after.keeps_up(pack, play, thing) }
+  }
+}
+
 // Most gathering needs nothing, so what the steps give is only noted once it's asked for.
 fn Route.gives(edit self, pack: Pack, thing: ThingId) -> Bool {
+  proved require @has_true_notes(pack)
+  claim @has_true_notes(pack)
+  claim if result { is_given_within(pack, @steps, @steps.size, thing) }
+
   for step in @steps[@noted..] { @held.extend(step.action.gives) }
   @noted = @steps.size
   @held.has(thing)

@@ -6,7 +6,8 @@ import ./meaning {
 import ./pack { ActionId, Pack, StageId, ThingId }
 import ./play { Play, entry, play_through }
 import ./route {
-  Route, Step, can_follow, is_given_by, is_given_within, keeps_time, stays_out, step_to,
+  Route, Step, can_follow, is_given_by, is_given_within, keeps_time, reordering_keeps_up, stays_out,
+  step_to,
 }
 
 // One faulty recipe can make many items early, so a shortcut carries on past its first item to
@@ -19,7 +20,6 @@ pub data EarlyItem { item: ThingId, step_count: Size, skips: List<StageId> }
 // A new player can follow the shortcut, and what it says of each item is true.
 spec fn is_real(pack: Pack, shortcut: Shortcut) -> Bool {
   can_follow(pack, shortcut.steps)
-    and keeps_time(pack, shortcut.steps)
     and shortcut.items.last()?.step_count == shortcut.steps.size
     and are_in_order(shortcut.items)
     and every early in shortcut.items { is_shown_by(pack, shortcut.steps, early) }
@@ -32,6 +32,7 @@ spec fn are_in_order(items: [EarlyItem]) -> Bool {
 
 spec fn is_shown_by(pack: Pack, steps: [Step], early: EarlyItem) -> Bool {
   early.step_count <= steps.size
+    and keeps_time(pack, steps, early.step_count)
     and is_given_within(pack, steps, early.step_count, early.item)
     and (any stage in early.skips { is_quickest_past(pack, steps, early, stage) })
     and every stage in early.skips {
@@ -225,9 +226,23 @@ fn shortcut_to(pack: Pack, play: Play, goals: [ThingId], stages: [StageId]) -> S
 
     start = route.steps.size
     route.reach(pack, play, item)
+    spec unmoved = route
     route.gather_first(pack, start)
+    proof reordering_keeps_up(pack, play, unmoved, route, start)
+    prove route.steps[..start] == unmoved.steps[..start]
+    prove every early in items { is_shown_by(pack, route.steps, early) }
     avoided.retain(stage => route.steps[start..].all(step => keeps_out(pack, step, stage)))
     skips = avoided.filter(stage => pack.comes_after(item, stage))
+    prove every stage in avoided {
+      every step in route.steps { stays_out(pack, step, stage) }
+    }
+
+    prove play.skipped is some(skipped)
+      and skips.has(skipped)
+      and entry(play.sources, item) is some(source)
+      and is_given_by(pack, route.steps, route.steps.size, item, source.round)
+      and not is_obtainable(pack, skipped, item, source.round - 1)
+    prove is_shown_by(pack, route.steps, EarlyItem { item, step_count: route.steps.size, skips })
     items.push(EarlyItem { item, step_count: route.steps.size, skips })
   }
 
