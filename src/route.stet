@@ -131,10 +131,12 @@ pub fn Route.gather_first(edit self, pack: Pack, start: Size) {
   var staying = List<Step>()
   staying.reserve(added.size)
   for at, step in take added {
+    // What has moved needs nothing from the steps that stay.
     invariant @has_true_notes(pack) and can_follow(pack, @steps)
-    invariant can_follow(pack, @steps + staying)
-    invariant (old @steps)[..start].is_prefix_of(@steps)
+
+    // With those that stay put after them, they're the steps so far, and can still be followed.
     invariant is_permutation(@steps + staying, (old @steps)[..start + at])
+    invariant can_follow(pack, @steps + staying)
 
     goes_first = step.action.kind is :gather
       and (staying.is_empty() or step.uses.all(used => @gives(pack, used)))

@@ -228,11 +228,16 @@ fn shortcut_to(pack: Pack, play: Play, goals: [ThingId], stages: [StageId]) -> S
     route.reach(pack, play, item)
     spec unmoved = route
     route.gather_first(pack, start)
+
+    // The new order spoils nothing that was said of the route, or of the earlier items.
     proof reordering_keeps_up(pack, play, unmoved, route, start)
     prove route.steps[..start] == unmoved.steps[..start]
     prove every early in items { is_shown_by(pack, route.steps, early) }
+
     avoided.retain(stage => route.steps[start..].all(step => keeps_out(pack, step, stage)))
     skips = avoided.filter(stage => pack.comes_after(item, stage))
+
+    // What's said of the new item is true too.
     prove every stage in avoided {
       every step in route.steps { stays_out(pack, step, stage) }
     }
@@ -243,6 +248,7 @@ fn shortcut_to(pack: Pack, play: Play, goals: [ThingId], stages: [StageId]) -> S
       and is_given_by(pack, route.steps, route.steps.size, item, source.round)
       and not is_obtainable(pack, skipped, item, source.round - 1)
     prove is_shown_by(pack, route.steps, EarlyItem { item, step_count: route.steps.size, skips })
+
     items.push(EarlyItem { item, step_count: route.steps.size, skips })
   }
 
