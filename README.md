@@ -150,37 +150,49 @@ each item that the plan can't close, with every stage that it could still be had
 
 These are proved for every pack, as it stands once it has been read. src/meaning.stet has the terms.
 
+**What can be had**
+
 - The play-through obtains a thing exactly when one recipe, quest or way of gathering gives it and
   has all its needs already obtainable, where any one member satisfies a group. It does so in the
   earliest round possible.
 - Every impossible quest is found, once, and no other is.
-- A quest's trail leaves nothing hanging. For all that the quest lacks, and all that those lack, it
-  has every way to get it and every member of a group, or points to an earlier trail that does. An
-  unfinished quest is left to its own trail. Nobody can get any of what a trail traces.
-- A player with empty hands can follow every shortcut in the order given. It gets the items that it
-  names, and keeps out of the stages that it says it skips.
-- Bringing a heading's gathering forward adds, loses and repeats no step, and leaves the headings
-  above it alone. The order that it puts the steps in is only tested.
-- Each of those items skips at least one earlier stage, and for at least one of the stages named, no
-  way past it takes fewer rounds. There may be a quicker way past another of them.
-- Every item that can be had by skipping an earlier stage is in a shortcut that names that stage.
-  A stage with no quests and no items doesn't count, and no shortcut names one.
-- For a stage with a key, that's every later item that can be had without using the key, and the
-  shortcut doesn't use it.
-- If a stage has no key or gate, and nothing changes but that some of its own items become its key,
-  every item that was early is still reported, for each stage that it could be had without.
-- If nothing changes but that some items that no stage lists become common, every other item that
-  was early is still reported, for each stage that it could be had without.
-- With all of a plan's cuts made, just the items that it calls still early are early, past just the
-  stages named. That a player loses nothing by them, with item rewards or without, is checked on
-  every run, which would crash rather than print a plan that loses something.
-- All of the input is handed on to be read. A pack with an impossible quest or an early item exits
-  with 1, unless its report couldn't all be printed, and then no pack exits with 0 or 1. No report
-  is made for a pack that was refused.
+- The trail under an impossible quest goes through all that it lacks, and all that those lack. For
+  each, it has every way to get it and every member of a group, or points to an earlier trail that
+  does. Nobody can get any of them. If it lacks another quest, that one has its own trail.
 
-The proofs start after the file is read, and stop before the findings are put into words. They're
-about runs that finish, and don't rule out a crash. The rest is only tested, mostly by reading the
-printed report back and comparing it with a slow model, on small random packs:
+**Shortcuts**
+
+An item is *early* if it can be had by skipping an earlier stage, as "What counts as a shortcut"
+describes. So an item with no stage is never early, and one cheap item can still hide a shortcut.
+
+- Every early item is in a shortcut, for each earlier stage that it can be had past. For a stage
+  with a key, that's every later item that can be had without using the key. A stage with no quests
+  and no items doesn't count, and no shortcut names one.
+- A player with empty hands can follow every shortcut in the order given.
+- Each heading names at least one earlier stage. The steps up to the end of that heading get its
+  item, and keep out of the stages that it names. A later "Then" may use those stages.
+- For at least one of those stages, no way to the item past it takes fewer rounds. Another way may
+  have fewer steps, or be quicker past another of them.
+- Bringing a heading's gathering forward adds, loses and repeats no step, and leaves the headings
+  above it alone.
+- Making some of a stage's own items its key, where it had no key or gate, hides no early item.
+  Making some items common, where no stage lists them, hides no other early item. In both cases, if
+  nothing else changes, each is still reported for every stage that it could be had past.
+
+**Plans and exit codes**
+
+- With all of a plan's cuts made, just the items that it calls still early are early, past just the
+  stages named. A different plan might close them.
+- That a player loses nothing by the cuts, with item rewards or without, is checked whenever a plan
+  is made. The program would crash rather than print a plan that loses something.
+- The whole input goes to be checked, and a pack that's refused gets no report.
+- A pack with an impossible quest or an early item exits with 1 once its report is printed. No pack
+  exits with 0 or 1 unless all of its report was printed.
+
+The proofs start after the file is read, and stop before the findings are put into words. So they
+can't tell that a misspelled name was meant for another item. They're about runs that finish, and
+don't rule out a crash. The rest is only tested, mostly by reading the printed report back and
+comparing it with a slow model, on small random packs:
 
 - Reading the file, refusing an empty pack or a mistake at its line, and working out an item's stage
   and which items a key stands for. So it's also only tested that writing a `key` line for one of a
@@ -202,4 +214,5 @@ printed report back and comparing it with a slow model, on small random packs:
 - Size. A pack of 200,000 recipes, 20 stages and 4,000 quests takes about a second. Each shortcut
   is printed from its first step, so thousands that each take thousands of steps need gigabytes, and
   thousands of loops that are nested in one another take several seconds. A plan for 20,000 recipes
-  with a dozen faulty ones takes a second or two, and one for 200,000 took half a minute.
+  with a dozen faulty ones usually takes a second or two. Recipes that recycle items into earlier
+  ones make it slower: the worst seen was half a minute for 20,000, and ten minutes for 200,000.
