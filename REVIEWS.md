@@ -80,3 +80,112 @@ README.md or NOTES.md allows each of these, but each could hurt a curator. I saw
 5. **A heading can have steps that are no use to it.** If an earlier heading gave a pick on the side,
    a later one can read "4. Gather gem using iron and pick" and then "5. Make pick from log", when
    the gem is all that it's for. The ticket says that no step may be lost. May this one be?
+
+## 2027-01-09, a second look, at 70bba61
+
+One more bug of speed, which needs no option. I saw no wrong verdict, broken promise of a plan, or
+crash. The bug and the questions above still stand, since the code hasn't changed.
+
+### What I tried
+
+- 1,500 random packs of 12 to 400 items against a model of my own, over 300 of them with more than
+  64 impossible quests. I checked the early items, supplied each quest's missing links, and compared
+  each link's count of quests. I made each plan's cuts in the file's text, as a curator would, and
+  ran it again. I also put each cut back and tried every further one, and sets of them where there's
+  no loop.
+- About 35 packs of 20,000 to 240,000 recipes, most without `--fixes`: blocked by one early fault,
+  with thousands of absent items or of ingots and blocks, with large groups of tools, or with up to
+  1,000 stages. Apart from the bug below, the slowest took 19 seconds, and had 1,000 stages.
+- The sample cut short at every byte, and damaged in 5,000 ways. Named pipes, `<(…)`, input that's
+  slow, non-blocking or closed, odd file names, wrong options, and names in other languages.
+
+### Bug: one machine that needs its own product can take minutes to report
+
+**Input.** `python3 hammers.py 66000 1500 > big.pack`, and then `packcheck big.pack`. That's 199,499
+recipes with one fault: the anvil is made of steel, which needs the anvil. Each metal's hammer is
+made on the anvil, parts are made with any hammer, and parts can be recycled.
+
+```python
+import random, sys
+parts, hammers = map(int, sys.argv[1:])
+rng = random.Random(1)
+def part(n): return f"part{rng.randrange(n)}"
+def recipe(makes, source, tool=""):
+    print(f"recipe: r\n makes: {makes}\n from: {source}" + (tool and f"\n tools: {tool}"))
+print("gather: part0,", ", ".join(f"metal{n}" for n in range(hammers)))
+print("group: hammer\n members:", ", ".join(f"hammer{n}" for n in range(hammers)))
+for n in range(1, parts):
+    recipe(f"part{n}", part(n), "any hammer")
+    recipe(f"part{n}", f"{part(n)}, {part(n)}", "any hammer")
+    recipe(part(n), f"part{n}")  # recycling
+for n in range(hammers): recipe(f"hammer{n}", f"metal{n}", "anvil")
+recipe("steel", "part1", "anvil")
+recipe("anvil", "steel")
+```
+
+**The right answer** is "anvil needs its own product", within a few seconds. README.md gives about a
+second for 200,000 recipes. Its exceptions are long shortcuts, thousands of nested loops and plans,
+and this pack has one loop and no shortcut. It takes 0.3 s if the anvil is made from `metal0`
+instead, and 0.2 s with the fault left in and the recycling taken out.
+
+**What it did.** It gave that answer after nearly three minutes, on both of two runs, with nothing
+else running.
+
+| `hammers.py` arguments | Recipes | Hammers | Time |
+|-|-|-|-|
+| `66000 1500` | 199,499 | 1,500 | 173 s and 171 s |
+| `66000 1000` | 198,999 | 1,000 | 82 s |
+| `66000 2000` | 199,999 | 2,000 | 29 s |
+| `66000 300` | 198,299 | 300 | 18 s |
+| `6600 1000` | 20,799 | 1,000 | 1.6 s |
+
+So it takes a very large pack, with hundreds of tools that can stand in for each other, and the time
+doesn't grow evenly with their number.
+
+### For the owner to decide
+
+Nothing in README.md or NOTES.md rules these out, but each could hurt a curator. I saw them all.
+
+6. **A plan can make the first stage wait for a later one, with no warning.** Here it says
+   `Cut planks from the recipe "saw"` and "No shortcuts would be left." After that cut, the Stone
+   quest can't be finished without Bronze's key, and the pack passes with exit code 0. Nothing is
+   lost as README.md defines it. Should a plan have to keep each stage playable without later ones?
+
+   ```
+   stage: Stone
+   stage: Bronze
+     key: bronze
+   stage: Iron
+     items: iron
+   gather: log, copper
+   recipe: saw
+     makes: planks
+     from: log
+   recipe: alloy
+     makes: bronze
+     from: copper, log
+   recipe: sawmill
+     makes: planks
+     from: log
+     tools: bronze
+   recipe: sift
+     makes: iron
+     from: planks
+   quest: First Planks
+     stage: Stone
+     needs: planks, log
+   ```
+
+7. **A loop can be shown by a detour that leaves out the recipe to mend.** A furnace is made of
+   steel, and "smelt" needs the furnace to make steel. Higher in the file, glass needs the furnace,
+   a lamp is made from glass and steel, and "scrap a lamp" gives steel. The report goes around by
+   furnace, steel, lamp and glass. With no quest behind the loop, it never names "smelt". Making
+   glass without the furnace mends nothing, and only then is "smelt" shown. Should it show the
+   shortest way around?
+8. **Some text that isn't English hides a shortcut, with exit code 0,** much as in 2 above. A
+   full-width comma doesn't separate names, so `makes: 钢，矿渣` doesn't make `钢`. Though case
+   "doesn't matter", Turkish `IŞIK` isn't `ışık`, and `İnci` isn't `inci`. Nor is `smith’s steel`,
+   with a curly apostrophe, `smith's steel`. Should a full-width comma be refused?
+9. **A large pack with no keys or gates can get a report that's too large to read,** as README.md
+   warns. An 11 MB pack of 185,000 recipes and 8,000 quests got 2,577 shortcuts in 716 MB, and took
+   2.5 GB of memory. Should there be a limit, as there is on the links named under a quest?
