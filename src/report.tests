@@ -487,6 +487,103 @@ test "an item stays early if its only other source is a reward" {
   expect section_of(file, "FIXES") == "Still early: iron (Iron), past Bronze"
 }
 
+test "a plan doesn't make an early stage's quest wait for a later stage's key" {
+  file = """
+    stage: Stone
+    stage: Bronze
+      key: bronze
+    stage: Iron
+      items: iron
+    gather: log, copper
+    recipe: saw
+      makes: planks
+      from: log
+    recipe: alloy
+      makes: bronze
+      from: copper, log
+    recipe: sawmill
+      makes: planks
+      from: log
+      tools: bronze
+    recipe: sift
+      makes: iron
+      from: planks
+    quest: First Planks
+      stage: Stone
+      needs: planks, log
+    """
+  expect section_of(file, "FIXES") == "Still early: iron (Iron), past Bronze"
+
+  // Planks that belong to no stage may be put off.
+  expect section_of(file.replace("needs: planks, log", "needs: log"), "FIXES")
+    == "Cut planks from the recipe \"saw\" (line 7), for iron\nNo shortcuts would be left."
+}
+
+test "a plan doesn't put off an unlock that an early stage's quest requires" {
+  file = """
+    stage: Stone
+    stage: Bronze
+      gate: Alloys
+    stage: Iron
+      items: iron, gold
+    gather: log, gravel
+    recipe: study
+      makes: notes
+      from: log
+      unlocks: carving
+    recipe: sift
+      makes: iron
+      from: gravel
+      requires: carving
+    recipe: pan
+      makes: gold
+      from: gravel
+    gather: gold
+      after: Alloys
+    common: gravel
+    quest: Whittling
+      stage: Stone
+      needs: log
+      requires: carving
+    quest: Alloys
+      stage: Bronze
+      needs: log
+      unlocks: carving
+    """
+  expect section_of(file, "FIXES")
+    == "Cut gold from the recipe \"pan\" (line 15), for gold\nStill early: iron (Iron), past Bronze"
+}
+
+test "a plan doesn't leave an early stage's item to a reward and a later stage" {
+  file = """
+    stage: Stone
+      items: planks
+      gate: Welcome
+    stage: Bronze
+      key: bronze
+    stage: Iron
+      items: iron
+    gather: log
+    gather: bronze
+      after: Welcome
+    recipe: saw
+      makes: planks
+      from: log
+    recipe: sawmill
+      makes: planks
+      from: log
+      tools: bronze
+    recipe: sift
+      makes: iron
+      from: planks
+    quest: Welcome
+      stage: Stone
+      needs: log
+      rewards: planks
+    """
+  expect section_of(file, "FIXES") == "Still early: iron (Iron), past Stone and Bronze"
+}
+
 test "one line's cuts are in order of name, whatever its case, and each is printed once" {
   file = """
     stage: A
