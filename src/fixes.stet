@@ -2,7 +2,7 @@
 // playing through the pack as they would leave it.
 import unicode
 import ./cuts { loses_nothing, without_item_rewards }
-import ./meaning { has_content, is_early, keeps_everything, listed }
+import ./meaning { delays_no_stage, has_content, is_early, keeps_everything, listed }
 import ./pack { Pack, StageId, ThingId }
 import ./planner { Fix }
 import ./play { play_through }
@@ -18,6 +18,10 @@ pub fn find(pack: Pack, leaks: [Shortcut]) -> Plan {
   claim keeps_everything(pack, mend(pack, result.fixes))
   claim keeps_everything(without_item_rewards(pack), without_item_rewards(mend(pack, result.fixes)))
   claim names_what_is_early(mend(pack, result.fixes), result.still_early)
+
+  // No stage has to wait for a later one that it could do without.
+  claim delays_no_stage(pack, mend(pack, result.fixes))
+  claim delays_no_stage(without_item_rewards(pack), without_item_rewards(mend(pack, result.fixes)))
 
   var places = Map<ThingId, Int>(), skipped = Set<StageId>()
   for shortcut in leaks {

@@ -37,6 +37,12 @@ test "a plan loses nothing, and leaves early just what it says" (seed: u64) {
   }
 }
 
+test "a stage's quest or item that could be had past a later stage still can" (seed: u64) {
+  for world in worlds(seed) {
+    expect world.snipped(sketch(world.file).snips).timely() == world.timely()
+  }
+}
+
 test "putting back any one cut reopens something, and just what the plan says" (seed: u64) {
   for world in worlds(seed) {
     plan = sketch(world.file)

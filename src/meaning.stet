@@ -103,6 +103,34 @@ pub spec fn keeps_everything(pack: Pack, mended: Pack) -> Bool {
     }
 }
 
+// The thing is an item or a quest of a stage before this one.
+pub spec fn is_earlier(pack: Pack, thing: ThingId, stage: StageId) -> Bool {
+  (intended_stage(pack, thing) is some(intended) and Int(intended) < Int(stage))
+    or any quest: Quest {
+      is_quest(pack, quest) and quest.finished == thing and Int(quest.stage) < Int(stage)
+    }
+}
+
+pub spec fn can_be_had_past(pack: Pack, thing: ThingId, stage: StageId) -> Bool {
+  any rounds: Int { is_obtainable(pack, stage, thing, rounds) }
+}
+
+// A stage's quest or item that can be had past a later stage in the first pack can be in the
+// second.
+pub spec fn delays_no_stage(pack: Pack, mended: Pack) -> Bool {
+  every stage: StageId {
+    if Int(stage) < pack.stages.size { keeps_what_is_earlier(pack, mended, stage) }
+  }
+}
+
+pub spec fn keeps_what_is_earlier(pack: Pack, mended: Pack, stage: StageId) -> Bool {
+  every thing: ThingId {
+    if is_earlier(pack, thing, stage) and can_be_had_past(pack, thing, stage) {
+      can_be_had_past(mended, thing, stage)
+    }
+  }
+}
+
 pub spec fn has_early_item(pack: Pack) -> Bool {
   any stage: StageId {
     has_content(pack, stage) and any item: ThingId {

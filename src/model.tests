@@ -284,12 +284,38 @@ pub fn World.snipped_file(self, snips: [Snip]) -> Text {
 
 // Every item, unlock, quest and group that can be had, with item rewards and without them.
 pub fn World.holdings(self) -> (Set<Text>, Set<Text>) {
+  (@within_reach(), @unrewarded().within_reach())
+}
+
+fn World.unrewarded(self) -> World {
   var cards = copy @cards
   for edit card in cards {
     if card.stage is not none { card.gives.retain(name => not name.starts_with("item")) }
   }
 
-  (@within_reach(), World { ..self, cards }.within_reach())
+  World { ..self, cards }
+}
+
+// A name, as a player would get it who skips a stage, and may do without item rewards.
+pub data Errand { name: Text, skipped: Int, has_rewards: Bool = true }
+
+// Each stage's quests and items, with each later stage that they can be had past.
+pub fn World.timely(self) -> Set<Errand> {
+  var errands = Set<Errand>()
+  for has_rewards in [true, false] {
+    world = if has_rewards { self } else { @unrewarded() }
+    for skipped in 1..stage_count {
+      for name, _ in world.rounds(skipped) {
+        quest = @cards.first_where(card => card.name == name and card.stage is not none)
+        own = if quest is some(card) { card.stage } else { @stage_of(name) }
+        if own is some(stage) and stage < skipped {
+          errands.add(Errand { name, skipped, has_rewards })
+        }
+      }
+    }
+  }
+
+  errands
 }
 
 fn World.within_reach(self) -> Set<Text> {
