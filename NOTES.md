@@ -2,10 +2,7 @@
 
 ## Open questions
 
-- **Where should a gathering go if it needs something that its own heading makes?** The ticket puts
-  gathering ahead of recipes and quests, but nobody can gather coal with a pickaxe before making the
-  pickaxe. Rule 3 comes first, so that gathering stays in its place among the recipes and quests,
-  and takes a second trip. All other gathering moves.
+None.
 
 ## Rules that must always hold
 
@@ -29,6 +26,8 @@
 11. Calling an item common never hides another early item.
 12. Bringing gathering forward leaves each heading of a shortcut with just the steps that it had,
     with none added, lost or repeated.
+13. After a plan's cuts, a stage's quest or item that could be had past a later stage still can,
+    with item rewards and without them.
 
 ## Other rules
 
@@ -83,8 +82,6 @@
   moved. The steps that move keep their order, and so do those that stay.
 - A step never changes its group member in order to move, even if the player has another one.
 - A plan never cuts a common item, or any member of a group that's a key or that a quest needs.
-- No further cuts could close an item past a stage without loss. Where something helps to obtain
-  itself, several are still looked for, but it's only promised that no single further cut would.
 - A pack always gets the same plan. It needn't be the shortest, or close the most.
 - If a `gather` line names an item twice, one cut takes out both.
 - FIXES has the cuts by line and then by name, and then what's still early. Items are in the order

@@ -137,10 +137,14 @@ each item that the plan can't close, with every stage that it could still be had
 
 - **The plan loses nothing.** Every item, unlock, quest and group that could be had still can.
   Rewards come only once, so whatever could be had without item rewards still can be, too.
+- **It makes no stage wait for a later one,** since that's a loss as well. If a stage's quest or item
+  could be had by skipping some later stage, it still can, with item rewards and without them.
+  Unlocks, groups and items with no stage may be put off, so long as no such quest or item is.
 - **Every cut is needed.** Putting any one back reopens some item past some stage.
-- **No further cuts could close an item past a stage without loss, with one limit.** In a pack where
-  something helps to obtain itself, as ingots and blocks do, it still looks for several cuts, but
-  only promises that no single further cut would.
+- **No further cuts could close an item past a stage without loss, with two limits.** One is a pack
+  where something helps to obtain itself, as ingots and blocks do. The other is a pack where some
+  cuts are only forbidden because they'd make a stage wait. In both, it still looks for several
+  cuts, but only promises that no single further cut would.
 - **If several plans fit, you get any one of them, but always the same one.** It needn't be the
   shortest, and it may cut a recipe that you like.
 - **`common` protects an item from cuts.** So if the plan takes away gravel, write `common: gravel`
@@ -183,8 +187,9 @@ describes. So an item with no stage is never early, and one cheap item can still
 
 - With all of a plan's cuts made, just the items that it calls still early are early, past just the
   stages named. A different plan might close them.
-- That a player loses nothing by the cuts, with item rewards or without, is checked whenever a plan
-  is made. The program would crash rather than print a plan that loses something.
+- That a player loses nothing by the cuts, and that no stage has to wait for a later one, with item
+  rewards or without, is checked whenever a plan is made. The program would crash rather than print
+  a plan that loses something.
 - The whole input goes to be checked, and a pack that's refused gets no report.
 - A pack with an impossible quest or an early item exits with 1 once its report is printed. No pack
   exits with 0 or 1 unless all of its report was printed.
@@ -200,7 +205,7 @@ comparing it with a slow model, on small random packs:
   that a common item is never early.
 - That a plan is found, that every cut is needed and is for just the items named, that it leaves
   common items and protected groups alone, and that no further cuts could close more. The model
-  tries every single further cut, and every set of them where nothing helps to obtain itself.
+  tries every single further cut, and every set of them where neither limit applies.
 - The missing links: that each is real, that none is left out, that a quest names or counts just
   those behind it, and that supplying them, with every member of a loop, makes it possible. That
   every impossible quest has one is also checked on every run, which would crash without it.

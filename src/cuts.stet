@@ -1,6 +1,6 @@
 // What a cut is, which cuts a plan may make, and what it would mean for a player to lose by them.
-import ./meaning { gives, keeps_everything, options }
-import ./pack { Action, ActionId, Need, NeedId, Pack, ThingId }
+import ./meaning { delays_no_stage, gives, keeps_everything, keeps_what_is_earlier, options }
+import ./pack { Action, ActionId, Need, NeedId, Pack, StageId, ThingId }
 import ./play { play_through }
 
 // Takes a thing out of what the entry that starts on this line gives, or out of its members. It
@@ -111,14 +111,22 @@ pub fn without_item_rewards(pack: Pack) -> Pack {
   Pack { ..pack, actions }
 }
 
-// Whatever could be had before the cuts still can, and the same goes without item rewards.
+// Whatever could be had before the cuts still can, and no stage has to wait for a later one that it
+// could do without. The same goes without item rewards.
 pub fn loses_nothing(pack: Pack, mended: Pack) -> Bool {
   claim if result {
     keeps_everything(pack, mended)
       and keeps_everything(without_item_rewards(pack), without_item_rewards(mended))
+      and delays_no_stage(pack, mended)
+      and delays_no_stage(without_item_rewards(pack), without_item_rewards(mended))
   }
 
-  keeps_all(pack, mended) and keeps_all(without_item_rewards(pack), without_item_rewards(mended))
+  unrewarded = without_item_rewards(pack)
+  mended_unrewarded = without_item_rewards(mended)
+  keeps_all(pack, mended)
+    and keeps_all(unrewarded, mended_unrewarded)
+    and keeps_stages(pack, mended)
+    and keeps_stages(unrewarded, mended_unrewarded)
 }
 
 fn keeps_all(pack: Pack, mended: Pack) -> Bool {
@@ -135,4 +143,22 @@ fn keeps_all(pack: Pack, mended: Pack) -> Bool {
   }
 
   true
+}
+
+fn keeps_stages(pack: Pack, mended: Pack) -> Bool {
+  claim if result { delays_no_stage(pack, mended) }
+
+  for stage: StageId, _ in pack.stages {
+    if not keeps_earlier(pack, mended, stage) { return false }
+  }
+
+  true
+}
+
+fn keeps_earlier(pack: Pack, mended: Pack, stage: StageId) -> Bool {
+  claim if result { keeps_what_is_earlier(pack, mended, stage) }
+
+  before = play_through(pack, stage)
+  after = play_through(mended, stage)
+  pack.things_before(stage).all(thing => after.has(thing) or not before.has(thing))
 }

@@ -60,7 +60,7 @@ test "the cuts that are allowed, and those that lose something, are the model's"
   for pair in allowed(pack).keys().chunks(2) {
     cuts = Set.of(pair)
     expect loses_nothing(pack, made(pack, cuts))
-      == (world.snipped(snips(pack, cuts).keys()).holdings() == world.holdings())
+      == not world.snipped(snips(pack, cuts).keys()).loses(world)
   }
 }
 

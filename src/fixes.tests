@@ -1,5 +1,5 @@
 import ./load
-import ./model { Snip, World }
+import ./model { Errand, Snip, World }
 
 // A plan, in the model's terms.
 data Sketch { snips: List<Snip>, reopens: List<Set<Text>>, left: Set<(Text, Int)> }
@@ -59,46 +59,62 @@ test "no single further cut would close an item past a stage without loss" (seed
     plan = sketch(world.file)
     if plan.left.is_empty() { continue }
     mended = world.snipped(plan.snips)
-    holdings = world.holdings()
     for snip in mended.allowed_snips() {
       further = mended.snipped([snip])
-      expect further.holdings() != holdings or Set.of(further.skips()) == plan.left
+      expect Set.of(further.skips()) == plan.left or further.loses(world)
     }
   }
 }
 
-// Whether any set of these cuts closes the skip without loss. Such a set has to break each way to
-// the item, so it finds one way, and tries each cut along it.
-fn can_close(world: World, snips: [Snip], skip: (Text, Int)) -> Bool {
-  (item, stage) = skip
-  if not world.rounds(stage).has(item) { return true }
+// Whether any set of these cuts would stop the errand, and be harmless. Such a set has to break
+// each way to the name, so it finds one way, and tries each cut along it.
+fn can_stop(world: World, snips: [Snip], errand: Errand, is_harmless: fn(World) -> Bool) -> Bool {
+  if not world.allows(errand) { return true }
 
   var aside = List<Snip>(), along = List<Snip>()
   for snip in snips {
-    edit side = if world.snipped(aside + [snip]).rounds(stage).has(item) { aside } else { along }
+    edit side = if world.snipped(aside + [snip]).allows(errand) { aside } else { along }
     side.push(snip)
   }
 
-  holdings = world.holdings()
-  along.retain(snip => world.snipped([snip]).holdings() == holdings)
+  along.retain(snip => is_harmless(world.snipped([snip])))
   while along.pop() is some(snip) {
-    if can_close(world.snipped([snip]), aside + along, skip) { return true }
+    if can_stop(world.snipped([snip]), aside + along, errand, is_harmless) { return true }
   }
 
   false
 }
 
+fn can_stop_any(world: World, errands: [Errand], is_harmless: fn(World) -> Bool) -> Bool {
+  harmless = world.allowed_snips().filter(snip => is_harmless(world.snipped([snip])))
+  errands.any(errand => can_stop(world, harmless, errand, is_harmless))
+}
+
 fn can_close_more(world: World) -> Bool {
+  (holdings, timely) = (world.holdings(), world.timely())
+  errands = world.skips().map(((name, skipped)) => Errand { name, skipped })
+  can_stop_any(world, errands, cut => cut.holdings() == holdings and cut.timely() == timely)
+}
+
+// Whether some cuts are only forbidden because they'd make a stage wait for a later one.
+fn can_delay(world: World) -> Bool {
   holdings = world.holdings()
-  harmless = world.allowed_snips().filter(snip => world.snipped([snip]).holdings() == holdings)
-  world.skips().any(skip => can_close(world, harmless, skip))
+  can_stop_any(world, world.timely().keys(), cut => cut.holdings() == holdings)
 }
 
 test "where nothing helps to obtain itself, no further cuts could close an item" (seed: u64) {
   world = World.layered(seed, has_loops: false)
   plan = sketch(world.file)
-  expect not can_close_more(world.snipped(plan.snips))
+  expect not can_close_more(world.snipped(plan.snips)) or can_delay(world)
   expect plan.snips.is_empty() or can_close_more(world.snipped(plan.snips[1..]))
+}
+
+// This is more than a plan promises, but it shows that several cuts are still looked for.
+test "where some cuts would make a stage wait, these packs still get all that could be closed" {
+  layered = List.filled_by(50, seed => World.layered(u64(seed), has_loops: false))
+  delicate = layered.filter(world => can_delay(world))
+  expect 10 <= delicate.size <= 25
+  expect not delicate.any(world => can_close_more(world.snipped(sketch(world.file).snips)))
 }
 
 test "the layered packs often need several cuts, and often keep an early item" {

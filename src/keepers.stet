@@ -1,8 +1,9 @@
 // Finds cuts that only close an item together, as when it leaks in several ways.
 //
-// Nothing is lost if each thing and need keeps one entrance, and those never go in a circle. So the
-// nodes are settled one at a time, each after a source of its own. If a settled source is closed to
-// the player who skips the stage, the node keeps that one, and is closed by cutting its open ways.
+// Each thing and need can still be had if it keeps one entrance, and those never go in a circle. So
+// the nodes are settled one at a time, each after a source of its own. If a settled source is
+// closed to the player who skips the stage, the node keeps that one, and is closed by cutting its
+// open ways.
 //
 // Where nothing helps to obtain itself, a node is settled after all of its sources, so this closes
 // all that any cuts could. In a loop, it may have to guess which node to leave open.
@@ -30,7 +31,8 @@ data Turn { tier: u32, hope: Int, node: Int }
 
 Turn is Ordered
 
-// Returns cuts that lose nothing, with many that are needless. `reach` is the skipping player's.
+// Returns cuts that leave everything obtainable, with many that are needless. They may hold up a
+// stage. `reach` is the skipping player's.
 pub fn propose(
   network: Network,
   choices: Choices,

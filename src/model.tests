@@ -299,6 +299,16 @@ fn World.unrewarded(self) -> World {
 // A name, as a player would get it who skips a stage, and may do without item rewards.
 pub data Errand { name: Text, skipped: Int, has_rewards: Bool = true }
 
+pub fn World.allows(self, errand: Errand) -> Bool {
+  rounds = if errand.has_rewards {
+    @rounds(errand.skipped)
+  } else {
+    @unrewarded().rounds(errand.skipped)
+  }
+
+  rounds.has(errand.name)
+}
+
 // Each stage's quests and items, with each later stage that they can be had past.
 pub fn World.timely(self) -> Set<Errand> {
   var errands = Set<Errand>()
@@ -316,6 +326,11 @@ pub fn World.timely(self) -> Set<Errand> {
   }
 
   errands
+}
+
+// Whether a player loses something by the cuts that led here from `before`.
+pub fn World.loses(self, before: World) -> Bool {
+  @holdings() != before.holdings() or @timely() != before.timely()
 }
 
 fn World.within_reach(self) -> Set<Text> {

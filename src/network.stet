@@ -28,7 +28,7 @@ pub fn Network.of(pack: Pack) -> Network {
     node = network.add_node(:need(id))
     for thing in need.options {
       cut = need.group.map(group => Cut { line: group.line, thing })
-      network.add_edge(NodeId(Int(thing)), node, cut, allowed)
+      network.add_edge(network.node_of(thing), node, cut, allowed)
     }
   }
 
@@ -42,7 +42,7 @@ pub fn Network.of(pack: Pack) -> Network {
 
     for thing in action.gives {
       cut = Cut { line: action.line, thing }
-      if given.add(cut) { network.add_edge(node, NodeId(Int(thing)), cut, allowed) }
+      if given.add(cut) { network.add_edge(node, network.node_of(thing), cut, allowed) }
     }
   }
 
@@ -63,6 +63,16 @@ fn Network.add_edge(edit self, source: NodeId, target: NodeId, cut: Cut?, allowe
 
 pub fn Network.thing(self, node: NodeId) -> ThingId? {
   if node.part is :thing(thing) { thing } else { none }
+}
+
+pub fn Network.node_of(self, thing: ThingId) -> NodeId { NodeId(Int(thing)) }
+
+pub fn Network.nodes_where(self, is_wanted: fn(NodeId) -> Bool) -> List<NodeId> {
+  List.filled_by(@nodes.size, at => NodeId(at)).filter(is_wanted)
+}
+
+pub fn Network.edges_where(self, is_wanted: fn(EdgeId) -> Bool) -> List<EdgeId> {
+  List.filled_by(@edges.size, at => EdgeId(at)).filter(is_wanted)
 }
 
 // Whether a player who skips the stage may go along the edge.
@@ -137,8 +147,12 @@ pub fn Reach.route(self, network: Network, goals: [NodeId]) -> List<NodeId> {
   @order.filter(node => is_needed[node]).reversed()
 }
 
-// The edge by which a thing or a need was reached.
-pub fn Reach.first_edge(self, network: Network, node: NodeId) -> EdgeId {
+// The edges by which the things and needs among these nodes were reached.
+pub fn Reach.ways_in(self, network: Network, nodes: [NodeId]) -> List<EdgeId> {
+  nodes.filter(node => node.part is not :action(_)).map(node => @first_edge(network, node))
+}
+
+fn Reach.first_edge(self, network: Network, node: NodeId) -> EdgeId {
   node.edges_in.filter(edge => @takes(network, edge)).min_by(edge => @place(edge.source))
     else panic("the node is in reach")
 }

@@ -1,6 +1,8 @@
 // A mod pack, with every name resolved. Gathering, recipes and quests all have one shape here: an
 // action that has some needs and gives some things.
-import ./meaning { gives, has_content, is_allowed, is_later, is_quest, is_usable, listed }
+import ./meaning {
+  gives, has_content, is_allowed, is_earlier, is_later, is_quest, is_usable, listed,
+}
 
 pub type StageId = index of Pack.stages
 pub type ThingId = index of Pack.things
@@ -133,6 +135,15 @@ pub fn Pack.comes_after(self, thing: ThingId, stage: StageId) -> Bool {
   claim result == is_later(self, thing, stage)
 
   @things[thing].stage is some(own) and own > stage
+}
+
+// The items and quests of the stages before this one.
+pub fn Pack.things_before(self, stage: StageId) -> List<ThingId> {
+  claim every thing: ThingId { result.has(thing) == is_earlier(self, thing, stage) }
+
+  things = List.filled_by(@things.size, index => ThingId(index))
+  items = things.filter(thing => @things[thing].stage is some(own) and own < stage)
+  items + @quests().filter(quest => quest.stage < stage).map(quest => quest.finished)
 }
 
 // A stage with no quests and no items has nothing in it to skip.

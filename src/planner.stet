@@ -3,6 +3,7 @@
 // It closes what it can, puts back each cut that has become needless, and starts again, since a way
 // that was put back may let it close more. Each time around leaves fewer items early, so it ends.
 import ./cuts { Cut }
+import ./duties { Duty }
 import ./entrances
 import ./keepers { Choices }
 import ./network { EdgeId, Network, NodeId, Reach }
@@ -24,33 +25,23 @@ type Planner {
   pack: read Pack,
   network: read Network,
   is_cut: SideTable<EdgeId, Bool>,
-
-  // The edges that a player can count on. Nothing is lost while they still lead to `node_count`.
-  is_reliable: SideTable<EdgeId, Bool>,
-  node_count: Int,
+  duties: List<Duty>,
 }
 
 fn Planner.new(pack: read Pack, network: read Network) -> Planner {
-  // What can be had without item rewards has to stay that way. Anything else may rely on them.
-  unrewarded = Reach.of(network, edge => not network.is_reward(pack, edge))
-  reliable =
-    Reach.of(network, edge => unrewarded.takes(network, edge) or not unrewarded.has(edge.target))
-
-  Planner {
-    pack,
-    network,
-    is_cut: SideTable.filled(network.edges, false),
-    is_reliable: reliable.is_open,
-    node_count: reliable.order.size,
-  }
+  is_cut = SideTable<EdgeId, Bool>.filled(network.edges, false)
+  Planner { pack, network, is_cut, duties: duties.all(pack, network) }
 }
 
-fn Planner.cut_edges(self) -> List<EdgeId> {
-  List.filled_by(@network.edges.size, at => EdgeId(at)).filter(edge => @is_cut[edge])
-}
+fn Planner.cut_edges(self) -> List<EdgeId> { @network.edges_where(edge => @is_cut[edge]) }
 
+// Goes along the edges that a player can count on. What can be had without item rewards has to stay
+// that way, and anything else may rely on them.
 fn Planner.reliable_reach(self) -> Reach {
-  Reach.of(@network, edge => @is_reliable[edge] and not @is_cut[edge])
+  unrewarded = Reach.of(@network, edge => not @network.is_reward(@pack, edge))
+  Reach.of(@network, edge => {
+    not @is_cut[edge] and (unrewarded.takes(@network, edge) or not unrewarded.has(edge.target))
+  })
 }
 
 fn Planner.reach_past(self, stage: StageId) -> Reach {
@@ -88,17 +79,29 @@ fn Planner.close_together(edit self, stage: StageId, choices: Choices) -> Bool {
     reach = @reach_past(stage)
     if not reach.order.any(node => @is_later(node, stage)) { break }
 
-    spared = if spares_basics { @basic_edges(reach, stage) } else { Set() }
-    edges = keepers.propose(
-      @network,
-      choices,
-      @is_cut,
-      reach,
-      node => @is_later(node, stage),
-      edge => edge.cut is not none and not spared.has(edge),
-    )
+    var spared = if spares_basics { @basic_edges(reach, stage) } else { Set() }
+    loop {
+      edges = keepers.propose(
+        @network,
+        choices,
+        @is_cut,
+        reach,
+        node => @is_later(node, stage),
+        edge => edge.cut is not none and not spared.has(edge),
+      )
 
-    if @try_cuts(edges, stage) { has_closed = true }
+      // If that would hold up a stage, the next try spares a way to what it needs.
+      match @try_cuts(edges, stage) {
+        :made => has_closed = true
+        :needless => {}
+        :loses(way) => {
+          spared.extend(way)
+          continue
+        }
+      }
+
+      break
+    }
   }
 
   has_closed
@@ -110,11 +113,7 @@ fn Planner.basic_edges(self, reach: Reach, stage: StageId) -> Set<EdgeId> {
     node.part is :thing(thing) and thing.stage is some(own) and own <= stage
   })
 
-  var edges = Set<EdgeId>()
-  for node in reach.route(@network, timely) {
-    if node.part is not :action(_) { edges.add(reach.first_edge(@network, node)) }
-  }
-
+  var edges = Set.of(reach.ways_in(@network, reach.route(@network, timely)))
   for node in reach.order {
     if node.edges_in.is_empty() { edges.extend(node.edges_out) }
   }
@@ -131,29 +130,38 @@ fn Planner.close_bottlenecks(edit self, stage: StageId, can_keep: SideTable<Edge
     node.edges_in.any(edge => can_keep[edge] and not entrances.is_plain(@network, reach, edge))
   })
 
-  var has_closed = false
+  var closures = Map<NodeId, List<EdgeId>>()
   for found in entrances.find(@network, reach, suspects, early) {
     has_spare = found.node.edges_in.any(edge => can_keep[edge] and not found.edges.has(edge))
-    may_cut = found.edges.all(edge => edge.cut is not none and not @is_cut[edge])
-    if found.is_vital and has_spare and may_cut and @try_cuts(found.edges, stage) {
-      has_closed = true
-    }
+    may_cut = found.edges.all(edge => edge.cut is not none)
+    if found.is_vital and has_spare and may_cut { closures[found.node] = found.edges }
+  }
+
+  duties.retain_harmless(@network, @duties, @is_cut, edit closures)
+  var has_closed = false
+  for node in suspects {
+    edges = closures.get(node) else continue
+    if @try_cuts(edges, stage) is :made { has_closed = true }
   }
 
   has_closed
 }
 
-// Makes those of the cuts that close an item past the stage, unless together they lose something.
-// Returns whether it made any.
-fn Planner.try_cuts(edit self, edges: [EdgeId], stage: StageId) -> Bool {
-  for edge in edges { @is_cut[edge] = true }
-  if @reliable_reach().order.size == @node_count {
-    @put_back_needless(edges, [stage])
-  } else {
-    for edge in edges { @is_cut[edge] = false }
-  }
+// If the cuts would lose something, `loses` has a way back to it, through at least one of them.
+type Outcome = made | needless | loses(List<EdgeId>)
 
-  edges.any(edge => @is_cut[edge])
+// Makes those of the cuts that close an item past the stage, unless together they lose something.
+fn Planner.try_cuts(edit self, edges: [EdgeId], stage: StageId) -> Outcome {
+  for edge in edges { @is_cut[edge] = true }
+  @put_back_needless(edges, [stage])
+  needed = edges.filter(edge => @is_cut[edge])
+  if needed.is_empty() { return :needless }
+
+  way = duties.edges_to_spare(@network, @duties, @is_cut, needed)
+  if way.is_empty() { return :made }
+
+  for edge in needed { @is_cut[edge] = false }
+  :loses(way)
 }
 
 // Going through them once is enough, since putting one back never makes another needless.

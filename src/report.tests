@@ -584,6 +584,46 @@ test "a plan doesn't leave an early stage's item to a reward and a later stage" 
   expect section_of(file, "FIXES") == "Still early: iron (Iron), past Stone and Bronze"
 }
 
+test "several cuts are still found, where a single one would make a stage wait" {
+  file = """
+    stage: Stone
+    stage: Bronze
+      key: bronze
+    stage: Iron
+      items: iron
+    gather: log
+    gather: bronze
+      after: Whittling
+    recipe: mill
+      makes: log, dust, nugget
+      tools: bronze
+    recipe: burn
+      makes: dust, nugget
+      from: log
+    recipe: smelt
+      makes: iron
+      from: dust
+    recipe: lump
+      makes: iron
+      from: nugget
+    recipe: study
+      unlocks: carving
+      from: log
+    quest: Whittling
+      stage: Stone
+      requires: carving
+    recipe: cast
+      makes: iron
+      from: log
+    """
+  expect section_of(file, "FIXES") == """
+    Cut dust from the recipe "burn" (line 12), for iron
+    Cut nugget from the recipe "burn" (line 12), for iron
+    Cut iron from the recipe "cast" (line 27), for iron
+    No shortcuts would be left.
+    """
+}
+
 test "one line's cuts are in order of name, whatever its case, and each is printed once" {
   file = """
     stage: A

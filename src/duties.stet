@@ -1,0 +1,86 @@
+// What a plan has to leave within reach, in the network's terms.
+import bitset { BitSet }
+import ./entrances { Entrances }
+import ./network { EdgeId, Network, NodeId, Reach }
+import ./pack { Pack, StageId }
+
+// A player who never takes the edges in `shut` gets to all of `goals`, and still has to after the
+// cuts.
+pub type Duty { shut: BitSet, goals: List<NodeId> }
+
+// A player who skips nothing keeps everything, and one who skips a stage keeps the earlier stages'
+// quests and items. That goes with item rewards, and without them.
+pub fn all(pack: Pack, network: Network) -> List<Duty> {
+  rewards = network.edges_where(edge => network.is_reward(pack, edge))
+  everything = network.nodes_where(node => node.part is not :action(_))
+  var duties = Duty.each(network, [], rewards, everything)
+  for stage in pack.skippable_stages() {
+    shut = network.edges_where(edge => not network.keeps_out(pack, edge, stage))
+    earlier = pack.things_before(stage).map(thing => network.node_of(thing))
+    if not earlier.is_empty() { duties += Duty.each(network, shut, rewards, earlier) }
+  }
+
+  duties
+}
+
+fn Duty.each(network: Network, shut: [EdgeId], rewards: [EdgeId], wanted: [NodeId]) -> List<Duty> {
+  var duties: List<Duty> = [Duty.of(network, shut, wanted)]
+  if not rewards.is_empty() { duties.push(Duty.of(network, shut + rewards, wanted)) }
+  duties
+}
+
+fn Duty.of(network: Network, edges: [EdgeId], wanted: [NodeId]) -> Duty {
+  shut = BitSet.of(edges.map(edge => Size(Int(edge))))
+  reach = Reach.of(network, edge => not shut.has(Int(edge)))
+  Duty { shut, goals: wanted.filter(node => reach.has(node)) }
+}
+
+fn Duty.reach(self, network: Network, is_cut: SideTable<EdgeId, Bool>) -> Reach {
+  Reach.of(network, edge => not is_cut[edge] and not @shut.has(Int(edge)))
+}
+
+// Returns no edges if the cuts lose nothing. Otherwise it returns a way back to some of what they
+// lose, which has at least one of `latest` in it. The other cuts have to lose nothing by
+// themselves.
+pub fn edges_to_spare(
+  network: Network,
+  duties: [Duty],
+  is_cut: SideTable<EdgeId, Bool>,
+  latest: [EdgeId],
+) -> List<EdgeId> {
+  for duty in duties {
+    var reach = duty.reach(network, is_cut)
+    lost = duty.goals.filter(goal => not reach.has(goal))
+    if lost.is_empty() { continue }
+
+    kept = reach.order.size
+    for edge in latest {
+      if not duty.shut.has(Int(edge)) { reach.open(network, edge) }
+    }
+
+    return reach.ways_in(
+      network,
+      reach.route(network, lost).filter(node => reach.place(node) >= kept),
+    )
+  }
+
+  []
+}
+
+// Leaves just the nodes that could each lose those edges, with no further loss.
+pub fn retain_harmless(
+  network: Network,
+  duties: [Duty],
+  is_cut: SideTable<EdgeId, Bool>,
+  edit closures: Map<NodeId, List<EdgeId>>,
+) {
+  for duty in duties {
+    if closures.is_empty() { return }
+
+    reach = duty.reach(network, is_cut)
+    nodes = closures.keys().filter(node => reach.has(node))
+    for Entrances { node, edges, is_vital } in entrances.find(network, reach, nodes, duty.goals) {
+      if is_vital and edges.all(edge => closures[node].has(edge)) { _ = closures.swap_remove(node) }
+    }
+  }
+}
