@@ -39,32 +39,26 @@ fn Duty.reach(self, network: Network, is_cut: SideTable<EdgeId, Bool>) -> Reach 
   Reach.of(network, edge => not is_cut[edge] and not @shut.has(Int(edge)))
 }
 
-// Returns no edges if the cuts lose nothing. Otherwise it returns a way back to some of what they
-// lose, which has at least one of `latest` in it. The other cuts have to lose nothing by
-// themselves.
-pub fn edges_to_spare(
+// Returns no edges if the cuts leave all of the goals in reach. Otherwise it returns a way back to
+// those that are lost, by putting back `latest` in order. The other cuts have to lose nothing.
+pub fn Duty.way_back(
+  self,
   network: Network,
-  duties: [Duty],
   is_cut: SideTable<EdgeId, Bool>,
   latest: [EdgeId],
 ) -> List<EdgeId> {
-  for duty in duties {
-    var reach = duty.reach(network, is_cut)
-    lost = duty.goals.filter(goal => not reach.has(goal))
-    if lost.is_empty() { continue }
+  var reach = @reach(network, is_cut)
+  lost = @goals.filter(goal => not reach.has(goal))
+  if lost.is_empty() { return [] }
 
-    kept = reach.order.size
-    for edge in latest {
-      if not duty.shut.has(Int(edge)) { reach.open(network, edge) }
+  kept = reach.order.size
+  for edge in latest {
+    if is_cut[edge] and not @shut.has(Int(edge)) and not reach.has(edge.target) {
+      reach.open(network, edge)
     }
-
-    return reach.ways_in(
-      network,
-      reach.route(network, lost).filter(node => reach.place(node) >= kept),
-    )
   }
 
-  []
+  reach.ways_in(network, reach.route(network, lost).filter(node => reach.place(node) >= kept))
 }
 
 // Leaves just the nodes that could each lose those edges, with no further loss.

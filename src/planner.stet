@@ -16,7 +16,7 @@ pub data Fix { cut: Cut, reopens: List<ThingId> }
 pub fn search(pack: Pack, stages: [StageId]) -> List<Fix> {
   network = Network.of(pack)
   var planner = Planner.new(pack, network)
-  while planner.close_more(stages) { planner.put_back_needless(planner.cut_edges(), stages) }
+  while planner.close_more(stages) { _ = planner.put_back_needless(planner.cut_edges(), stages) }
 
   planner.fixes(stages)
 }
@@ -63,7 +63,7 @@ fn Planner.close_more(edit self, stages: [StageId]) -> Bool {
 
   if has_closed { return true }
 
-  // This is slower, and only finds what a wrong guess in a loop has missed.
+  // This is slower, and only finds what a wrong guess has missed.
   for _, stage in reverse stages {
     if @close_bottlenecks(stage, choices.can_keep) { has_closed = true }
   }
@@ -71,16 +71,19 @@ fn Planner.close_more(edit self, stages: [StageId]) -> Bool {
   has_closed
 }
 
+// In a large pack with loops, each proposal can run into a new way to hold up a stage.
+const max_proposals = 5
+
 // Any early item could be closed at its very first ingredient, if a later machine also makes that.
 // A curator would sooner hear of the faulty recipe, so the first try spares the basics.
 fn Planner.close_together(edit self, stage: StageId, choices: Choices) -> Bool {
   var has_closed = false
   for spares_basics in [true, false] {
-    reach = @reach_past(stage)
-    if not reach.order.any(node => @is_later(node, stage)) { break }
+    var spared = if spares_basics { @basic_edges(stage) } else { Set() }
+    for _ in 0..max_proposals {
+      reach = @reach_past(stage)
+      if not reach.order.any(node => @is_later(node, stage)) { return has_closed }
 
-    var spared = if spares_basics { @basic_edges(reach, stage) } else { Set() }
-    loop {
       edges = keepers.propose(
         @network,
         choices,
@@ -90,17 +93,11 @@ fn Planner.close_together(edit self, stage: StageId, choices: Choices) -> Bool {
         edge => edge.cut is not none and not spared.has(edge),
       )
 
-      // If that would hold up a stage, the next try spares a way to what it needs.
-      match @try_cuts(edges, stage) {
-        :made => has_closed = true
-        :needless => {}
-        :loses(way) => {
-          spared.extend(way)
-          continue
-        }
-      }
-
-      break
+      // If some of that would hold up a stage, the next proposal spares a way to what it needs.
+      outcome = @try_cuts(edges, stage)
+      if outcome.has_closed { has_closed = true }
+      if outcome.ways_back.is_empty() { break }
+      spared.extend(outcome.ways_back)
     }
   }
 
@@ -108,7 +105,8 @@ fn Planner.close_together(edit self, stage: StageId, choices: Choices) -> Bool {
 }
 
 // The quickest ways to the items that are meant to be had by this stage, and what takes nothing.
-fn Planner.basic_edges(self, reach: Reach, stage: StageId) -> Set<EdgeId> {
+fn Planner.basic_edges(self, stage: StageId) -> Set<EdgeId> {
+  reach = @reach_past(stage)
   timely = reach.order.filter(node => {
     node.part is :thing(thing) and thing.stage is some(own) and own <= stage
   })
@@ -141,31 +139,38 @@ fn Planner.close_bottlenecks(edit self, stage: StageId, can_keep: SideTable<Edge
   var has_closed = false
   for node in suspects {
     edges = closures.get(node) else continue
-    if @try_cuts(edges, stage) is :made { has_closed = true }
+    if @try_cuts(edges, stage).has_closed { has_closed = true }
   }
 
   has_closed
 }
 
-// If the cuts would lose something, `loses` has a way back to it, through at least one of them.
-type Outcome = made | needless | loses(List<EdgeId>)
+// `ways_back` lead to what the cuts would have lost.
+data Outcome { has_closed: Bool, ways_back: List<EdgeId> = [] }
 
-// Makes those of the cuts that close an item past the stage, unless together they lose something.
+// Makes those of the cuts that close an item past the stage, and that it can without loss.
 fn Planner.try_cuts(edit self, edges: [EdgeId], stage: StageId) -> Outcome {
   for edge in edges { @is_cut[edge] = true }
-  @put_back_needless(edges, [stage])
-  needed = edges.filter(edge => @is_cut[edge])
-  if needed.is_empty() { return :needless }
+  var needed = @put_back_needless(edges, [stage])
+  if needed.is_empty() { return Outcome { has_closed: false } }
 
-  way = duties.edges_to_spare(@network, @duties, @is_cut, needed)
-  if way.is_empty() { return :made }
+  var ways_back = List<EdgeId>()
+  for duty in @duties {
+    way = duty.way_back(@network, @is_cut, needed)
+    for edge in way { @is_cut[edge] = false }
+    ways_back += way
+  }
 
-  for edge in needed { @is_cut[edge] = false }
-  :loses(way)
+  if not ways_back.is_empty() {
+    needed = @put_back_needless(needed.filter(edge => @is_cut[edge]), [stage])
+  }
+
+  Outcome { has_closed: not needed.is_empty(), ways_back }
 }
 
-// Going through them once is enough, since putting one back never makes another needless.
-fn Planner.put_back_needless(edit self, edges: [EdgeId], stages: [StageId]) {
+// Returns the cuts that are left. Going through them once is enough, since putting one back never
+// makes another needless.
+fn Planner.put_back_needless(edit self, edges: [EdgeId], stages: [StageId]) -> List<EdgeId> {
   var reaches = stages.map(stage => @reach_past(stage))
   for edge in edges {
     if not @reopened_by(edge, stages, edit reaches).is_empty() { continue }
@@ -175,6 +180,8 @@ fn Planner.put_back_needless(edit self, edges: [EdgeId], stages: [StageId]) {
       if @network.keeps_out(@pack, edge, stage) { reaches[at].open(@network, edge) }
     }
   }
+
+  edges.filter(edge => @is_cut[edge])
 }
 
 fn Planner.reopened_by(
