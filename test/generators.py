@@ -1,0 +1,55 @@
+"""Packs for the scripts beside this file. They're the ones that REVIEWS.md describes."""
+import os
+import random
+import subprocess
+import time
+
+
+def recycling(size, seed):
+    """20 stages with keys, each with `size` items. A third of the recipes recycle an item into one
+    of the same or an earlier stage. Deleting the 12 faulty ones leaves no shortcut."""
+    rng = random.Random(seed)
+    entries = ["gather: " + ", ".join(f"i0_{n}" for n in range(size))]
+
+    def item(stage):
+        return f"i{stage}_{rng.randrange(size)}"
+
+    def recipe(name, makes, *parts):
+        entries.append(f"recipe: {name}\n makes: {makes}\n from: {', '.join(parts)}")
+
+    for s in range(1, 21):
+        entries.append(f"stage: s{s}\n key: m{s}")
+        recipe("machine", f"m{s}", item(s - 1))
+        for n in range(size):
+            for _ in range(2):
+                base = f"i{s}_{rng.randrange(n)}" if n and rng.random() < 0.7 else f"m{s}"
+                recipe("make", f"i{s}_{n}", base, item(rng.randrange(s)))
+            recipe("recycle", item(rng.randint(1, s)), item(s))
+            if n % 10 == 0:
+                entries.append(f"quest: q{s}_{n}\n stage: s{s}\n needs: {item(s)}")
+    for _ in range(12):
+        s = rng.randint(3, 20)
+        recipe("faulty", item(s), item(rng.randint(1, s - 2)))
+    return entries
+
+
+def report(name, entries, seconds, *options):
+    """Returns the lines of the report on a pack with faults, which has to come in time."""
+    start = time.monotonic()
+    run = subprocess.run(
+        [os.environ["PROGRAM"], *options, "-"],
+        input="\n".join(entries),
+        capture_output=True,
+        text=True,
+        timeout=seconds,
+    )
+    print(f"{name}: {time.monotonic() - start:.1f} s")
+    assert (run.returncode, run.stderr) == (1, ""), (name, run.returncode, run.stderr)
+    return run.stdout.splitlines()
+
+
+def plan(name, entries, seconds=60):
+    """Returns how many cuts a plan has, and how many items it leaves early."""
+    lines = report(name, entries, seconds, "--fixes")
+    assert "FIXES" in lines, name
+    return [sum(line.startswith(start) for line in lines) for start in ["Cut ", "Still early: "]]
