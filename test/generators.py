@@ -1,6 +1,7 @@
 """Packs for the scripts beside this file. They're the ones that REVIEWS.md describes."""
 import os
 import random
+import re
 import subprocess
 import time
 
@@ -31,6 +32,14 @@ def recycling(size, seed):
         s = rng.randint(3, 20)
         recipe("faulty", item(s), item(rng.randint(1, s - 2)))
     return entries
+
+
+def disguised(entries, seed):
+    """The same pack with one name for all its recipes, and all but its stages in another order."""
+    stages = [entry for entry in entries if entry.startswith("stage:")]
+    others = [entry for entry in entries if not entry.startswith("stage:")]
+    random.Random(seed).shuffle(others)
+    return stages + [re.sub(r"^recipe: \w+", "recipe: r", entry) for entry in others]
 
 
 def report(name, entries, seconds, *options):

@@ -1,6 +1,6 @@
 #!/usr/bin/env python3
 """Where deleting a dozen recipes would close everything, a plan is short enough to make by hand."""
-from generators import plan, recycling
+from generators import disguised, plan, recycling
 
 failures = []
 
@@ -11,7 +11,10 @@ def check(name, entries):
         failures.append(f"{name}: {cuts} cuts, and {still_early} still early")
 
 
-check("size 333, seed 22", recycling(333, 22))
-check("size 33, seed 7", recycling(33, 7))
+for size, seeds in [(33, 40), (100, 20), (333, 24)]:
+    for seed in range(1, seeds + 1):
+        entries = recycling(size, seed)
+        check(f"size {size}, seed {seed}", entries)
+        check(f"size {size}, seed {seed}, disguised", disguised(entries, seed))
 
 assert not failures, "\n".join([f"{len(failures)} failed", *failures])
