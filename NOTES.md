@@ -83,6 +83,8 @@ None.
 - A step never changes its group member in order to move, even if the player has another one.
 - A plan never cuts a common item, or any member of a group that's a key or that a quest needs.
 - A pack always gets the same plan. It needn't be the shortest, or close the most.
+- The search for a few cuts that many shortcuts share stops after a fixed amount of work for each
+  stage, never after a time. What it leaves open is then closed by longer ways, where it can be.
 - If a `gather` line names an item twice, one cut takes out both.
 - FIXES has the cuts by line and then by name, and then what's still early. Items are in the order
   that SHORTCUTS first calls them early, and a stage is named without its key or gate.

@@ -145,8 +145,11 @@ each item that the plan can't close, with every stage that it could still be had
   where something helps to obtain itself, as ingots and blocks do. The other is a pack where some
   cuts are only forbidden because they'd make a stage wait. In both, it still looks for several
   cuts, but only promises that no single further cut would.
-- **If several plans fit, you get any one of them, but always the same one.** It needn't be the
-  shortest, and it may cut a recipe that you like.
+- **If several plans fit, you get any one of them, but always the same one.** It first looks for a
+  few cuts that many shortcuts have in common, so a dozen faulty recipes usually get about a dozen
+  cuts. But it needn't be the shortest, there's no bound on its length that holds for every pack,
+  and it may cut a recipe that you like. Hundreds of faults, or one that can't be cut, can still get
+  thousands of cuts.
 - **`common` protects an item from cuts.** So if the plan takes away gravel, write `common: gravel`
   and run it again. A group that's a key, or that a quest needs, is never cut either.
 
@@ -206,6 +209,8 @@ comparing it with a slow model, on small random packs:
 - That a plan is found, that every cut is needed and is for just the items named, that it leaves
   common items and protected groups alone, and that no further cuts could close more. The model
   tries every single further cut, and every set of them where neither limit applies.
+- That plans are short. On 84 generated packs of 2,000 to 20,000 recipes, with recycling and a dozen
+  faulty ones, a plan has to close everything with at most 50 cuts, in two orders of the file.
 - The missing links: that each is real, that none is left out, that a quest names or counts just
   those behind it, and that supplying them, with every member of a loop, makes it possible. That
   every impossible quest has one is also checked on every run, which would crash without it.

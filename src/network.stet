@@ -84,6 +84,11 @@ pub fn Network.keeps_out(self, pack: Pack, edge: EdgeId, skipped: StageId) -> Bo
   }
 }
 
+// Whether the node is an item that's meant for a later stage than this one.
+pub fn Network.is_later(self, pack: Pack, node: NodeId, stage: StageId) -> Bool {
+  node.part is :thing(thing) and pack.comes_after(thing, stage)
+}
+
 pub fn Network.is_reward(self, pack: Pack, edge: EdgeId) -> Bool {
   (edge.source.part, edge.target.part) is (:action(action), :thing(thing))
     and is_item_reward(pack, pack.actions[action], thing)
@@ -105,6 +110,7 @@ pub type Reach {
   pub readonly is_open: SideTable<EdgeId, Bool>,
   pub readonly order: List<NodeId> = [],  // Each node can be had by way of those before it.
   places: SideTable<NodeId, Int?>,        // Where each node is in `order`.
+  arrivals: SideTable<NodeId, EdgeId?>,   // The edge that brought each node into reach.
   lacking: SideTable<NodeId, Int>,        // How many more edges it takes. It goes on below 0.
 }
 
@@ -112,14 +118,29 @@ pub fn Reach.of(network: Network, is_open: fn(EdgeId) -> Bool) -> Reach {
   var reach = Reach {
     is_open: SideTable { items: List.filled_by(network.edges.size, at => is_open(EdgeId(at))) },
     places: SideTable.filled(network.nodes, none),
+    arrivals: SideTable.filled(network.nodes, none),
     lacking: SideTable.filled_by(network.nodes, node => {
       if node.part is :action(_) { node.edges_in.size } else { 1 }
     }),
   }
 
-  for node: NodeId, _ in network.nodes { reach.add_if_ready(node) }
+  for node: NodeId, _ in network.nodes { reach.add_if_ready(node, none) }
   reach.spread(network, 0)
   reach
+}
+
+// The reach of a player who skips the stage, once the cuts are made.
+pub fn Reach.past(
+  pack: Pack,
+  network: Network,
+  stage: StageId,
+  is_cut: SideTable<EdgeId, Bool>,
+) -> Reach {
+  Reach.of(network, edge => not is_cut[edge] and network.keeps_out(pack, edge, stage))
+}
+
+pub fn Reach.has_early_item(self, pack: Pack, network: Network, skipped: StageId) -> Bool {
+  @order.any(node => network.is_later(pack, node, skipped))
 }
 
 pub fn Reach.has(self, node: NodeId) -> Bool { @places[node] is not none }
@@ -137,10 +158,8 @@ pub fn Reach.route(self, network: Network, goals: [NodeId]) -> List<NodeId> {
   for goal in goals { is_needed[goal] = true }
   for _, node in reverse @order {
     if not is_needed[node] { continue }
-    if node.part is :action(_) {
-      for edge in node.edges_in { is_needed[edge.source] = true }
-    } else {
-      is_needed[@first_edge(network, node).source] = true
+    for edge in node.edges_in {
+      if @came_by(network, edge) { is_needed[edge.source] = true }
     }
   }
 
@@ -149,12 +168,12 @@ pub fn Reach.route(self, network: Network, goals: [NodeId]) -> List<NodeId> {
 
 // The edges by which the things and needs among these nodes were reached.
 pub fn Reach.ways_in(self, network: Network, nodes: [NodeId]) -> List<EdgeId> {
-  nodes.filter(node => node.part is not :action(_)).map(node => @first_edge(network, node))
+  nodes.filter(node => node.part is not :action(_)).filter_map(node => @arrivals[node])
 }
 
-fn Reach.first_edge(self, network: Network, node: NodeId) -> EdgeId {
-  node.edges_in.filter(edge => @takes(network, edge)).min_by(edge => @place(edge.source))
-    else panic("the node is in reach")
+// Whether the edge's target, which has to be in reach, was first had by way of it.
+pub fn Reach.came_by(self, network: Network, edge: EdgeId) -> Bool {
+  edge.target.part is :action(_) or @arrivals[edge.target] == edge
 }
 
 // Opens an edge that's shut.
@@ -165,7 +184,7 @@ pub fn Reach.open(edit self, network: Network, edge: EdgeId) {
   if not @has(edge.source) { return }
 
   known = @order.size
-  @arrive(edge.target)
+  @arrive(network, edge)
   @spread(network, known)
 }
 
@@ -180,6 +199,7 @@ pub fn Reach.gains_by(edit self, network: Network, edge: EdgeId) -> List<NodeId>
   gains = @order.split_off(known)
   for node in gains {
     @places[node] = none
+    @arrivals[node] = none
     for onward in node.edges_out {
       if @is_open[onward] { @lacking[onward.target] += 1 }
     }
@@ -193,20 +213,21 @@ fn Reach.spread(edit self, network: Network, start: Int) {
   while done < @order.size {
     node = @order[done]
     for edge in node.edges_out {
-      if @is_open[edge] { @arrive(edge.target) }
+      if @is_open[edge] { @arrive(network, edge) }
     }
 
     done += 1
   }
 }
 
-fn Reach.arrive(edit self, node: NodeId) {
-  @lacking[node] -= 1
-  @add_if_ready(node)
+fn Reach.arrive(edit self, network: Network, edge: EdgeId) {
+  @lacking[edge.target] -= 1
+  @add_if_ready(edge.target, edge)
 }
 
-fn Reach.add_if_ready(edit self, node: NodeId) {
+fn Reach.add_if_ready(edit self, node: NodeId, arrival: EdgeId?) {
   if @lacking[node] != 0 { return }
   @places[node] = @order.size
+  @arrivals[node] = arrival
   @order.push(node)
 }

@@ -1,7 +1,9 @@
 // Searches for cuts that close early items and lose nothing.
 //
-// It closes what it can, puts back each cut that has become needless, and starts again, since a way
+// It starts with the few cuts that many shortcuts have in common, which are often enough. Then it
+// closes what it can, puts back each cut that has become needless, and starts again, since a way
 // that was put back may let it close more. Each time around leaves fewer items early, so it ends.
+import ./culprits
 import ./cuts { Cut }
 import ./duties { Duty }
 import ./entrances
@@ -16,6 +18,7 @@ pub data Fix { cut: Cut, reopens: List<ThingId> }
 pub fn search(pack: Pack, stages: [StageId]) -> List<Fix> {
   network = Network.of(pack)
   var planner = Planner.new(pack, network)
+  planner.cut_culprits(stages)
   while planner.close_more(stages) { _ = planner.put_back_needless(planner.cut_edges(), stages) }
 
   planner.fixes(stages)
@@ -44,12 +47,16 @@ fn Planner.reliable_reach(self) -> Reach {
   })
 }
 
-fn Planner.reach_past(self, stage: StageId) -> Reach {
-  Reach.of(@network, edge => not @is_cut[edge] and @network.keeps_out(@pack, edge, stage))
-}
+fn Planner.reach_past(self, stage: StageId) -> Reach { Reach.past(@pack, @network, stage, @is_cut) }
 
 fn Planner.is_later(self, node: NodeId, stage: StageId) -> Bool {
-  node.part is :thing(thing) and @pack.comes_after(thing, stage)
+  @network.is_later(@pack, node, stage)
+}
+
+fn Planner.cut_culprits(edit self, stages: [StageId]) {
+  edges = culprits.find(@pack, @network, @duties, stages)
+  for edge in edges { @is_cut[edge] = true }
+  _ = @put_back_needless(edges.reversed(), stages)
 }
 
 // Returns whether it closed anything. Later stages go first, since the way that's left for one of
@@ -82,7 +89,7 @@ fn Planner.close_together(edit self, stage: StageId, choices: Choices) -> Bool {
     var spared = if spares_basics { @basic_edges(stage) } else { Set() }
     for _ in 0..max_proposals {
       reach = @reach_past(stage)
-      if not reach.order.any(node => @is_later(node, stage)) { return has_closed }
+      if not reach.has_early_item(@pack, @network, stage) { return has_closed }
 
       edges = keepers.propose(
         @network,
