@@ -1,5 +1,6 @@
 // Finds the edges by which a node could be had for the first time. Unpacking a block is a way to
 // an ingot, but it isn't an entrance if every block is made of ingots.
+import parallel
 import ./network { EdgeId, Network, NodeId, Reach }
 
 // Cutting all of `edges` puts the node out of reach, and cutting fewer doesn't.
@@ -40,16 +41,24 @@ pub fn all(network: Network, reach: Reach) -> SideTable<EdgeId, Bool> {
 
 // The nodes and the goals have to be in reach, and none can be an action.
 pub fn find(network: Network, reach: Reach, nodes: [NodeId], goals: [NodeId]) -> List<Entrances> {
-  var found = List<Entrances>()
-  for batch in nodes.chunks(64) {
-    had = had_without_each(network, reach, batch)
-    var all_goals = ~u64(0)
-    for goal in goals { all_goals &= had[goal] }
-    for at, node in batch {
-      bit = u64(1) << at
-      edges = node.edges_in.filter(edge => reach.is_open[edge] and (had[edge.source] & bit) != 0)
-      found.push(Entrances { node, edges, is_vital: (all_goals & bit) == 0 })
-    }
+  parallel
+    .map(nodes.chunks(64).list(), batch => find_at_once(network, reach, batch, goals))
+    .join([])
+}
+
+fn find_at_once(
+  network: Network,
+  reach: Reach,
+  batch: [NodeId],
+  goals: [NodeId],
+) -> List<Entrances> {
+  had = had_without_each(network, reach, batch)
+  var all_goals = ~u64(0), found = List<Entrances>()
+  for goal in goals { all_goals &= had[goal] }
+  for at, node in batch {
+    bit = u64(1) << at
+    edges = node.edges_in.filter(edge => reach.is_open[edge] and (had[edge.source] & bit) != 0)
+    found.push(Entrances { node, edges, is_vital: (all_goals & bit) == 0 })
   }
 
   found

@@ -125,7 +125,7 @@ pub fn Reach.of(network: Network, is_open: fn(EdgeId) -> Bool) -> Reach {
   }
 
   for node: NodeId, _ in network.nodes { reach.add_if_ready(node, none) }
-  reach.spread(network, 0)
+  _ = reach.spread(network, 0, _ => false)
   reach
 }
 
@@ -178,21 +178,20 @@ pub fn Reach.came_by(self, network: Network, edge: EdgeId) -> Bool {
 
 // Opens an edge that's shut.
 pub fn Reach.open(edit self, network: Network, edge: EdgeId) {
-  require not @is_open[edge]
-
-  @is_open[edge] = true
-  if not @has(edge.source) { return }
-
-  known = @order.size
-  @arrive(network, edge)
-  @spread(network, known)
+  _ = @open_until(network, edge, _ => false)
 }
 
-// The nodes that opening the edge would add. It leaves the reach as it found it.
-pub fn Reach.gains_by(edit self, network: Network, edge: EdgeId) -> List<NodeId> {
+// The nodes that opening the edge would add, or just some of them once they include one that's
+// enough. It leaves the reach as it found it.
+pub fn Reach.gains_by(
+  edit self,
+  network: Network,
+  edge: EdgeId,
+  is_enough: fn(NodeId) -> Bool,
+) -> List<NodeId> {
   known = @order.size
   was_reached = @has(edge.source)
-  @open(network, edge)
+  followed = @open_until(network, edge, is_enough) - known
   @is_open[edge] = false
   if was_reached { @lacking[edge.target] += 1 }
 
@@ -200,6 +199,9 @@ pub fn Reach.gains_by(edit self, network: Network, edge: EdgeId) -> List<NodeId>
   for node in gains {
     @places[node] = none
     @arrivals[node] = none
+  }
+
+  for node in gains[..followed] {
     for onward in node.edges_out {
       if @is_open[onward] { @lacking[onward.target] += 1 }
     }
@@ -208,16 +210,34 @@ pub fn Reach.gains_by(edit self, network: Network, edge: EdgeId) -> List<NodeId>
   gains
 }
 
-fn Reach.spread(edit self, network: Network, start: Int) {
+fn Reach.open_until(
+  edit self,
+  network: Network,
+  edge: EdgeId,
+  is_enough: fn(NodeId) -> Bool,
+) -> Int {
+  require not @is_open[edge]
+
+  known = @order.size
+  @is_open[edge] = true
+  if @has(edge.source) { @arrive(network, edge) }
+  @spread(network, known, is_enough)
+}
+
+// Follows the edges out of each node from `start` on, and returns the place where it stopped.
+fn Reach.spread(edit self, network: Network, start: Int, is_enough: fn(NodeId) -> Bool) -> Int {
   var done = start
   while done < @order.size {
     node = @order[done]
+    if is_enough(node) { break }
     for edge in node.edges_out {
       if @is_open[edge] { @arrive(network, edge) }
     }
 
     done += 1
   }
+
+  done
 }
 
 fn Reach.arrive(edit self, network: Network, edge: EdgeId) {

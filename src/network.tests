@@ -21,8 +21,13 @@ test "opening edges one by one is like starting again, and trying one changes no
   for edge: EdgeId, _ in network.edges {
     if reach.is_open[edge] { continue }
     before = copy reach
-    gains = reach.gains_by(network, edge)
+    gains = reach.gains_by(network, edge, _ => false)
     expect reach == before
+
+    enough = rng.choice(gains)
+    some_gains = reach.gains_by(network, edge, node => node == enough)
+    expect reach == before and some_gains == gains[..some_gains.size]
+    if enough is some(node) { expect some_gains.has(node) }
 
     reach.open(network, edge)
     expect reach.order == before.order + gains

@@ -3,6 +3,7 @@
 // It starts with the few cuts that many shortcuts have in common, which are often enough. Then it
 // closes what it can, puts back each cut that has become needless, and starts again, since a way
 // that was put back may let it close more. Each time around leaves fewer items early, so it ends.
+import parallel
 import ./culprits
 import ./cuts { Cut }
 import ./duties { Duty }
@@ -19,9 +20,22 @@ pub fn search(pack: Pack, stages: [StageId]) -> List<Fix> {
   network = Network.of(pack)
   var planner = Planner.new(pack, network)
   planner.cut_culprits(stages)
-  while planner.close_more(stages) { _ = planner.put_back_needless(planner.cut_edges(), stages) }
+  if stages.any(stage => planner.reach_past(stage).has_early_item(pack, network, stage)) {
+    // These are slow to find. They're for the pack with no cuts, since any cut may be put back.
+    choices = Choices.of(network, reliable_reach(pack, network))
+    while planner.close_more(stages, choices) {
+      _ = planner.put_back_needless(planner.cut_edges(), stages)
+    }
+  }
 
   planner.fixes(stages)
+}
+
+// Goes along the edges that a player can count on. What can be had without item rewards has to stay
+// that way, and anything else may rely on them.
+fn reliable_reach(pack: Pack, network: Network) -> Reach {
+  unrewarded = Reach.of(network, edge => not network.is_reward(pack, edge))
+  Reach.of(network, edge => unrewarded.takes(network, edge) or not unrewarded.has(edge.target))
 }
 
 type Planner {
@@ -38,15 +52,6 @@ fn Planner.new(pack: read Pack, network: read Network) -> Planner {
 
 fn Planner.cut_edges(self) -> List<EdgeId> { @network.edges_where(edge => @is_cut[edge]) }
 
-// Goes along the edges that a player can count on. What can be had without item rewards has to stay
-// that way, and anything else may rely on them.
-fn Planner.reliable_reach(self) -> Reach {
-  unrewarded = Reach.of(@network, edge => not @network.is_reward(@pack, edge))
-  Reach.of(@network, edge => {
-    not @is_cut[edge] and (unrewarded.takes(@network, edge) or not unrewarded.has(edge.target))
-  })
-}
-
 fn Planner.reach_past(self, stage: StageId) -> Reach { Reach.past(@pack, @network, stage, @is_cut) }
 
 fn Planner.is_later(self, node: NodeId, stage: StageId) -> Bool {
@@ -61,8 +66,7 @@ fn Planner.cut_culprits(edit self, stages: [StageId]) {
 
 // Returns whether it closed anything. Later stages go first, since the way that's left for one of
 // them tends to go through the earlier ones too.
-fn Planner.close_more(edit self, stages: [StageId]) -> Bool {
-  choices = Choices.of(@network, @reliable_reach())
+fn Planner.close_more(edit self, stages: [StageId], choices: Choices) -> Bool {
   var has_closed = false
   for _, stage in reverse stages {
     if @close_together(stage, choices) { has_closed = true }
@@ -178,9 +182,9 @@ fn Planner.try_cuts(edit self, edges: [EdgeId], stage: StageId) -> Outcome {
 // Returns the cuts that are left. Going through them once is enough, since putting one back never
 // makes another needless.
 fn Planner.put_back_needless(edit self, edges: [EdgeId], stages: [StageId]) -> List<EdgeId> {
-  var reaches = stages.map(stage => @reach_past(stage))
+  var reaches = parallel.map(stages, stage => @reach_past(stage))
   for edge in edges {
-    if not @reopened_by(edge, stages, edit reaches).is_empty() { continue }
+    if @is_needed(edge, stages, edit reaches) { continue }
 
     @is_cut[edge] = false
     for at, stage in stages {
@@ -191,26 +195,31 @@ fn Planner.put_back_needless(edit self, edges: [EdgeId], stages: [StageId]) -> L
   edges.filter(edge => @is_cut[edge])
 }
 
-fn Planner.reopened_by(
-  self,
-  edge: EdgeId,
-  stages: [StageId],
-  edit reaches: [Reach],
-) -> Set<ThingId> {
-  var items = Set<ThingId>()
+fn Planner.is_needed(self, edge: EdgeId, stages: [StageId], edit reaches: [Reach]) -> Bool {
   for at, stage in stages {
     if not @network.keeps_out(@pack, edge, stage) { continue }
-    early = reaches[at].gains_by(@network, edge).filter(node => @is_later(node, stage))
-    items.extend(early.filter_map(node => @network.thing(node)))
+    gains = reaches[at].gains_by(@network, edge, node => @is_later(node, stage))
+    if gains.any(node => @is_later(node, stage)) { return true }
   }
 
-  items
+  false
 }
 
 fn Planner.fixes(self, stages: [StageId]) -> List<Fix> {
-  var reaches = stages.map(stage => @reach_past(stage))
-  @cut_edges().map(edge => Fix {
-    cut: @network.edges[edge].cut else panic("only an edge with a cut is cut"),
-    reopens: @reopened_by(edge, stages, edit reaches).keys(),
+  edges = @cut_edges()
+  by_stage = parallel.map(stages, stage => @reopened_past(stage, edges))
+  List.filled_by(edges.size, at => Fix {
+    cut: @network.edges[edges[at]].cut else panic("only an edge with a cut is cut"),
+    reopens: Set.of(by_stage.flat_map(reopened => reopened[at])).keys(),
+  })
+}
+
+// For each of the cuts, the items that putting it back would reopen past the stage.
+fn Planner.reopened_past(self, stage: StageId, edges: [EdgeId]) -> List<List<ThingId>> {
+  var reach = @reach_past(stage)
+  edges.map(edge => {
+    if not @network.keeps_out(@pack, edge, stage) { return [] }
+    early = reach.gains_by(@network, edge, _ => false).filter(node => @is_later(node, stage))
+    early.filter_map(node => @network.thing(node))
   })
 }
