@@ -382,6 +382,84 @@ test "the furnace is blamed, and not a grinder that only recycles its steel" {
   expect stranded.map(block => hop_names(block)) == [["furnace", "steel"]]
 }
 
+const furnace_with_a_detour = """
+  gather: sand, ore
+  recipe: melt
+    makes: glass
+    from: sand
+    tools: furnace
+  recipe: lamp
+    makes: lamp
+    from: glass, steel
+  recipe: scrap a lamp
+    makes: steel
+    from: lamp
+  recipe: furnace
+    makes: furnace
+    from: steel
+  recipe: smelt
+    makes: steel
+    from: ore
+    tools: furnace
+
+  """
+
+test "a furnace's loop goes by its steel, and not around by glass that also needs it" {
+  way: List<Text> = [
+    `furnace: the recipe "furnace" (line 12) needs steel`,
+    `steel: the recipe "smelt" (line 15) needs furnace as a tool`,
+    "Also in the loop: glass and lamp.",
+  ]
+  expect Printed.of(furnace_with_a_detour).blocks("MISSING LINKS") == [
+    Block {
+      title: "[1] furnace needs its own product",
+      lines: way + ["It stands behind 0 impossible quests."],
+    },
+  ]
+
+  imported = "{furnace_with_a_detour}recipe: import\n makes: steel\n from: alien ore"
+  expect Printed.of(imported).blocks(stranded_heading) == [
+    Block {
+      title: "furnace needs its own product, until the missing links are mended",
+      lines: way,
+    },
+  ]
+}
+
+test "an anvil's loop goes by its steel, and not around by the hammers that are made on it" {
+  printed = Printed.of("""
+    group: hammer
+      members: tin hammer, iron hammer
+    gather: tin, iron
+    recipe: tin hammer
+      makes: tin hammer
+      from: tin
+      tools: anvil
+    recipe: iron hammer
+      makes: iron hammer
+      from: iron
+      tools: anvil
+    recipe: flatten
+      makes: plate
+      from: iron
+      tools: any hammer
+    recipe: forge
+      makes: steel
+      from: plate
+      tools: anvil
+    recipe: anvil
+      makes: anvil
+      from: steel
+    """)
+  expect printed.lines("MISSING LINKS") == [
+    "[1] anvil needs its own product",
+    `anvil: the recipe "anvil" (line 20) needs steel`,
+    `steel: the recipe "forge" (line 16) needs anvil as a tool`,
+    "Also in the loop: tin hammer, iron hammer and plate.",
+    "It stands behind 0 impossible quests.",
+  ]
+}
+
 test "the random packs often have several loops of each kind" {
   expect percent_of_worlds(world => {
     Printed.of(world.file).blocks("MISSING LINKS").count(block => hop_lines(block).size > 0) >= 2
