@@ -339,6 +339,49 @@ test "no other tool would open more of a loop than the one that it's named for" 
   }
 }
 
+// How many lines it takes to go from a loop's machine to each card that needs it as a tool.
+fn ways_around(world: World, block: Block, is_link: Bool) -> List<Int> {
+  members = loop_members(block)
+  machine = hop_names(block)[0]
+  var cards = cards_within(world, members, is_link), wanted: List<Text> = [machine]
+  var lengths = List<Int>()
+  for length in 1..=members.size {
+    next = cards.filter(card => card.gives.any(name => wanted.has(name)))
+    cards.retain(card => not next.has(card))
+    for card in next {
+      if card.needs.any(need => need.is_tool and need.options.has(machine)) { lengths.push(length) }
+      wanted += card.needs.flat_map(need => need.options)
+    }
+  }
+
+  lengths
+}
+
+test "a loop that's named for a machine is shown by a shortest way around" (seed: u64) {
+  for world in [World.from_seed(seed), World.knotted(seed)] {
+    printed = Printed.of(world.file)
+    for heading in ["MISSING LINKS", stranded_heading] {
+      for block in printed.blocks(heading) {
+        if not block.title.contains("its own product") { continue }
+        expect_to_go_around(world, block, is_machine: true)
+        lengths = ways_around(world, block, is_link: heading != stranded_heading)
+        expect lengths.min() == hop_lines(block).size
+      }
+    }
+  }
+}
+
+test "the knotted packs often have a machine with ways around of different lengths" {
+  heading = each("MISSING LINKS", stranded_heading)
+  worlds = List.filled_by(100, seed => World.knotted(u64(seed)))
+  expect worlds.count(world => {
+    Printed.of(world.file).blocks(heading).any(block => {
+      block.title.contains("its own product")
+        and Set.of(ways_around(world, block, is_link: heading != stranded_heading)).size > 1
+    })
+  }) >= 10
+}
+
 test "the random packs often have a loop whose tools aren't equally to blame" {
   heading = each("MISSING LINKS", stranded_heading)
   expect percent_of_worlds(world => {

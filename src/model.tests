@@ -65,6 +65,17 @@ pub fn World.from_seed(seed: u64) -> World {
   take dealer.world
 }
 
+// A pack with nothing to gather and many recipes for each item, so its loops have many ways around.
+pub fn World.knotted(seed: u64) -> World {
+  var dealer = Dealer { rng: random.new(seed), shape: :small }
+  for _ in 0..dealer.shape.groups { dealer.deal_group(dealer.shape.items) }
+  for recipe in 0..2 * dealer.shape.recipes { dealer.deal_recipe(recipe) }
+  for quest in 0..quest_count { dealer.deal_quest("quest{quest}") }
+  for stage in 0..stage_count { dealer.write("stage: stage{stage}") }
+
+  take dealer.world
+}
+
 // A pack for planning cuts in: most things have several sources, and each of those needs only what
 // was dealt before. So nothing helps to obtain itself, unless some needs may be for any item.
 pub fn World.layered(seed: u64, has_loops: Bool) -> World {
