@@ -2,7 +2,9 @@
 
 ## Open questions
 
-None.
+- **May a missing link's way around go through a group that also has a member outside the loop?**
+  As built it doesn't, even if that would save a line. Supplying the other member would meet that
+  need and leave the loop stuck, so the line would point at a recipe whose mending mends nothing.
 
 ## Rules that must always hold
 
@@ -28,6 +30,8 @@ None.
     with none added, lost or repeated.
 13. After a plan's cuts, a stage's quest or item that could be had past a later stage still can,
     with item rewards and without them.
+14. A loop that's named for a machine is shown by a shortest way around, from the machine to
+    something that needs it as a tool, alone or in a group. Every line of it is true.
 
 ## Other rules
 
@@ -68,6 +72,9 @@ None.
   member are one loop, except that a missing link's members are never counted in another.
 - A loop with tools in it is named for the one that would open the most of it, if a player had it.
   So a tangle of machines is one link, and another of them gets its own once the first is mended.
+- Of a machine's shortest ways around, the one to its first use in the file is shown, if that's one
+  of them. Where loops are in order of line, it's that way's first line that counts, even if a
+  shorter way is shown. A loop with no tool may be shown by a longer way than it has to be.
 - A quest has every missing link behind any way to what it lacks, so mending some may be enough. It
   names the 50 that are behind the most quests, and counts the rest, which its trail leads to.
 - Each lack is traced under the first quest that leads to it, and later quests point there.

@@ -214,8 +214,8 @@ comparing it with a slow model, on small random packs:
 - The missing links: that each is real, that none is left out, that a quest names or counts just
   those behind it, and that supplying them, with every member of a loop, makes it possible. That
   every impossible quest has one is also checked on every run, which would crash without it.
-- Which machine a loop is named for, the loops whose way in is blocked, that a loop exits with 1,
-  and that a sound pack exits with 0.
+- Which machine a loop is named for, that it's shown by a way around with the fewest lines, the
+  loops whose way in is blocked, that a loop exits with 1, and that a sound pack exits with 0.
 - The report's text: the counts, the rounds, the order of the quests, every line of a trail or
   a plan, and that each step of a shortcut names all that it needs.
 - That each heading's gathering is at its top unless it has to wait, and that the steps that move

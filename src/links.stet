@@ -15,8 +15,9 @@ pub data Link { fault: Fault, quests: BitSet = BitSet.new() }
 
 pub type Fault = no_provider(ThingId) | empty_group(NeedId) | circular(Loop)
 
-// Every way to get one of `members` needs one of them. `hops` is one way around.
-pub data Loop { members: List<ThingId>, hops: List<Hop> }
+// Every way to get one of `members` needs one of them. `hops` is one way around, and loops are
+// listed in order of `line`.
+pub data Loop { members: List<ThingId>, hops: List<Hop>, line: Int }
 
 // `action` would give `thing`, but wants `input`, which the next hop's thing would meet.
 pub data Hop { thing: ThingId, action: ActionId, input: Input }
@@ -54,7 +55,7 @@ pub fn Fault.line(self, pack: Pack) -> Int {
   match self {
     :no_provider(thing) => thing.line
     :empty_group(need) => need.group?.line else panic("only a group can have no options")
-    :circular(cycle) => cycle.hops[0].action.line
+    :circular(cycle) => cycle.line
   }
 }
 
@@ -81,7 +82,7 @@ pub fn stranded_machines(pack: Pack, play: Play, links: [Link]) -> List<Loop> {
     if cycle.starts_with_tool() { loops.push(cycle) }
   }
 
-  loops.sorted_by(cycle => cycle.hops[0].action.line)
+  loops.sorted_by(cycle => cycle.line)
 }
 
 // Whether the first hop's thing is a tool that's needed to come back around to it.
@@ -182,38 +183,44 @@ fn loop_of(pack: Pack, blocked: Graph, nodes: [Node]) -> Loop {
 
   tool_needs = Set.of(wants.filter(((_, input)) => input.is_tool).map(((_, input)) => input.need))
   tools = tool_needs.keys().flat_map(need => need.options.filter(tool => inside.has(:thing(tool))))
-  machine = most_to_blame(pack, blocked, nodes, tools)
-  (last_action, last_input) = if machine is some(tool) {
-    wants.first_where(((_, input)) => input.is_tool and input.need.options.has(tool))
-      else panic("an action uses each tool")
-  } else {
-    wants[0]
+  members = nodes.filter_map(node => if node is :thing(thing) { thing } else { none })
+  machine = most_to_blame(pack, blocked, nodes, tools) else {
+    start = wants[0].1.need.options.first_where(option => inside.has(:thing(option)))
+      else panic("a need in a loop has an option in it")
+    hops = way_around(pack, blocked, start, wants[..1])
+    return Loop { members, hops, line: hops[0].action.line }
   }
 
-  start = machine
-    else last_input.need.options.first_where(option => inside.has(:thing(option)))
-    else panic("a need in a loop has an option in it")
-  goal = Node.action(last_action).number(pack)
-  path = blocked.shortest_path(Node.thing(start).number(pack), node => node == goal)
-    else panic("a loop is strongly connected")
+  // The way to the machine's first use gives the loop its place, even if a shorter one is shown.
+  machine_needs = tool_needs.filter(need => pack.needs[need].options.has(machine))
+  uses = wants.filter(((_, input)) => input.is_tool and machine_needs.has(input.need))
+  first = way_around(pack, blocked, machine, uses[..1])
+  shortest = way_around(pack, blocked, machine, uses)
+  line = first[0].action.line
+  Loop { members, hops: if shortest.size < first.size { shortest } else { first }, line }
+}
+
+// The fewest hops from `start` to one of `uses`, each of which is an action's want for it.
+fn way_around(pack: Pack, blocked: Graph, start: ThingId, uses: [(ActionId, Input)]) -> List<Hop> {
+  var last_inputs = Map<Node, Input>()
+  for (action, input) in uses { _ = last_inputs.get_or_insert(:action(action), input) }
+  path = blocked.shortest_path(
+    Node.thing(start).number(pack),
+    node => last_inputs.has(node_at(pack, node)),
+  ) else panic("a loop is strongly connected")
   around = path.map(node => node_at(pack, node))
 
   var hops = List<Hop>()
   for at in 0..around.size by 3 {
     (:thing(thing), :action(action)) =
       (around[at], around[at + 1]) else panic("a need points to a thing, and a thing to an action")
-    input = if action == last_action {
-      last_input
-    } else {
-      action.inputs.first_where(input => around[at + 2] == :need(input.need))
-        else panic("an action points to its own needs")
-    }
-
+    input = last_inputs.get(:action(action))
+      else action.inputs.first_where(input => around[at + 2] == :need(input.need))
+      else panic("an action points to its own needs")
     hops.push(Hop { thing, action, input })
   }
 
-  members = nodes.filter_map(node => if node is :thing(thing) { thing } else { none })
-  Loop { members, hops }
+  hops
 }
 
 // The tool that would open the most of a loop, which is the first unless another would open more.

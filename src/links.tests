@@ -469,6 +469,47 @@ test "a furnace's loop goes by its steel, and not around by glass that also need
   ]
 }
 
+test "of two ways around that are as short, the one to the machine's first use is shown" {
+  printed = Printed.of("""
+    recipe: brick furnace
+      makes: furnace
+      from: brick
+    recipe: steel furnace
+      makes: furnace
+      from: steel
+    recipe: smelt
+      makes: steel
+      tools: furnace
+    recipe: fire
+      makes: brick
+      tools: furnace
+    """)
+  expect printed.blocks("MISSING LINKS").map(block => hop_names(block)) == [["furnace", "steel"]]
+}
+
+test "a loop keeps its place in the report when a shorter way around is shown" {
+  file = """
+    recipe: glass furnace
+      makes: furnace
+      from: glass
+    recipe: melt
+      makes: glass
+      tools: furnace
+    recipe: grow
+      makes: seed
+      tools: seed
+    recipe: copy
+      makes: furnace
+      tools: furnace
+
+    """
+  expect Printed.of(file).blocks("MISSING LINKS").map(block => hop_names(block))
+    == [["furnace"], ["seed"]]
+
+  stranded = Printed.of("{file}recipe: buy\n makes: furnace, seed\n from: coin")
+  expect stranded.blocks(stranded_heading).map(block => hop_names(block)) == [["furnace"], ["seed"]]
+}
+
 test "an anvil's loop goes by its steel, and not around by the hammers that are made on it" {
   printed = Printed.of("""
     group: hammer
