@@ -34,6 +34,32 @@ def recycling(size, seed):
     return entries
 
 
+def hammers(parts, count, tool="any hammer"):
+    """The anvil is made of steel, which needs the anvil. Each metal's hammer is made on the anvil,
+    and parts are made with the tool, and can be recycled."""
+    rng = random.Random(1)
+    entries = [
+        "gather: part0, " + ", ".join(f"metal{n}" for n in range(count)),
+        "group: hammer\n members: " + ", ".join(f"hammer{n}" for n in range(count)),
+    ]
+
+    def part(n):
+        return f"part{rng.randrange(n)}"
+
+    def recipe(makes, source, tool=""):
+        entries.append(f"recipe: r\n makes: {makes}\n from: {source}" + (tool and f"\n tools: {tool}"))
+
+    for n in range(1, parts):
+        recipe(f"part{n}", part(n), tool)
+        recipe(f"part{n}", f"{part(n)}, {part(n)}", tool)
+        recipe(part(n), f"part{n}")
+    for n in range(count):
+        recipe(f"hammer{n}", f"metal{n}", "anvil")
+    recipe("steel", "part1", "anvil")
+    recipe("anvil", "steel")
+    return entries
+
+
 def disguised(entries, seed):
     """The same pack with one name for all its recipes, and all but its stages in another order."""
     stages = [entry for entry in entries if entry.startswith("stage:")]
