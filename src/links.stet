@@ -6,6 +6,7 @@
 import bitset { BitSet }
 import graph { Components, Graph }
 import random
+import ./blame { Role }
 import ./pack { ActionId, Input, NeedId, Pack, Quest, ThingId }
 import ./play { Play }
 
@@ -232,41 +233,19 @@ fn most_to_blame(pack: Pack, blocked: Graph, nodes: [Node], take tools: List<Thi
   var rng = random.new(0)
   rng.shuffle(edit tools[1..])
 
-  var effects = Map<Int, List<Int>>()
-  for node in nodes.map(node => node.number(pack)) {
-    for cause in blocked.successors(node) { effects.get_or_insert(cause, []).push(node) }
-  }
+  var places = Map<Int, Int>()
+  for place, node in nodes { places[node.number(pack)] = place }
+  causes = Graph.of(nodes, (edges, node) => {
+    for cause in blocked.successors(node.number(pack)) { edges.add(places[Int(cause)]) }
+  })
 
-  var best: ThingId? = none, most = 0, ever_freed = Set<Int>()
-  for tool in tools {
-    // A tool that another one leads to can't open more than that one did.
-    start = Node.thing(tool).number(pack)
-    if ever_freed.has(start) { continue }
+  roles: List<Role> = nodes.map(node => match node {
+    :thing(_) => :thing
+    :need(_) => :need
+    :action(_) => :action
+  })
 
-    freed = freed_by(pack, blocked, effects, start)
-    ever_freed.add_all(freed)
-    count = freed.count(node => node_at(pack, node) is :thing(_))
-    if count > most {
-      best = tool
-      most = count
-    }
-  }
-
-  best
-}
-
-// The nodes of a loop that would be fine if `start` were. `effects` has the loop's edges, reversed.
-fn freed_by(pack: Pack, blocked: Graph, effects: Map<Int, List<Int>>, start: Int) -> Set<Int> {
-  var freed = Set<Int>(), freed_causes = Map<Int, Int>(), pending: List<Int> = [start]
-  while pending.pop() is some(node) {
-    if not freed.add(node) { continue }
-    for effect in effects[node] {
-      freed_causes.increment(effect)
-      if freed_causes[effect] == causes_to_free(pack, blocked, effect) { pending.push(effect) }
-    }
-  }
-
-  freed
+  tools[blame.most_opening(causes, roles, tools.map(tool => places[Node.thing(tool).number(pack)]))]
 }
 
 // Follows 64 quests at a time, with a bit for each, since thousands can be blocked at once.

@@ -1,0 +1,101 @@
+// Finds which of a loop's tools would open the most of it, if a player were handed that one.
+import graph { Graph }
+
+// An action is freed once all of its causes are, and anything else once one is.
+pub type Role = thing | need | action
+
+// Returns the place of the first tool that would free the most things. `causes` leads from each
+// node to those that it waits for.
+pub fn most_opening(causes: Graph, roles: [Role], tools: [Int]) -> Int {
+  var trial = Trial {
+    causes,
+    effects: causes.reversed(),
+    roles,
+    freed_by: List.filled(roles.size, u64(0)),
+    is_due: List.filled(roles.size, false),
+    was_freed: List.filled(roles.size, false),
+  }
+
+  var best = 0, most = 0, next = 0
+  while next < tools.size {
+    // A tool that an earlier one frees can't open more than that one did.
+    var batch = List<Int>()
+    while next < tools.size and batch.size < 64 {
+      if not trial.was_freed[tools[next]] { batch.push(next) }
+      next += 1
+    }
+
+    for at, count in trial.count_freed(batch.map(place => tools[place])) {
+      if count > most {
+        best = batch[at]
+        most = count
+      }
+    }
+  }
+
+  best
+}
+
+// Thousands of hammers can each free nearly all of a loop, so up to 64 tools are tried at once.
+type Trial {
+  causes: read Graph,
+  effects: Graph,
+  roles: [Role],
+  freed_by: List<u64>,  // A node has bit n if the batch's nth tool frees it.
+  freed: List<Int> = [],
+  due: Deque<Int> = Deque(),  // The nodes with bits that they haven't passed on yet.
+  is_due: List<Bool>,
+  was_freed: List<Bool>,  // Whether a tool of an earlier batch did.
+}
+
+// How many things each tool frees. It only visits those and their neighbors, since a large loop may
+// have many tools that each free little.
+fn Trial.count_freed(edit self, batch: [Int]) -> List<Int> {
+  for bit, tool in batch { @free(tool, u64(1) << bit) }
+  while @due.pop_front() is some(node) {
+    @is_due[node] = false
+    for edge in @effects.first_edge(node)..@effects.first_edge(node + 1) {
+      effect = Int(@effects.targets[edge])
+      @free(effect, @passed_on(node, effect))
+    }
+  }
+
+  var things_by_bits = Map<u64, Int>()
+  while @freed.pop() is some(node) {
+    if @roles[node] is :thing { things_by_bits.increment(@freed_by[node]) }
+    @freed_by[node] = 0
+    @was_freed[node] = true
+  }
+
+  var counts = List.filled(batch.size, 0)
+  for bits, things in things_by_bits {
+    for bit, edit count in counts {
+      if ((bits >> bit) & 1) == 1 { count += things }
+    }
+  }
+
+  counts
+}
+
+fn Trial.passed_on(self, node: Int, effect: Int) -> u64 {
+  var bits = @freed_by[node]
+  if @roles[effect] is not :action { return bits }
+
+  for cause in @causes.successors(effect) {
+    bits &= @freed_by[cause]
+    if bits == 0 { break }
+  }
+
+  bits
+}
+
+fn Trial.free(edit self, node: Int, bits: u64) {
+  if (bits & ~@freed_by[node]) == 0 { return }
+  if @freed_by[node] == 0 { @freed.push(node) }
+  @freed_by[node] |= bits
+  if @is_due[node] { return }
+
+  // A chain is followed to its end first, so that the tools tend to reach a fork together.
+  @is_due[node] = true
+  if @effects.successors(node).size == 1 { @due.push_front(node) } else { @due.push_back(node) }
+}
