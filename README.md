@@ -221,8 +221,14 @@ comparing it with a slow model, on small random packs:
 - That each heading's gathering is at its top unless it has to wait, and that the steps that move
   and those that stay each keep their order.
 - That a shortcut names every earlier stage that its steps skip, and which it's the quickest past.
-- Size. A pack of 200,000 recipes, 20 stages and 4,000 quests takes about a second. Each shortcut
-  is printed from its first step, so thousands that each take thousands of steps need gigabytes, and
-  thousands of loops that are nested in one another take several seconds. A plan for 20,000 recipes
-  with a dozen faulty ones usually takes a second or two. Recipes that recycle items into earlier
-  ones make it slower: the worst seen was half a minute for 20,000, and ten minutes for 200,000.
+- Size, with times for four cores:
+  - A pack of 200,000 recipes, 20 stages and 4,000 quests takes about a second. So does one that's
+    all one loop, with 300 to 2,000 tools that stand in for each other, and 10,000 such tools take
+    two or three seconds.
+  - Each shortcut is printed from its first step, so thousands that each take thousands of steps need
+    gigabytes, and thousands of loops that are nested in one another take several seconds.
+  - With recycling and a dozen faulty recipes, a plan takes under a second for 20,000 recipes, and
+    about six seconds for 200,000, or twenty if some item has to stay early.
+  - A plan that runs to thousands of cuts is much slower. With recycling, and a fault that's the only
+    way to a stage's key, it took five seconds for 20,000 recipes, minutes for 60,000, and over a
+    quarter of an hour for 200,000, when it was stopped.
