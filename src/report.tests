@@ -584,6 +584,110 @@ test "a plan doesn't leave an early stage's item to a reward and a later stage" 
   expect section_of(file, "FIXES") == "Still early: iron (Iron), past Stone and Bronze"
 }
 
+// Mining takes either pickaxe, which makes the iron one an item of the stage Stone.
+const any_pickaxe = """
+  stage: Stone
+  stage: Bronze
+    key: bronze
+  stage: Iron
+    items: iron
+  group: pickaxe
+    members: stone pickaxe, iron pickaxe
+  gather: cobblestone
+  recipe: knap
+    makes: stone pickaxe
+    from: cobblestone
+  gather: bronze, gravel
+    after: Mining
+  gather: iron
+    tools: bronze
+  recipe: sift
+    makes: iron
+    from: gravel
+  recipe: forge
+    makes: iron pickaxe
+    from: iron
+  quest: Mining
+    stage: Stone
+    needs: any pickaxe
+  """
+
+test "a plan may put off an item that only has its stage by a group that a quest needs" {
+  expect section_of(any_pickaxe, "FIXES")
+    == "Cut iron from the recipe \"sift\" (line 16), for iron\nNo shortcuts would be left."
+}
+
+test "a plan cuts the faulty recipe, and doesn't take such an item out of another group" {
+  file = """
+    stage: Stone
+    stage: Bronze
+      key: bronze
+    stage: Iron
+      items: iron, circuit
+    group: pickaxe
+      members: stone pickaxe, iron pickaxe
+    group: good pickaxe
+      members: bronze pickaxe, iron pickaxe
+    gather: stone pickaxe
+    gather: bronze, gravel
+      after: Mining
+    recipe: cast
+      makes: bronze pickaxe
+      from: bronze
+    gather: iron, redstone
+      tools: any good pickaxe
+    recipe: sift
+      makes: iron, flint
+      from: gravel
+    recipe: forge
+      makes: iron pickaxe
+      from: iron
+    recipe: solder
+      makes: circuit
+      from: redstone
+    quest: Mining
+      stage: Stone
+      needs: any pickaxe
+    """
+  expect section_of(file, "FIXES") == """
+    Cut iron from the recipe "sift" (line 18), for iron and circuit
+    No shortcuts would be left.
+    """
+}
+
+test "a plan doesn't put off a group's member that a stage lists, or that a quest names" {
+  better_mining = """
+    quest: Better Mining
+      stage: Stone
+      needs: iron pickaxe
+      requires: smithing
+    recipe: study
+      unlocks: smithing
+      from: bronze
+    """
+  file = each(
+    any_pickaxe.replace("Stone\nstage", "Stone\n  items: iron pickaxe\nstage"),
+    any_pickaxe.replace("Stone\nstage", "Stone\n  key: any pickaxe\nstage"),
+    "{any_pickaxe}\n{better_mining}",
+  )
+  expect section_of(file, "FIXES") == "Still early: iron (Iron), past Bronze"
+}
+
+test "a quest that takes a group keeps a way to some member, even if that's a shortcut" {
+  no_quest_first = any_pickaxe
+    .replace("Stone\nstage", "Stone\n  items: cobblestone\nstage")
+    .replace("after: Mining", "tools: cobblestone")
+  stone_pickaxe = each(
+    "recipe: knap\n  makes: stone pickaxe\n  from: bronze",
+    "quest: Welcome\n  stage: Stone\n  rewards: stone pickaxe",
+  )
+  file = no_quest_first.replace(
+    "recipe: knap\n  makes: stone pickaxe\n  from: cobblestone",
+    stone_pickaxe,
+  )
+  expect section_of(file, "FIXES") == "Still early: iron (Iron), past Bronze"
+}
+
 test "several cuts are still found, where a single one would make a stage wait" {
   file = """
     stage: Stone
