@@ -1,5 +1,5 @@
 import ./load
-import ./model { Snip, World, percent_of_worlds }
+import ./model { Snip, World, percent_of_worlds, stage_count }
 
 fn snips(pack: Pack, cuts: Set<Cut>) -> Set<Snip> {
   Set.of(cuts.map(cut => Snip { line: cut.line, name: cut.thing.name }))
@@ -62,6 +62,32 @@ test "the cuts that are allowed, and those that lose something, are the model's"
     expect loses_nothing(pack, made(pack, cuts))
       == not world.snipped(snips(pack, cuts).keys()).loses(world)
   }
+}
+
+test "a cut that only puts off members of a quest's group is no loss, and packs often have one" {
+  var count = 0
+  for seed in 0..50 {
+    world = World.layered(u64(seed), has_loops: false, has_open_quest: true)
+    pack = load.read(world.file)
+    harmless = allowed(pack).filter(cut => {
+      mended = world.snipped(snips(pack, Set.of([cut])).keys())
+      puts_off_a_member(world, mended) and not mended.loses(world)
+    })
+
+    expect harmless.all(cut => loses_nothing(pack, made(pack, Set.of([cut]))))
+    if not harmless.is_empty() { count += 1 }
+  }
+
+  expect count >= 10
+}
+
+fn puts_off_a_member(world: World, mended: World) -> Bool {
+  world.grouped.any(((item, _)) => {
+    own = world.stage_of(item) else return false
+    List.filled_by(stage_count, stage => stage).any(stage => {
+      stage > own and world.rounds(stage).has(item) and not mended.rounds(stage).has(item)
+    })
+  })
 }
 
 test "the random packs often have something that only a reward gives" {

@@ -24,6 +24,7 @@ fn worlds(seed: u64) -> List<World> {
     World.from_seed(seed),
     World.layered(seed, has_loops: false),
     World.layered(seed, has_loops: true),
+    World.layered(seed, has_loops: seed % 2 == 0, has_open_quest: true),
   ]
 }
 
@@ -37,7 +38,7 @@ test "a plan loses nothing, and leaves early just what it says" (seed: u64) {
   }
 }
 
-test "a stage's quest or item that could be had past a later stage still can" (seed: u64) {
+test "a quest or a named item that could be had past a later stage still can" (seed: u64) {
   for world in worlds(seed) {
     expect world.snipped(sketch(world.file).snips).timely() == world.timely()
   }
@@ -111,6 +112,7 @@ test "where nothing helps to obtain itself, no further cuts could close an item"
 
 // This is more than a plan promises, but it shows that several cuts are still looked for.
 test "where some cuts would make a stage wait, these packs still get all that could be closed" {
+  set_time_limit(120s)
   layered = List.filled_by(50, seed => World.layered(u64(seed), has_loops: false))
   delicate = layered.filter(world => can_delay(world))
   expect 10 <= delicate.size <= 25

@@ -110,7 +110,9 @@ fn Loader.define(edit self, entry: Entry) {
       stage = @stage(entry.name, entry.line)
       for mention in entry.mentions {
         if mention.field is :items {
-          @place(@item(mention.name, mention.line), stage, mention.line)
+          item = @item(mention.name, mention.line)
+          @place(item, stage, mention.line)
+          @pack.stages[stage].items.push(item)
         } else {
           @set_checkpoint(mention, stage)
         }

@@ -1,6 +1,6 @@
 // What a pack means, in the words of SPEC.md. Claims are stated in these terms, and the program
 // runs none of it.
-import ./pack { ActionId, Checkpoint, Input, NeedId, Pack, Quest, StageId, ThingId }
+import ./pack { Action, ActionId, Checkpoint, Input, NeedId, Pack, Quest, Stage, StageId, ThingId }
 
 // A thing is obtainable within some rounds if one action gives it, and all that the action needs
 // is obtainable in fewer.
@@ -103,9 +103,27 @@ pub spec fn keeps_everything(pack: Pack, mended: Pack) -> Bool {
     }
 }
 
-// The thing is an item or a quest of a stage before this one.
+// A stage lists the thing, under `items` or as its key, or a quest needs it by name.
+pub spec fn is_named(pack: Pack, thing: ThingId) -> Bool {
+  (any stage in pack.stages { is_listed_by(stage, thing) })
+    or any action in pack.actions { is_needed_by_name(pack, action, thing) }
+}
+
+pub spec fn is_listed_by(stage: Stage, thing: ThingId) -> Bool {
+  stage.items.has(thing) or (stage.checkpoint is some(:key(key)) and key.items.has(thing))
+}
+
+pub spec fn is_needed_by_name(pack: Pack, action: Action, thing: ThingId) -> Bool {
+  action.kind is :quest(_, _) and any input in action.inputs {
+    options(pack, input.need).has(thing) and pack.needs[input.need].group is none
+  }
+}
+
+// The thing is a quest or a named item of a stage before this one.
 pub spec fn is_earlier(pack: Pack, thing: ThingId, stage: StageId) -> Bool {
-  (intended_stage(pack, thing) is some(intended) and Int(intended) < Int(stage))
+  (is_named(pack, thing)
+      and intended_stage(pack, thing) is some(intended)
+      and Int(intended) < Int(stage))
     or any quest: Quest {
       is_quest(pack, quest) and quest.finished == thing and Int(quest.stage) < Int(stage)
     }
@@ -115,7 +133,7 @@ pub spec fn can_be_had_past(pack: Pack, thing: ThingId, stage: StageId) -> Bool 
   any rounds: Int { is_obtainable(pack, stage, thing, rounds) }
 }
 
-// A stage's quest or item that can be had past a later stage in the first pack can be in the
+// A quest or a named item that can be had past a later stage in the first pack can be in the
 // second.
 pub spec fn delays_no_stage(pack: Pack, mended: Pack) -> Bool {
   every stage: StageId {

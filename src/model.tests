@@ -78,7 +78,9 @@ pub fn World.knotted(seed: u64) -> World {
 
 // A pack for planning cuts in: most things have several sources, and each of those needs only what
 // was dealt before. So nothing helps to obtain itself, unless some needs may be for any item.
-pub fn World.layered(seed: u64, has_loops: Bool) -> World {
+// An open quest is of the first stage and takes a group of early and late items, as "any pickaxe"
+// is.
+pub fn World.layered(seed: u64, has_loops: Bool, has_open_quest: Bool = false) -> World {
   var dealer = Dealer { rng: random.new(seed), shape: :small }
   for item in 0..dealer.shape.items {
     for _ in 0..=dealer.rng.below(3) { dealer.deal_source(item, has_loops) }
@@ -87,6 +89,7 @@ pub fn World.layered(seed: u64, has_loops: Bool) -> World {
     }
   }
 
+  if has_open_quest { dealer.deal_open_quest() }
   while dealer.one_in(3) { dealer.deal_common() }
   for stage in 0..stage_count {
     dealer.deal_stage(stage, (stage + 1) * dealer.shape.items / stage_count - 1, 1)
@@ -320,14 +323,17 @@ pub fn World.allows(self, errand: Errand) -> Bool {
   rounds.has(errand.name)
 }
 
-// Each stage's quests and items, with each later stage that they can be had past.
+// Each quest, and each item that a stage lists or a quest names, with each later stage that it can
+// be had past.
 pub fn World.timely(self) -> Set<Errand> {
   var errands = Set<Errand>()
+  items = Set.of((@listed + @named).map(placing => placing.0))
   for has_rewards in [true, false] {
     world = if has_rewards { self } else { @unrewarded() }
     for skipped in 1..stage_count {
       for name, _ in world.rounds(skipped) {
         quest = @cards.first_where(card => card.name == name and card.stage is not none)
+        if quest is none and not items.has(name) { continue }
         own = if quest is some(card) { card.stage } else { @stage_of(name) }
         if own is some(stage) and stage < skipped {
           errands.add(Errand { name, skipped, has_rewards })
@@ -441,14 +447,14 @@ fn Dealer.deal_key(edit self, stage: Int) {
   @world.keys[stage] = key
 }
 
-fn Dealer.deal_group(edit self, item_count: Int) {
+fn Dealer.deal_group(edit self, item_count: Int, fewest: Int = 0) {
   name = "group{@world.groups.size}"
   label = "any {name}"
   @write("group: {name}")
   @mention(label)
   line = @line
   var members = List<Text>()
-  for _ in 0..@rng.below(@shape.longest_list + 1) {
+  for _ in 0..fewest + @rng.below(@shape.longest_list + 1) {
     members.push_unique(@field("members", "item", @rng.below(item_count)))
   }
 
@@ -507,6 +513,18 @@ fn Dealer.deal_quest(edit self, name: Str) {
   }
 
   @finish(card)
+}
+
+fn Dealer.deal_open_quest(edit self) {
+  group = @world.groups.size
+  @deal_group(@shape.items, fewest: 4)
+  name = "quest{@world.cards.size}"
+  @write("quest: {name}")
+  line = @line
+  @write("  stage: stage0")
+  need = Want { label: @field("needs", "any group", group), options: @world.groups[group].members }
+  @note_need(need, 0)
+  @world.cards.push(Card { name, line, needs: [need], gives: [name], stage: 0 })
 }
 
 // A gathering, a recipe or a quest of a layered pack. It gives this item, or a later one, and only

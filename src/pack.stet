@@ -17,7 +17,12 @@ pub data Pack {
   actions: List<Action> = [],
 }
 
-pub data Stage { name: Text, line: Int, checkpoint: Checkpoint? = none }
+pub data Stage {
+  name: Text,
+  line: Int,
+  items: List<ThingId> = [],  // Just those that it lists under `items`.
+  checkpoint: Checkpoint? = none,
+}
 
 // The one part of a stage that every later stage's items are meant to need. A gate is one of its
 // quests, and a key is one of its items or a group of them.
