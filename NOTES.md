@@ -2,9 +2,9 @@
 
 ## Open questions
 
-- **May a missing link's way around go through a group that also has a member outside the loop?**
-  As built it doesn't, even if that would save a line. Supplying the other member would meet that
-  need and leave the loop stuck, so the line would point at a recipe whose mending mends nothing.
+- **May a plan put off a common item that a quest needs by name?** As built it may, since a common
+  item has no stage for another to be later than. The quest itself is never put off, so this only
+  happens past a stage that the quest already waits for, or that's no later than its own.
 
 ## Rules that must always hold
 
@@ -28,8 +28,9 @@
 11. Calling an item common never hides another early item.
 12. Bringing gathering forward leaves each heading of a shortcut with just the steps that it had,
     with none added, lost or repeated.
-13. After a plan's cuts, a stage's quest or item that could be had past a later stage still can,
-    with item rewards and without them.
+13. After a plan's cuts, a quest, or an item that a stage lists or a quest names, that could be had
+    past a later stage still can, with item rewards and without them. That holds even if it only
+    gets past by a shortcut.
 14. A loop that's named for a machine is shown by a shortest way around, from the machine to
     something that needs it as a tool, alone or in a group. Every line of it is true.
 
@@ -75,6 +76,8 @@
 - Of a machine's shortest ways around, the one to its first use in the file is shown, if that's one
   of them. Where loops are in order of line, it's that way's first line that counts, even if a
   shorter way is shown. A loop with no tool may be shown by a longer way than it has to be.
+- A missing link's way around doesn't go through a group that has a member outside the loop, even
+  if that would save a line.
 - A quest has every missing link behind any way to what it lacks, so mending some may be enough. It
   names the 50 that are behind the most quests, and counts the rest, which its trail leads to.
 - Each lack is traced under the first quest that leads to it, and later quests point there.

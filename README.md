@@ -137,9 +137,16 @@ each item that the plan can't close, with every stage that it could still be had
 
 - **The plan loses nothing.** Every item, unlock, quest and group that could be had still can.
   Rewards come only once, so whatever could be had without item rewards still can be, too.
-- **It makes no stage wait for a later one,** since that's a loss as well. If a stage's quest or item
-  could be had by skipping some later stage, it still can, with item rewards and without them.
-  Unlocks, groups and items with no stage may be put off, so long as no such quest or item is.
+- **It makes no stage wait for a later one,** since that's a loss as well. Take any quest, any item
+  that a stage lists under `items` or as its key, alone or in a group, or any item that a quest
+  needs by name and that isn't common. If it could be had by skipping some later stage than its own,
+  it still can, with item rewards and without them.
+- **That holds even if it only gets past the later stage by a shortcut, which then stays early.** If
+  Stone lists the iron pickaxe, and only a faulty recipe gives iron without Bronze, that recipe isn't
+  cut, and iron is "Still early". Move the item or the quest to a later stage, and run it again.
+- **Anything else may be put off,** so long as no such quest or item is: unlocks, groups, items with
+  no stage, and items that only have one because a quest needs a group that they're in. So a Stone
+  quest for `any pickaxe` keeps a way to some pickaxe, but the iron one may have to wait.
 - **Every cut is needed.** Putting any one back reopens some item past some stage.
 - **No further cuts could close an item past a stage without loss, with two limits.** One is a pack
   where something helps to obtain itself, as ingots and blocks do. The other is a pack where some
@@ -190,9 +197,9 @@ describes. So an item with no stage is never early, and one cheap item can still
 
 - With all of a plan's cuts made, just the items that it calls still early are early, past just the
   stages named. A different plan might close them.
-- That a player loses nothing by the cuts, and that no stage has to wait for a later one, with item
-  rewards or without, is checked whenever a plan is made. The program would crash rather than print
-  a plan that loses something.
+- That a player loses nothing by the cuts, and that no quest, and no item that a stage lists or a
+  quest names, has to wait for a later stage than its own, with item rewards or without, is checked
+  whenever a plan is made. The program would crash rather than print a plan that loses something.
 - The whole input goes to be checked, and a pack that's refused gets no report.
 - A pack with an impossible quest or an early item exits with 1 once its report is printed. No pack
   exits with 0 or 1 unless all of its report was printed.

@@ -9,7 +9,7 @@ import ./pack { Pack, StageId }
 pub type Duty { shut: BitSet, goals: List<NodeId> }
 
 // A player who skips nothing keeps everything, and one who skips a stage keeps the earlier stages'
-// quests and items. That goes with item rewards, and without them.
+// quests and named items. That goes with item rewards, and without them.
 pub fn all(pack: Pack, network: Network) -> List<Duty> {
   rewards = network.edges_where(edge => network.is_reward(pack, edge))
   everything = network.nodes_where(node => node.part is not :action(_))

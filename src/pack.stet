@@ -1,7 +1,8 @@
 // A mod pack, with every name resolved. Gathering, recipes and quests all have one shape here: an
 // action that has some needs and gives some things.
 import ./meaning {
-  gives, has_content, is_allowed, is_earlier, is_later, is_quest, is_usable, listed,
+  gives, has_content, is_allowed, is_earlier, is_later, is_listed_by, is_named, is_needed_by_name,
+  is_quest, is_usable, listed,
 }
 
 pub type StageId = index of Pack.stages
@@ -142,12 +143,36 @@ pub fn Pack.comes_after(self, thing: ThingId, stage: StageId) -> Bool {
   @things[thing].stage is some(own) and own > stage
 }
 
-// The items and quests of the stages before this one.
+// What the stages list, and what the quests need by name. Any other item that has a stage only has
+// it by a group that a quest needs, and another member may do as well.
+pub fn Pack.named_things(self) -> Set<ThingId> {
+  claim every thing: ThingId { result.has(thing) == is_named(self, thing) }
+
+  Set.of(
+    @stages.flat_map(stage => stage.listed()) + @actions.flat_map(action => @needed_by_name(action))
+  )
+}
+
+fn Stage.listed(self) -> List<ThingId> {
+  claim every thing: ThingId { result.has(thing) == is_listed_by(self, thing) }
+
+  if @checkpoint is some(:key(key)) { @items + key.items.keys() } else { @items }
+}
+
+fn Pack.needed_by_name(self, action: Action) -> List<ThingId> {
+  claim every thing: ThingId { result.has(thing) == is_needed_by_name(self, action, thing) }
+
+  if action.kind is not :quest(_, _) { return [] }
+  inputs = action.inputs.filter(input => @needs[input.need].group is none)
+  inputs.flat_map(input => @needs[input.need].options)
+}
+
+// The quests and the named items of the stages before this one, which a plan can't make wait for
+// it.
 pub fn Pack.things_before(self, stage: StageId) -> List<ThingId> {
   claim every thing: ThingId { result.has(thing) == is_earlier(self, thing, stage) }
 
-  things = List.filled_by(@things.size, index => ThingId(index))
-  items = things.filter(thing => @things[thing].stage is some(own) and own < stage)
+  items = @named_things().keys().filter(thing => @things[thing].stage is some(own) and own < stage)
   items + @quests().filter(quest => quest.stage < stage).map(quest => quest.finished)
 }
 

@@ -115,11 +115,13 @@ fn Planner.close_together(edit self, stage: StageId, choices: Choices) -> Bool {
   has_closed
 }
 
-// The quickest ways to the items that are meant to be had by this stage, and what takes nothing.
+// The quickest ways to the named items that are meant to be had by this stage, and what takes
+// nothing.
 fn Planner.basic_edges(self, stage: StageId) -> Set<EdgeId> {
   reach = @reach_past(stage)
+  named = @pack.named_things()
   timely = reach.order.filter(node => {
-    node.part is :thing(thing) and thing.stage is some(own) and own <= stage
+    node.part is :thing(thing) and named.has(thing) and thing.stage is some(own) and own <= stage
   })
 
   var edges = Set.of(reach.ways_in(@network, reach.route(@network, timely)))
