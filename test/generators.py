@@ -1,4 +1,4 @@
-"""Packs for the scripts beside this file. They're the ones that REVIEWS.md describes."""
+"""Packs for the scripts beside this file. REVIEWS.md describes `recycling` and `hammers`."""
 import os
 import random
 import re
@@ -31,6 +31,43 @@ def recycling(size, seed):
     for _ in range(12):
         s = rng.randint(3, 20)
         recipe("faulty", item(s), item(rng.randint(1, s - 2)))
+    return entries
+
+
+def deep(recipes, seed):
+    """Ten stages with keys, where an item is made from one of its own stage and two earlier ones, so
+    it rests on thousands of others. Some have a second recipe, or a block that turns back into them.
+    Deleting the 12 faulty recipes leaves no shortcut."""
+    rng = random.Random(seed)
+    older = [f"raw{n}" for n in range(20)]
+    entries = ["gather: " + ", ".join(older)]
+    tiers, count = [], 0
+
+    def recipe(name, makes, parts):
+        nonlocal count
+        count += 1
+        entries.append(f"recipe: {name}\n makes: {makes}\n from: {', '.join(parts)}")
+
+    for s in range(10):
+        own = [f"key{s}"]
+        entries.append(f"stage: S{s}\n key: key{s}")
+        recipe(f"key{s}", f"key{s}", rng.sample(tiers[-1] if tiers else older, 2))
+        while count < recipes * (s + 1) // 10:
+            item = f"i{count}"
+            for _ in range(rng.choice([1, 1, 1, 2])):
+                recipe(f"r{count}", item, [rng.choice(own), rng.choice(older), rng.choice(older)])
+            if rng.random() < 0.05:
+                recipe(f"r{count}", f"block of {item}", [item])
+                recipe(f"r{count}", item, [f"block of {item}"])
+            own.append(item)
+        tiers.append(own[1:])
+        older += own[1:]
+        for item in rng.sample(own, min(len(own), recipes // 400)):
+            entries.append(f"quest: q{item}\n stage: S{s}\n needs: {item}")
+    for n in range(12):
+        s = rng.randrange(2, 10)
+        item = rng.choice([f"key{s}", rng.choice(tiers[s][:20])])
+        recipe(f"faulty{n}", f"{item}, dust", [rng.choice(tiers[0])])
     return entries
 
 
