@@ -1,7 +1,7 @@
 #!/usr/bin/env python3
 """A plan for a deep pack with a dozen faults is short, and takes a few times the report's work."""
 import resource
-from generators import deep, plan, report
+from generators import deep, disguised, plan, report, with_recycling
 
 
 def cpu_seconds():
@@ -23,3 +23,17 @@ def check(name, entries, early=0):
 
 for recipes, seed in [(20_000, 3), (60_000, 1), (60_000, 3), (200_000, 2)]:
     check(f"{recipes:,} recipes, seed {seed}", deep(recipes, seed))
+
+# Whatever else is in the pack, and even if something has to stay early.
+late_quest = "quest: extra\n stage: S8\n needs: "
+for seed in range(4, 10):
+    entries = deep(20_000, seed)
+    for name, pack, early in [
+        ("disguised", disguised(entries, seed), 0),
+        ("with no keys", [entry.replace(" key: ", " items: ") for entry in entries], 0),
+        ("with a little recycling", with_recycling(entries, 10, seed), 0),
+        ("with more recycling", with_recycling(entries, 200, seed), 0),
+        ("with a reward", entries + [f"{late_quest}key8\n rewards: raw0"], 0),
+        ("with an item that stays early", entries + ["gather: water", f"{late_quest}water"], 1),
+    ]:
+        check(f"20,000 recipes, seed {seed}, {name}", pack, early)

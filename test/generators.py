@@ -71,6 +71,14 @@ def deep(recipes, seed):
     return entries
 
 
+def with_recycling(entries, count, seed):
+    """A deep pack with some more recipes, which each turn an item into any earlier one."""
+    rng = random.Random(seed)
+    items = list(dict.fromkeys(re.findall(r"makes: (i\d+)$", "\n".join(entries), re.MULTILINE)))
+    pairs = [sorted(rng.sample(range(len(items)), 2)) for _ in range(count)]
+    return entries + [f"recipe: recycle\n makes: {items[a]}\n from: {items[b]}" for a, b in pairs]
+
+
 def hammers(parts, count, tool="any hammer"):
     """The anvil is made of steel, which needs the anvil. Each metal's hammer is made on the anvil,
     and parts are made with the tool, and can be recycled."""
