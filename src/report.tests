@@ -803,14 +803,46 @@ test "a printed plan is the model's, line for line, and nothing else changes" (s
   }
 }
 
+// Returns how many cuts a second plan makes, once the first one's are made in the file.
+fn check_mended_file(world: World) -> Int {
+  before = Printed.of(world.file, shows_fixes: true)
+  after = Printed.of(world.snipped_file(printed_snips(before)), shows_fixes: true)
+  left = before.lines("FIXES").filter(line => line.starts_with("Still early: ")).sorted()
+  expect as_still_early(after) == left
+  expect obtained_in(after) == obtained_in(before)
+
+  // With loops, a plan only promises that no single further cut would close more.
+  further = printed_snips(after).size
+  if further < 2 { expect after.lines("FIXES").sorted() == left }
+  further
+}
+
+// What FIXES would say of the report's shortcuts, if it made no cut.
+fn as_still_early(printed: Printed) -> List<Text> {
+  var skips = Map<Text, Set<Text>>()
+  for early in printed.early_items() {
+    stages = early.skips.map(skip => "{skip[.."stage0".size]}")
+    skips.get_or_insert("{early.item} ({early.stage})", Set()).extend(stages)
+  }
+
+  skips
+    .map((item, stages) => "Still early: {item}, past {spoken_list(stages.keys().sorted())}")
+    .sorted()
+}
+
 test "once a plan's cuts are made in the file, just what it calls still early is left" (seed: u64) {
   for world in [World.from_seed(seed), World.layered(seed, has_loops: true)] {
-    before = Printed.of(world.file, shows_fixes: true)
-    after = Printed.of(world.snipped_file(printed_snips(before)), shows_fixes: true)
-    expect after.lines("FIXES").sorted()
-      == before.lines("FIXES").filter(line => line.starts_with("Still early: ")).sorted()
-    expect obtained_in(after) == obtained_in(before)
+    _ = check_mended_file(world)
   }
+}
+
+// This is more than a plan promises, but it shows that several cuts are still looked for.
+test "a second plan hardly ever finds more to cut, even in a pack with loops" {
+  seeds = List.filled_by(200, seed => u64(seed))
+  expect seeds.count(seed => check_mended_file(World.layered(seed, has_loops: true)) > 0) <= 1
+
+  // This is one of the few where it has.
+  _ = check_mended_file(World.from_seed(832))
 }
 
 fn obtained_in(printed: Printed) -> Set<Text> {
