@@ -2,9 +2,11 @@
 //
 // Every route to an early item has a fault on it somewhere. So it collects routes, cuts the edges
 // that the most of them go along, and looks for routes that avoid those. A sound recipe is soon
-// gone around, while a faulty one is on more of the routes each time.
+// gone around, while a faulty one is on more of the routes each time. A deep pack has thousands of
+// sound recipes on each route, so those that no plan could put off are left out from the start.
 import graph
 import parallel
+import ./doubts
 import ./duties { Duty }
 import ./network { EdgeId, Network, NodeId, Reach }
 import ./pack { Pack, StageId }
@@ -24,6 +26,9 @@ pub fn find(pack: Pack, network: Network, duties: [Duty], stages: [StageId]) -> 
     pack,
     network,
     duties,
+    may_wait: Map.of_pairs(
+      parallel.map(stages, stage => (stage, doubts.may_be_put_off(pack, network, stage)))
+    ),
     is_cut: SideTable.filled(network.edges, false),
     is_spared: SideTable.filled_by(network.edges, edge => {
       edge.cut is none or network.nodes[edge.target].edges_in.size == 1
@@ -52,6 +57,7 @@ type Search {
   pack: read Pack,
   network: read Network,
   duties: [Duty],
+  may_wait: Map<StageId, SideTable<NodeId, Bool>>,
   routes: List<List<EdgeId>> = [],
   culprits: List<EdgeId> = [],
   is_cut: SideTable<EdgeId, Bool>,     // Whether each edge is one of `culprits`.
@@ -80,12 +86,11 @@ fn Search.routes_past(self, stage: StageId) -> List<List<EdgeId>> {
   reach = Reach.past(@pack, @network, stage, @is_cut)
   if not reach.has_early_item(@pack, @network, stage) { return [] }
 
-  var standings = SideTable<NodeId, Standing?>.filled(@network.nodes, none)
-  for thing in @pack.things_before(stage) { standings[@network.node_of(thing)] = :certain }
-
+  may_wait = @may_wait[stage]
+  var standings = SideTable<NodeId, Standing>.filled(@network.nodes, :certain)
   var routes = List<List<EdgeId>>()
   for node in reach.order {
-    if standings[node] is not none { continue }
+    if not may_wait[node] { continue }
 
     standings[node] = @standing_of(node, reach, standings)
     if standings[node] == :doubtful and @network.is_later(@pack, node, stage) {
@@ -102,7 +107,7 @@ fn Search.standing_of(
   self,
   node: NodeId,
   reach: Reach,
-  standings: SideTable<NodeId, Standing?>,
+  standings: SideTable<NodeId, Standing>,
 ) -> Standing {
   var standing = Standing.certain
   for edge in @network.nodes[node].edges_in {
@@ -119,7 +124,7 @@ fn Search.route_to(
   self,
   item: NodeId,
   reach: Reach,
-  standings: SideTable<NodeId, Standing?>,
+  standings: SideTable<NodeId, Standing>,
 ) -> List<EdgeId> {
   nodes = graph.reachable([item], node => {
     edges = @network.nodes[node].edges_in.filter(edge => reach.came_by(@network, edge))
