@@ -79,6 +79,17 @@ def with_recycling(entries, count, seed):
     return entries + [f"recipe: recycle\n makes: {items[a]}\n from: {items[b]}" for a, b in pairs]
 
 
+def with_open_quests(entries):
+    """A deep pack where each two quests are one, which takes either of their items."""
+    quests = [entry for entry in entries if entry.startswith("quest:")]
+    entries = [entry for entry in entries if not entry.startswith("quest:")]
+    for n, pair in enumerate(zip(quests[::2], quests[1::2])):
+        members = ", ".join(quest.split("needs: ")[1] for quest in pair)
+        entries.append(f"group: g{n}\n members: {members}")
+        entries.append(re.sub("needs: .*", f"needs: any g{n}", pair[0]))
+    return entries
+
+
 def hammers(parts, count, tool="any hammer"):
     """The anvil is made of steel, which needs the anvil. Each metal's hammer is made on the anvil,
     and parts are made with the tool, and can be recycled."""
