@@ -15,6 +15,7 @@ import ./pack { Pack, StageId }
 const plays_per_search = 400
 const plays_per_stage = 40
 const routes_per_play = 16
+const route_edges_per_play = 250_000  // Counting the blame along this many is charged as a play.
 
 // Any early item could be closed at its very first ingredient, if a later machine also makes that.
 // So a recipe gets this many times the blame of something that takes nothing.
@@ -138,6 +139,7 @@ fn Search.route_to(
 // and so on. A tie goes to the edge that comes first, since all after a fault are on its routes
 // too.
 fn Search.cut_most_blamed(edit self) {
+  @plays += @routes.sum(route => route.size) / route_edges_per_play
   var routes_along = Map<EdgeId, List<Int>>()
   for at, route in @routes {
     for edge in route {
