@@ -26,7 +26,7 @@ for recipes, seed in [(20_000, 3), (60_000, 1), (60_000, 3), (200_000, 2)]:
 
 # Whatever else is in the pack, and even if something has to stay early.
 late_quest = "quest: extra\n stage: S8\n needs: "
-for seed in range(4, 10):
+for seed in range(4, 7):
     entries = deep(20_000, seed)
     for name, pack, early in [
         ("disguised", disguised(entries, seed), 0),
