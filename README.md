@@ -217,7 +217,8 @@ comparing it with a slow model, on small random packs:
   common items and protected groups alone, and that no further cuts could close more. The model
   tries every single further cut, and every set of them where neither limit applies.
 - That plans are short. On 84 generated packs of 2,000 to 20,000 recipes, with recycling and a dozen
-  faulty ones, a plan has to close everything with at most 50 cuts, in two orders of the file.
+  faulty ones, a plan has to close everything with at most 50 cuts, in two orders of the file. On
+  26 deep packs of 20,000 to 200,000 recipes, it has to close all that can be with at most 12.
 - The missing links: that each is real, that none is left out, that a quest names or counts just
   those behind it, and that supplying them, with every member of a loop, makes it possible. That
   every impossible quest has one is also checked on every run, which would crash without it.
@@ -235,7 +236,11 @@ comparing it with a slow model, on small random packs:
   - Each shortcut is printed from its first step, so thousands that each take thousands of steps need
     gigabytes, and thousands of loops that are nested in one another take several seconds.
   - With recycling and a dozen faulty recipes, a plan takes under a second for 20,000 recipes, and
-    about six seconds for 200,000, or twenty if some item has to stay early.
+    six to twelve seconds for 200,000, or twenty to forty if some item has to stay early.
+  - In a deep pack, where an item rests on thousands of others, such a plan takes about half a second
+    for 20,000 recipes, two or three seconds for 60,000 and seven to eleven for 200,000, or twenty if
+    some item has to stay early. If it also has recycling, and its quests all take groups, 60,000
+    recipes take about eight seconds.
   - A plan that runs to thousands of cuts is much slower. With recycling, and a fault that's the only
-    way to a stage's key, it took five seconds for 20,000 recipes, minutes for 60,000, and over a
-    quarter of an hour for 200,000, when it was stopped.
+    way to a stage's key, it takes five to ten seconds for 20,000 recipes, and a minute or more for
+    60,000. One for 200,000 was stopped after a quarter of an hour.
