@@ -142,8 +142,8 @@ each item that the plan can't close, with every stage that it could still be had
   needs by name and that isn't common. If it could be had by skipping some later stage than its own,
   it still can, with item rewards and without them.
 - **That holds even if it only gets past the later stage by a shortcut, which then stays early.** If
-  Stone lists the iron pickaxe, and only a faulty recipe gives iron without Bronze, that recipe isn't
-  cut, and iron is "Still early". Move the item or the quest to a later stage, and run it again.
+  Stone lists the iron pickaxe, and only a faulty recipe gives iron without Bronze, that recipe
+  isn't cut, and iron is "Still early". Move the item or the quest to a later stage, and run again.
 - **Anything else may be put off,** so long as no such quest or item is: unlocks, groups, items with
   no stage, and items that only have one because a quest needs a group that they're in. So a Stone
   quest for `any pickaxe` keeps a way to some pickaxe, but the iron one may have to wait.
