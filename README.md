@@ -72,6 +72,16 @@ quest: First Alloy
 - Files can be joined, as with `cat`, if each ends its last line. One byte-order mark at the start
   of a line is ignored, and one anywhere else is refused, even in a comment.
 
+An item exists by being mentioned, so some mistakes can't be told from a new item:
+
+- **A slip in `makes`, such as `4x steel` or `stel`, is a new item.** It gets no warning, and can
+  hide a shortcut. A recipe that makes `4x steel` from a log isn't reported, however late steel is
+  meant to come.
+- **A full-width comma doesn't separate names,** so `钢，矿渣` is one item.
+- **Names that look alike can still differ.** A curly apostrophe, a zero-width space or a change of
+  case in Turkish's dotted or dotless I makes a different name. So `smith’s steel` isn't
+  `smith's steel`, and `IŞIK` isn't `ışık`.
+
 ## What counts as a shortcut
 
 An item is meant for the stage that lists it under `items` or has it as its `key`, alone or in a
@@ -121,6 +131,9 @@ the top of those, so you can stop at any item. The numbers run straight through.
   heading or from the list itself, goes to the top with the rest.
 - At the top and below it, steps are in the order that they're called for, whatever their lines in
   the pack: all that's left to do for a step's first need, then for its second, and then the step.
+- **A heading can keep a step that's of no use to it.** To take the fewest rounds, a route may fetch
+  something that a slower step also gives on the side. So a heading may make a pick that the player
+  already has, even after the gathering that the pick was for.
 
 ## A plan of cuts
 
@@ -146,7 +159,8 @@ each item that the plan can't close, with every stage that it could still be had
   isn't cut, and iron is "Still early". Move the item or the quest to a later stage, and run again.
 - **Anything else may be put off,** so long as no such quest or item is: unlocks, groups, items with
   no stage, and items that only have one because a quest needs a group that they're in. So a Stone
-  quest for `any pickaxe` keeps a way to some pickaxe, but the iron one may have to wait.
+  quest for `any pickaxe` keeps a way to some pickaxe, but the iron one may have to wait. A common
+  item has no stage, so it may be put off even if a quest needs it by name.
 - **Every cut is needed.** Putting any one back reopens some item past some stage.
 - **No further cuts could close an item past a stage without loss, with two limits.** One is a pack
   where something helps to obtain itself, as ingots and blocks do. The other is a pack where some

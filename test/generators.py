@@ -1,4 +1,4 @@
-"""Packs for the scripts beside this file. REVIEWS.md describes `recycling` and `hammers`."""
+"""Packs for the scripts beside this file."""
 import os
 import random
 import re
