@@ -59,6 +59,12 @@ test "quantities, case and repeats are ignored" {
   expect sketch("group: G\n members: a\nrecipe: r\n makes: b\n from: 8 Any g") == ["a -> b"]
 }
 
+test "a full-width comma separates nothing, and names that only look alike are different" {
+  expect sketch("recipe: r\n makes: 钢，矿渣") == [" -> 钢，矿渣"]
+  names = each("smith's, smith’s", "steel, steel\u{200b}", "ışık, IŞIK", "inci, İnci")
+  expect read("gather: {names}").things.size == 2
+}
+
 test "a quantity with a comma or a point in it doesn't become an item" {
   expect mistake_in("recipe: r\n makes: a\n from: 1,200 log")
     == "3: the quantity 1 has no item after it. A comma ends a name, so write 1200 and not 1,200"

@@ -456,3 +456,235 @@ test "a sound pack doesn't exit with 0 if the pipe for its report is closed" wit
     expect command.wait_for_exit(5s) == 141 and command.stderr() == ""
   })
 }
+
+test "a pack may have Windows line ends, and a space in its file's name" with scenarios {
+  pack = """
+    stage: Stone
+    group: log
+      members: Oak Log, Elm Log
+    gather: oak log
+    recipe: saw
+      makes: 4 Planks
+      from: any LOG
+    quest: First Planks
+      stage: stone
+      needs: 8 planks
+
+    """
+  expected = """
+    In 3 rounds, a new player can obtain 2 of 3 items and finish 1 of 1 quest.
+    Found 0 impossible quests, 0 loops and 0 shortcuts.
+
+    ROUNDS
+
+    Round 1: Oak Log
+    Round 2: Planks
+    Round 3: the quest "First Planks"
+
+    MISSING LINKS
+
+    [1] nothing provides Elm Log (line 3)
+      It stands behind 0 impossible quests.
+
+    ITEMS NOBODY CAN MAKE
+
+    Elm Log (line 3)
+
+    """
+  scenarios.run(
+    main,
+    autostart: false,
+    files: [("my pack.txt", pack.replace("\n", "\r\n"))],
+    () => {
+      expect run_command("--rounds 'my pack.txt'") == CommandResult { stdout: expected }
+    },
+  )
+}
+
+test "a later quest's trail points to an earlier one's, and names the links behind both"
+    with scenarios {
+  pack = """
+    stage: Stone
+    stage: Iron
+    group: gem
+    gather: log
+    recipe: smelt
+      makes: iron
+      from: log, ore
+    recipe: cut a ring
+      makes: ring
+      from: iron, any gem
+    quest: Ironwork
+      stage: Stone
+      needs: iron
+    quest: Jeweler
+      stage: Iron
+      needs: ring
+    """
+  expected = """
+    In 1 round, a new player can obtain 1 of 4 items and finish 0 of 2 quests.
+    Found 2 impossible quests, 0 loops and 0 shortcuts.
+
+    MISSING LINKS
+
+    [1] nothing provides ore (line 7)
+      It stands behind 2 impossible quests.
+
+    [2] any gem is an empty group (line 3)
+      It stands behind 1 impossible quest.
+
+    IMPOSSIBLE QUESTS
+
+    "Ironwork" (Stone, line 11) lacks iron
+      iron: the recipe "smelt" (line 5) lacks ore
+      ore: nothing provides it
+      Missing links: [1] ore
+
+    "Jeweler" (Iron, line 14) lacks ring
+      ring: the recipe "cut a ring" (line 8) lacks iron and any gem
+      iron: see "Ironwork" above
+      any gem: the group is empty
+      Missing links: [1] ore, [2] any gem
+
+    ITEMS NOBODY CAN MAKE
+
+    iron (line 6)
+    ore (line 7)
+    ring (line 9)
+
+    """
+  with_pack(pack, () => {
+    expect run_command("my.pack") == CommandResult { exit_code: 1, stdout: expected }
+  })
+}
+
+test "a loop with no tool needs itself, and gets no plan" with scenarios {
+  pack = """
+    gather: water
+    recipe: grow
+      makes: 2 wheat
+      from: seeds, water
+    recipe: thresh
+      makes: seeds
+      from: wheat
+    """
+  expected = """
+    In 1 round, a new player can obtain 1 of 3 items and finish 0 of 0 quests.
+    Found 0 impossible quests, 1 loop and 0 shortcuts.
+
+    MISSING LINKS
+
+    [1] seeds needs itself
+      seeds: the recipe "thresh" (line 5) needs wheat
+      wheat: the recipe "grow" (line 2) needs seeds
+      It stands behind 0 impossible quests.
+
+    ITEMS NOBODY CAN MAKE
+
+    wheat (line 3)
+    seeds (line 4)
+
+    """
+  with_pack(pack, () => {
+    expect run_command("--fixes my.pack") == CommandResult { exit_code: 1, stdout: expected }
+  })
+}
+
+test "ingots and blocks that only lack their ore aren't a fault" with scenarios {
+  pack = """
+    gather: coal
+    recipe: smelt
+      makes: ingot
+      from: ore, coal
+    recipe: pack
+      makes: block
+      from: 9 ingot
+    recipe: unpack
+      makes: 9 ingot
+      from: block
+    """
+  expected = """
+    In 1 round, a new player can obtain 1 of 4 items and finish 0 of 0 quests.
+    Found 0 impossible quests, 0 loops and 0 shortcuts.
+
+    MISSING LINKS
+
+    [1] nothing provides ore (line 4)
+      It stands behind 0 impossible quests.
+
+    ITEMS NOBODY CAN MAKE
+
+    ingot (line 3)
+    ore (line 4)
+    block (line 6)
+
+    """
+  with_pack(pack, () => {
+    expect run_command("my.pack") == CommandResult { stdout: expected }
+  })
+}
+
+test "a slip in what a recipe makes is a new item, and can hide a shortcut" with scenarios {
+  pack = """
+    stage: Bronze
+      key: bronze
+    stage: Steel
+      items: steel
+    gather: log, bronze
+    recipe: forge
+      makes: 4 steel
+      from: bronze
+    recipe: leak
+      makes: 4x steel
+      from: log
+    """
+  expected = """
+    In 2 rounds, a new player can obtain 4 of 4 items and finish 0 of 0 quests.
+    Found 0 impossible quests, 0 loops and 0 shortcuts.
+
+    """
+  with_pack(pack, () => {
+    expect run_command("my.pack") == CommandResult { stdout: expected }
+  })
+}
+
+test "a plan may put off a common item that a quest needs by name" with scenarios {
+  pack = """
+    stage: Bronze
+      key: bronze
+    stage: Iron
+      items: iron
+    common: bucket
+    gather: gravel, bronze
+    gather: iron
+      tools: bronze
+    recipe: sift
+      makes: iron, flint
+      from: gravel
+    recipe: bend
+      makes: bucket
+      from: 3 iron
+    quest: Fetch Water
+      stage: Iron
+      needs: bucket
+    """
+  expected = """
+    In 4 rounds, a new player can obtain 5 of 5 items and finish 1 of 1 quest.
+    Found 0 impossible quests, 0 loops and 1 shortcut.
+
+    SHORTCUTS
+
+    iron (Iron) can be had by skipping Bronze's key "bronze"
+        1. Gather gravel [line 6]
+        2. Make iron and flint from gravel [recipe "sift", line 9]
+
+    FIXES
+
+    Cut iron from the recipe "sift" (line 9), for iron
+    No shortcuts would be left.
+
+    """
+  with_pack(pack, () => {
+    expect run_command("--fixes my.pack") == CommandResult { exit_code: 1, stdout: expected }
+  })
+}
