@@ -1,19 +1,17 @@
 // Finds which of a loop's tools would open the most of it, if a player were handed that one.
 import graph { Graph }
-
-// An action is freed once all of its causes are, and anything else once one is.
-pub type Role = thing | need | action
+import ./parts { Part }
 
 // Returns the place of the first tool that would free the most things. `causes` leads from each
 // node to those that it waits for.
-pub fn most_opening(causes: Graph, roles: [Role], tools: [Int]) -> Int {
+pub fn most_opening(causes: Graph, parts: [Part], tools: [Int]) -> Int {
   var trial = Trial {
     causes,
     effects: causes.reversed(),
-    roles,
-    freed_by: List.filled(roles.size, u64(0)),
-    is_due: List.filled(roles.size, false),
-    was_freed: List.filled(roles.size, false),
+    parts,
+    freed_by: List.filled(parts.size, u64(0)),
+    is_due: List.filled(parts.size, false),
+    was_freed: List.filled(parts.size, false),
   }
 
   var best = 0, most = 0, next = 0
@@ -40,7 +38,7 @@ pub fn most_opening(causes: Graph, roles: [Role], tools: [Int]) -> Int {
 type Trial {
   causes: read Graph,
   effects: Graph,
-  roles: [Role],
+  parts: [Part],
   freed_by: List<u64>,  // A node has bit n if the batch's nth tool frees it.
   freed: List<Int> = [],
   due: Deque<Int> = Deque(),  // The nodes with bits that they haven't passed on yet.
@@ -62,7 +60,7 @@ fn Trial.count_freed(edit self, batch: [Int]) -> List<Int> {
 
   var things_by_bits = Map<u64, Int>()
   while @freed.pop() is some(node) {
-    if @roles[node] is :thing { things_by_bits.increment(@freed_by[node]) }
+    if @parts[node] is :thing(_) { things_by_bits.increment(@freed_by[node]) }
     @freed_by[node] = 0
     @was_freed[node] = true
   }
@@ -79,7 +77,7 @@ fn Trial.count_freed(edit self, batch: [Int]) -> List<Int> {
 
 fn Trial.passed_on(self, node: Int, effect: Int) -> u64 {
   var bits = @freed_by[node]
-  if @roles[effect] is not :action { return bits }
+  if @parts[effect] is not :action(_) { return bits }
 
   for cause in @causes.successors(effect) {
     bits &= @freed_by[cause]

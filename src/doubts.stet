@@ -1,6 +1,6 @@
 // Finds what a plan might put off until a stage has been played. It's no use cutting a way to
 // anything else, and in a deep pack that's nearly all of the way to an early item.
-import ./network { NodeId, Network, Reach }
+import ./network { NodeId, Network, Reach, node_of }
 import ./pack { Pack, StageId }
 
 // If cuts lose nothing, they only take nodes that are marked here from a player who skips the
@@ -8,7 +8,7 @@ import ./pack { Pack, StageId }
 // stay.
 pub fn may_be_put_off(pack: Pack, network: Network, stage: StageId) -> SideTable<NodeId, Bool> {
   reach = Reach.of(network, edge => network.keeps_out(pack, edge, stage))
-  earlier = pack.things_before(stage).map(thing => network.node_of(thing))
+  earlier = pack.things_before(stage).map(thing => node_of(pack, :thing(thing)))
   must_stay = needed_for(network, reach, earlier.filter(node => reach.has(node)))
 
   var may_wait = SideTable<NodeId, Bool>.filled(network.nodes, false)

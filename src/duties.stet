@@ -1,7 +1,7 @@
 // What a plan has to leave within reach, in the network's terms.
 import bitset { BitSet }
 import ./entrances { Entrances }
-import ./network { EdgeId, Network, NodeId, Reach }
+import ./network { EdgeId, Network, NodeId, Reach, node_of }
 import ./pack { Pack, StageId }
 
 // A player who never takes the edges in `shut` gets to all of `goals`, and still has to after the
@@ -16,7 +16,7 @@ pub fn all(pack: Pack, network: Network) -> List<Duty> {
   var duties = Duty.each(network, [], rewards, everything)
   for stage in pack.skippable_stages() {
     shut = network.edges_where(edge => not network.keeps_out(pack, edge, stage))
-    earlier = pack.things_before(stage).map(thing => network.node_of(thing))
+    earlier = pack.things_before(stage).map(thing => node_of(pack, :thing(thing)))
     if not earlier.is_empty() { duties += Duty.each(network, shut, rewards, earlier) }
   }
 

@@ -1,13 +1,14 @@
 // Finds the missing links: the few faults from which everything else that's unobtainable follows.
 //
 // It works on a graph of what's blocked. A thing points to each action that would give it, an
-// action to each of its unmet needs, and a need to each of its options. A strongly connected part
-// that points to nothing else can't blame anything else, so it's a missing link.
+// action to each of its unmet needs, and a need to each of its options. A strongly connected
+// component that points to nothing else can't blame anything else, so it's a missing link.
 import bitset { BitSet }
 import graph { Components, Graph }
 import random
-import ./blame { Role }
+import ./blame
 import ./pack { ActionId, Input, NeedId, Pack, Quest, ThingId }
+import ./parts { Part }
 import ./play { Play }
 
 // `quests` has the place of each quest that it stands behind, in the list that `find` was given.
@@ -30,11 +31,11 @@ pub fn find(pack: Pack, play: Play, quests: [Quest]) -> List<Link> {
   var remaining = copy blocked, links = List<Link>()
 
   // A loop that also lacks something else may be harmless, as ingots and blocks are when their ore
-  // is missing. So supply what each part lacks from outside, and look again at what's still stuck.
+  // is missing. So supply what it lacks from outside, and look again at what's still stuck.
   while is_stuck.has(true) {
-    parts = remaining.strongly_connected_components()
-    for members in parts.to_lists() {
-      if not is_stuck[members[0]] or members.any(node => leads_out(remaining, parts, node)) {
+    components = remaining.strongly_connected_components()
+    for members in components.to_lists() {
+      if not is_stuck[members[0]] or members.any(node => leads_out(remaining, components, node)) {
         continue
       }
 
@@ -42,9 +43,11 @@ pub fn find(pack: Pack, play: Play, quests: [Quest]) -> List<Link> {
       for node in members { is_stuck[node] = false }
     }
 
-    supply_from_outside(pack, remaining, parts, edit is_stuck)
+    supply_from_outside(pack, remaining, components, edit is_stuck)
     remaining = remaining.filter_edges((node, edge) => {
-      is_stuck[node] and is_stuck[edge.target] and parts.labels[node] == parts.labels[edge.target]
+      is_stuck[node]
+        and is_stuck[edge.target]
+        and components.labels[node] == components.labels[edge.target]
     })
   }
 
@@ -65,21 +68,21 @@ pub fn Fault.line(self, pack: Pack) -> Int {
 // missing links, but the curator may have counted on the loop and not on the other way.
 pub fn stranded_machines(pack: Pack, play: Play, links: [Link]) -> List<Loop> {
   // A link's own loop is cut out first, since it may be tangled up with one that would open.
-  var linked = Set<Node>()
+  var linked = Set<Part>()
   for link in links {
     :circular(cycle) = link.fault else continue
     for member in cycle.members { linked.add(:thing(member)) }
   }
 
-  blocked = blocked_graph(pack, play).filter_edges((node, _) => not linked.has(node_at(pack, node)))
-  parts = blocked.strongly_connected_components()
-  within_parts =
-    blocked.filter_edges((node, edge) => parts.labels[node] == parts.labels[edge.target])
+  blocked = blocked_graph(pack, play).filter_edges((node, _) => not linked.has(Part.at(pack, node)))
+  components = blocked.strongly_connected_components()
+  within_components =
+    blocked.filter_edges((node, edge) => components.labels[node] == components.labels[edge.target])
 
   var loops = List<Loop>()
-  for members in parts.to_lists() {
+  for members in components.to_lists() {
     if members.size == 1 { continue }
-    cycle = loop_of(pack, within_parts, nodes_at(pack, members))
+    cycle = loop_of(pack, within_components, parts_at(pack, members))
     if cycle.starts_with_tool() { loops.push(cycle) }
   }
 
@@ -89,31 +92,13 @@ pub fn stranded_machines(pack: Pack, play: Play, links: [Link]) -> List<Loop> {
 // Whether the first hop's thing is a tool that's needed to come back around to it.
 pub fn Loop.starts_with_tool(self) -> Bool { @hops[@hops.size - 1].input.is_tool }
 
-// The graph numbers the things first, then the needs, and then the actions.
-type Node = thing(ThingId) | need(NeedId) | action(ActionId)
-
-fn Node.number(self, pack: Pack) -> Int {
-  match self {
-    :thing(thing) => Int(thing)
-    :need(need) => pack.things.size + Int(need)
-    :action(action) => pack.things.size + pack.needs.size + Int(action)
-  }
-}
-
-fn node_at(pack: Pack, number: Int) -> Node {
-  past_things = number - pack.things.size
-  past_needs = past_things - pack.needs.size
-  if past_things < 0 { return :thing(ThingId(number)) }
-  if past_needs < 0 { :need(NeedId(past_things)) } else { :action(ActionId(past_needs)) }
-}
-
 // They're sorted, so that the report follows the order of the file.
-fn nodes_at(pack: Pack, numbers: [Int]) -> List<Node> {
-  numbers.sorted().map(number => node_at(pack, number))
+fn parts_at(pack: Pack, numbers: [Int]) -> List<Part> {
+  numbers.sorted().map(number => Part.at(pack, number))
 }
 
 fn is_blocked(pack: Pack, play: Play, node: Int) -> Bool {
-  match node_at(pack, node) {
+  match Part.at(pack, node) {
     :thing(thing) => not play.has(thing)
     :need(need) => not play.meets(need)
     :action(action) => action.inputs.any(input => not play.meets(input.need))
@@ -122,35 +107,39 @@ fn is_blocked(pack: Pack, play: Play, node: Int) -> Bool {
 
 fn blocked_graph(pack: Pack, play: Play) -> Graph {
   providers = pack.providers()
-  node_count = pack.things.size + pack.needs.size + pack.actions.size
-  Graph.filled_by(node_count, (edges, node) => {
+  Graph.filled_by(Part.count(pack), (edges, node) => {
     if not is_blocked(pack, play, node) { return }
-    causes = match node_at(pack, node) {
-      :thing(thing) => providers[thing].map(action => Node.action(action))
-      :need(need) => need.options.map(option => Node.thing(option))
-      :action(action) => play.unmet_inputs(pack, action).map(input => Node.need(input.need))
+    causes = match Part.at(pack, node) {
+      :thing(thing) => providers[thing].map(action => Part.action(action))
+      :need(need) => need.options.map(option => Part.thing(option))
+      :action(action) => play.unmet_inputs(pack, action).map(input => Part.need(input.need))
     }
 
     for cause in causes { edges.add(cause.number(pack)) }
   })
 }
 
-fn leads_out(blocked: Graph, parts: Components, node: Int) -> Bool {
-  blocked.successors(node).any(cause => parts.labels[cause] != parts.labels[node])
+fn leads_out(blocked: Graph, components: Components, node: Int) -> Bool {
+  blocked.successors(node).any(cause => components.labels[cause] != components.labels[node])
 }
 
 // How many of a node's causes have to be freed before it is.
 fn causes_to_free(pack: Pack, blocked: Graph, node: Int) -> Int {
-  if node_at(pack, node) is :action(_) { blocked.successors(node).size } else { 1 }
+  if Part.at(pack, node) is :action(_) { blocked.successors(node).size } else { 1 }
 }
 
-// Frees the nodes that would be fine if all that's outside their own part were.
-fn supply_from_outside(pack: Pack, blocked: Graph, parts: Components, edit is_stuck: List<Bool>) {
+// Frees the nodes that would be fine if all that's outside their own component were.
+fn supply_from_outside(
+  pack: Pack,
+  blocked: Graph,
+  components: Components,
+  edit is_stuck: List<Bool>,
+) {
   var wanted = List.filled_by(blocked.node_count, node => causes_to_free(pack, blocked, node))
   var relieved = List<Int>()  // A node is pushed each time that one of its causes is freed.
   for node in 0..blocked.node_count {
     for cause in blocked.successors(node) {
-      if parts.labels[cause] != parts.labels[node] { relieved.push(node) }
+      if components.labels[cause] != components.labels[node] { relieved.push(node) }
     }
   }
 
@@ -160,13 +149,13 @@ fn supply_from_outside(pack: Pack, blocked: Graph, parts: Components, edit is_st
     if wanted[node] != 0 { continue }
     is_stuck[node] = false
     for effect in effects.successors(node) {
-      if parts.labels[effect] == parts.labels[node] { relieved.push(effect) }
+      if components.labels[effect] == components.labels[node] { relieved.push(effect) }
     }
   }
 }
 
 fn fault_of(pack: Pack, blocked: Graph, members: [Int]) -> Fault {
-  match nodes_at(pack, members) {
+  match parts_at(pack, members) {
     [:thing(thing)] => :no_provider(thing)
     [:need(need)] => :empty_group(need)
     nodes => :circular(loop_of(pack, blocked, nodes))
@@ -175,7 +164,7 @@ fn fault_of(pack: Pack, blocked: Graph, members: [Int]) -> Fault {
 
 // Starts from a tool if there is one, since a machine that needs its own product is what a curator
 // is looking for, and not an ingot that can be made from its own block.
-fn loop_of(pack: Pack, blocked: Graph, nodes: [Node]) -> Loop {
+fn loop_of(pack: Pack, blocked: Graph, nodes: [Part]) -> Loop {
   inside = Set.of(nodes)
   actions = nodes.filter_map(node => if node is :action(action) { action } else { none })
   wants = actions.flat_map(action => {
@@ -203,13 +192,13 @@ fn loop_of(pack: Pack, blocked: Graph, nodes: [Node]) -> Loop {
 
 // The fewest hops from `start` to one of `uses`, each of which is an action's want for it.
 fn way_around(pack: Pack, blocked: Graph, start: ThingId, uses: [(ActionId, Input)]) -> List<Hop> {
-  var last_inputs = Map<Node, Input>()
+  var last_inputs = Map<Part, Input>()
   for (action, input) in uses { _ = last_inputs.get_or_insert(:action(action), input) }
   path = blocked.shortest_path(
-    Node.thing(start).number(pack),
-    node => last_inputs.has(node_at(pack, node)),
+    Part.thing(start).number(pack),
+    node => last_inputs.has(Part.at(pack, node)),
   ) else panic("a loop is strongly connected")
-  around = path.map(node => node_at(pack, node))
+  around = path.map(node => Part.at(pack, node))
 
   var hops = List<Hop>()
   for at in 0..around.size by 3 {
@@ -226,7 +215,7 @@ fn way_around(pack: Pack, blocked: Graph, start: ThingId, uses: [(ActionId, Inpu
 
 // The tool that would open the most of a loop, which is the first unless another would open more.
 // Recycling can draw a machine into a loop that it can do nothing about.
-fn most_to_blame(pack: Pack, blocked: Graph, nodes: [Node], take tools: List<ThingId>) -> ThingId? {
+fn most_to_blame(pack: Pack, blocked: Graph, nodes: [Part], take tools: List<ThingId>) -> ThingId? {
   if tools.size < 2 { return tools.first() }
 
   // In the file's order, a chain of tools that's listed backwards would be walked once for each.
@@ -239,35 +228,29 @@ fn most_to_blame(pack: Pack, blocked: Graph, nodes: [Node], take tools: List<Thi
     for cause in blocked.successors(node.number(pack)) { edges.add(places[Int(cause)]) }
   })
 
-  roles: List<Role> = nodes.map(node => match node {
-    :thing(_) => :thing
-    :need(_) => :need
-    :action(_) => :action
-  })
-
-  tools[blame.most_opening(causes, roles, tools.map(tool => places[Node.thing(tool).number(pack)]))]
+  tools[blame.most_opening(causes, nodes, tools.map(tool => places[Part.thing(tool).number(pack)]))]
 }
 
 // Follows 64 quests at a time, with a bit for each, since thousands can be blocked at once.
 fn add_quests(pack: Pack, blocked: Graph, quests: [Quest], edit links: List<Link>) {
   effects = blocked.reversed()
-  parts = effects.strongly_connected_components()
+  components = effects.strongly_connected_components()
   var words = links.map(_ => List<u64>())
   for batch in quests.chunks(64) {
     var own_bits = List.filled(blocked.node_count, u64(0))
     for bit, quest in batch {
-      own_bits[Node.thing(quest.finished).number(pack)] = u64(1) << bit
+      own_bits[Part.thing(quest.finished).number(pack)] = u64(1) << bit
     }
 
-    quest_bits = effects.gather_bits(parts, own_bits)
-    for at, link in links { words[at].push(quest_bits[link.fault.node().number(pack)]) }
+    quest_bits = effects.gather_bits(components, own_bits)
+    for at, link in links { words[at].push(quest_bits[link.fault.part().number(pack)]) }
   }
 
   for at, edit link in links { link.quests = BitSet.of_words(words[at]) }
 }
 
 // Whatever leads to one member of a loop leads to them all.
-fn Fault.node(self) -> Node {
+fn Fault.part(self) -> Part {
   match self {
     :no_provider(thing) => :thing(thing)
     :empty_group(need) => :need(need)

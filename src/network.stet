@@ -4,13 +4,12 @@
 import graph { Graph }
 import ./cuts { Cut, is_item_reward }
 import ./pack { ActionId, NeedId, Pack, StageId, ThingId }
+import ./parts { Part }
 
 pub type NodeId = index of Network.nodes
 pub type EdgeId = index of Network.edges
 
 pub data Network { nodes: List<Node>, edges: List<Edge> = [] }
-
-pub type Part = thing(ThingId) | need(NeedId) | action(ActionId)
 
 pub data Node { part: Part, edges_in: List<EdgeId> = [], edges_out: List<EdgeId> = [] }
 
@@ -19,39 +18,35 @@ pub data Edge { source: NodeId, target: NodeId, cut: Cut? }
 
 pub fn Network.of(pack: Pack) -> Network {
   var network = Network {
-    nodes: List.filled_by(pack.things.size, at => Node { part: :thing(ThingId(at)) }),
+    nodes: List.filled_by(Part.count(pack), at => Node { part: Part.at(pack, at) }),
   }
 
   allowed = cuts.allowed(pack)
-  first_need = network.nodes.size
   for id: NeedId, need in pack.needs {
-    node = network.add_node(:need(id))
+    node = node_of(pack, :need(id))
     for thing in need.options {
       cut = need.group.map(group => Cut { line: group.line, thing })
-      network.add_edge(network.node_of(thing), node, cut, allowed)
+      network.add_edge(node_of(pack, :thing(thing)), node, cut, allowed)
     }
   }
 
   // A cut has just one edge, even if a line gathers its item twice.
   var given = Set<Cut>()
   for id: ActionId, action in pack.actions {
-    node = network.add_node(:action(id))
+    node = node_of(pack, :action(id))
     for input in action.inputs {
-      network.add_edge(NodeId(first_need + Int(input.need)), node, none, allowed)
+      network.add_edge(node_of(pack, :need(input.need)), node, none, allowed)
     }
 
     for thing in action.gives {
       cut = Cut { line: action.line, thing }
-      if given.add(cut) { network.add_edge(node, network.node_of(thing), cut, allowed) }
+      if given.add(cut) {
+        network.add_edge(node, node_of(pack, :thing(thing)), cut, allowed)
+      }
     }
   }
 
   network
-}
-
-fn Network.add_node(edit self, part: Part) -> NodeId {
-  @nodes.push(Node { part })
-  NodeId(@nodes.size - 1)
 }
 
 fn Network.add_edge(edit self, source: NodeId, target: NodeId, cut: Cut?, allowed: Set<Cut>) {
@@ -65,7 +60,7 @@ pub fn Network.thing(self, node: NodeId) -> ThingId? {
   if node.part is :thing(thing) { thing } else { none }
 }
 
-pub fn Network.node_of(self, thing: ThingId) -> NodeId { NodeId(Int(thing)) }
+pub fn node_of(pack: Pack, part: Part) -> NodeId { NodeId(part.number(pack)) }
 
 pub fn Network.nodes_where(self, is_wanted: fn(NodeId) -> Bool) -> List<NodeId> {
   List.filled_by(@nodes.size, at => NodeId(at)).filter(is_wanted)
