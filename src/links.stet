@@ -5,9 +5,8 @@
 // component that points to nothing else can't blame anything else, so it's a missing link.
 import bitset { BitSet }
 import graph { Components, Graph }
-import random
-import ./blame
-import ./pack { ActionId, Input, NeedId, Pack, Quest, ThingId }
+import ./loops { Loop }
+import ./pack { NeedId, Pack, Quest, ThingId }
 import ./parts { Part }
 import ./play { Play }
 
@@ -16,13 +15,6 @@ import ./play { Play }
 pub data Link { fault: Fault, quests: BitSet = BitSet.new() }
 
 pub type Fault = no_provider(ThingId) | empty_group(NeedId) | circular(Loop)
-
-// Every way to get one of `members` needs one of them. `hops` is one way around, and loops are
-// listed in order of `line`.
-pub data Loop { members: List<ThingId>, hops: List<Hop>, line: Int }
-
-// `action` would give `thing`, but wants `input`, which the next hop's thing would meet.
-pub data Hop { thing: ThingId, action: ActionId, input: Input }
 
 // The links behind the most quests come first.
 pub fn find(pack: Pack, play: Play, quests: [Quest]) -> List<Link> {
@@ -79,18 +71,15 @@ pub fn stranded_machines(pack: Pack, play: Play, links: [Link]) -> List<Loop> {
   within_components =
     blocked.filter_edges((node, edge) => components.labels[node] == components.labels[edge.target])
 
-  var loops = List<Loop>()
+  var stranded = List<Loop>()
   for members in components.to_lists() {
     if members.size == 1 { continue }
-    cycle = loop_of(pack, within_components, parts_at(pack, members))
-    if cycle.starts_with_tool() { loops.push(cycle) }
+    cycle = Loop.of(pack, within_components, parts_at(pack, members))
+    if cycle.starts_with_tool() { stranded.push(cycle) }
   }
 
-  loops.sorted_by(cycle => cycle.line)
+  stranded.sorted_by(cycle => cycle.line)
 }
-
-// Whether the first hop's thing is a tool that's needed to come back around to it.
-pub fn Loop.starts_with_tool(self) -> Bool { @hops[@hops.size - 1].input.is_tool }
 
 // They're sorted, so that the report follows the order of the file.
 fn parts_at(pack: Pack, numbers: [Int]) -> List<Part> {
@@ -158,77 +147,8 @@ fn fault_of(pack: Pack, blocked: Graph, members: [Int]) -> Fault {
   match parts_at(pack, members) {
     [:thing(thing)] => :no_provider(thing)
     [:need(need)] => :empty_group(need)
-    nodes => :circular(loop_of(pack, blocked, nodes))
+    parts => :circular(Loop.of(pack, blocked, parts))
   }
-}
-
-// Starts from a tool if there is one, since a machine that needs its own product is what a curator
-// is looking for, and not an ingot that can be made from its own block.
-fn loop_of(pack: Pack, blocked: Graph, nodes: [Part]) -> Loop {
-  inside = Set.of(nodes)
-  actions = nodes.filter_map(node => if node is :action(action) { action } else { none })
-  wants = actions.flat_map(action => {
-    action.inputs.filter(input => inside.has(:need(input.need))).map(input => (action, input))
-  })
-
-  tool_needs = Set.of(wants.filter(((_, input)) => input.is_tool).map(((_, input)) => input.need))
-  tools = tool_needs.keys().flat_map(need => need.options.filter(tool => inside.has(:thing(tool))))
-  members = nodes.filter_map(node => if node is :thing(thing) { thing } else { none })
-  machine = most_to_blame(pack, blocked, nodes, tools) else {
-    start = wants[0].1.need.options.first_where(option => inside.has(:thing(option)))
-      else panic("a need in a loop has an option in it")
-    hops = way_around(pack, blocked, start, wants[..1])
-    return Loop { members, hops, line: hops[0].action.line }
-  }
-
-  // The way to the machine's first use gives the loop its place, even if a shorter one is shown.
-  machine_needs = tool_needs.filter(need => pack.needs[need].options.has(machine))
-  uses = wants.filter(((_, input)) => input.is_tool and machine_needs.has(input.need))
-  first = way_around(pack, blocked, machine, uses[..1])
-  shortest = way_around(pack, blocked, machine, uses)
-  line = first[0].action.line
-  Loop { members, hops: if shortest.size < first.size { shortest } else { first }, line }
-}
-
-// The fewest hops from `start` to one of `uses`, each of which is an action's want for it.
-fn way_around(pack: Pack, blocked: Graph, start: ThingId, uses: [(ActionId, Input)]) -> List<Hop> {
-  var last_inputs = Map<Part, Input>()
-  for (action, input) in uses { _ = last_inputs.get_or_insert(:action(action), input) }
-  path = blocked.shortest_path(
-    Part.thing(start).number(pack),
-    node => last_inputs.has(Part.at(pack, node)),
-  ) else panic("a loop is strongly connected")
-  around = path.map(node => Part.at(pack, node))
-
-  var hops = List<Hop>()
-  for at in 0..around.size by 3 {
-    (:thing(thing), :action(action)) =
-      (around[at], around[at + 1]) else panic("a need points to a thing, and a thing to an action")
-    input = last_inputs.get(:action(action))
-      else action.inputs.first_where(input => around[at + 2] == :need(input.need))
-      else panic("an action points to its own needs")
-    hops.push(Hop { thing, action, input })
-  }
-
-  hops
-}
-
-// The tool that would open the most of a loop, which is the first unless another would open more.
-// Recycling can draw a machine into a loop that it can do nothing about.
-fn most_to_blame(pack: Pack, blocked: Graph, nodes: [Part], take tools: List<ThingId>) -> ThingId? {
-  if tools.size < 2 { return tools.first() }
-
-  // In the file's order, a chain of tools that's listed backwards would be walked once for each.
-  var rng = random.new(0)
-  rng.shuffle(edit tools[1..])
-
-  var places = Map<Int, Int>()
-  for place, node in nodes { places[node.number(pack)] = place }
-  causes = Graph.of(nodes, (edges, node) => {
-    for cause in blocked.successors(node.number(pack)) { edges.add(places[Int(cause)]) }
-  })
-
-  tools[blame.most_opening(causes, nodes, tools.map(tool => places[Part.thing(tool).number(pack)]))]
 }
 
 // Follows 64 quests at a time, with a bit for each, since thousands can be blocked at once.

@@ -1,7 +1,8 @@
 // Writes what was found, for a curator to read.
 import ./fixes { Plan }
 import ./impossible { Clue, Impossible }
-import ./links { Fault, Link, Loop }
+import ./links { Fault, Link }
+import ./loops { Loop }
 import ./meaning { has_early_item, is_impossible }
 import ./pack { ActionId, Pack, Quest, ThingId, ThingKind }
 import ./play { Play, play_through }

@@ -1,5 +1,4 @@
-import random
-import ./pack { ActionId, NeedId, ThingId }
+import ./pack { ActionId, NeedId }
 
 fn things_freed_by(causes: [List<Int>], parts: [Part], tool: Int) -> Int {
   var freed = Set.of([tool])

@@ -1,10 +1,31 @@
-// Finds which of a loop's tools would open the most of it, if a player were handed that one.
+// Chooses the machine that a loop is named for: the tool that would open the most of it, if a
+// player were handed that one. Recycling can draw a tool into a loop that it can do nothing about.
 import graph { Graph }
+import random
+import ./pack { Pack, ThingId }
 import ./parts { Part }
+
+// It's the first of `tools` unless another would open more, and none if there are no tools.
+pub fn choose(pack: Pack, blocked: Graph, parts: [Part], take tools: List<ThingId>) -> ThingId? {
+  if tools.size < 2 { return tools.first() }
+
+  // In the file's order, a chain of tools that's listed backwards would be walked once for each.
+  var rng = random.new(0)
+  rng.shuffle(edit tools[1..])
+
+  // The loop gets a graph of its own, so that a small one is quick even in a large pack.
+  var places = Map<Int, Int>()
+  for place, part in parts { places[part.number(pack)] = place }
+  causes = Graph.of(parts, (edges, part) => {
+    for cause in blocked.successors(part.number(pack)) { edges.add(places[Int(cause)]) }
+  })
+
+  tools[most_opening(causes, parts, tools.map(tool => places[Part.thing(tool).number(pack)]))]
+}
 
 // Returns the place of the first tool that would free the most things. `causes` leads from each
 // node to those that it waits for.
-pub fn most_opening(causes: Graph, parts: [Part], tools: [Int]) -> Int {
+fn most_opening(causes: Graph, parts: [Part], tools: [Int]) -> Int {
   var trial = Trial {
     causes,
     effects: causes.reversed(),
