@@ -17,38 +17,53 @@ pub data Hop { thing: ThingId, action: ActionId, input: Input }
 // Whether the first hop's thing is a tool that's needed to come back around to it.
 pub fn Loop.starts_with_tool(self) -> Bool { @hops[@hops.size - 1].input.is_tool }
 
-// Starts from a tool if there is one, since a machine that needs its own product is what a curator
-// is looking for, and not an ingot that can be made from its own block.
+// An action of the loop, and one of its inputs that the loop would meet.
+data Use { action: ActionId, input: Input }
+
+// The way to the first use gives the loop its place in the report, and is shown if it's a shortest.
 pub fn Loop.of(pack: Pack, blocked: Graph, parts: [Part]) -> Loop {
-  inside = Set.of(parts)
-  actions = parts.filter_map(part => if part is :action(action) { action } else { none })
-  wants = actions.flat_map(action => {
-    action.inputs.filter(input => inside.has(:need(input.need))).map(input => (action, input))
-  })
-
-  tool_needs = Set.of(wants.filter(((_, input)) => input.is_tool).map(((_, input)) => input.need))
-  tools = tool_needs.keys().flat_map(need => need.options.filter(tool => inside.has(:thing(tool))))
-  members = parts.filter_map(part => if part is :thing(thing) { thing } else { none })
-  machine = machines.choose(pack, blocked, parts, tools) else {
-    start = wants[0].1.need.options.first_where(option => inside.has(:thing(option)))
-      else panic("a need in a loop has an option in it")
-    hops = way_around(pack, blocked, start, wants[..1])
-    return Loop { members, hops, line: hops[0].action.line }
+  (start, uses) = start_and_uses(pack, blocked, parts)
+  ways = ways_around(pack, blocked, start, uses)
+  Loop {
+    members: parts.filter_map(part => if part is :thing(thing) { thing } else { none }),
+    hops: ways.min_by(way => way.size) else panic("a loop has a way around"),
+    line: ways[0][0].action.line,
   }
-
-  // The way to the machine's first use gives the loop its place, even if a shorter one is shown.
-  machine_needs = tool_needs.filter(need => pack.needs[need].options.has(machine))
-  uses = wants.filter(((_, input)) => input.is_tool and machine_needs.has(input.need))
-  first = way_around(pack, blocked, machine, uses[..1])
-  shortest = way_around(pack, blocked, machine, uses)
-  line = first[0].action.line
-  Loop { members, hops: if shortest.size < first.size { shortest } else { first }, line }
 }
 
-// The fewest hops from `start` to one of `uses`, each of which is an action's want for it.
-fn way_around(pack: Pack, blocked: Graph, start: ThingId, uses: [(ActionId, Input)]) -> List<Hop> {
+// The thing to start from, and the uses of it that a way around may end at, in the file's order.
+// It's a tool if there is one, since a machine that needs its own product is what a curator is
+// looking for, and not an ingot that can be made from its own block.
+fn start_and_uses(pack: Pack, blocked: Graph, parts: [Part]) -> (ThingId, List<Use>) {
+  inside = Set.of(parts)
+  actions = parts.filter_map(part => if part is :action(action) { action } else { none })
+  uses = actions.flat_map(action => {
+    action.inputs.filter(input => inside.has(:need(input.need))).map(input => Use { action, input })
+  })
+
+  tool_needs = Set.of(uses.filter(use => use.input.is_tool).map(use => use.input.need))
+  tools = tool_needs.keys().flat_map(need => need.options.filter(tool => inside.has(:thing(tool))))
+  if machines.choose(pack, blocked, parts, tools) is some(machine) {
+    machine_needs = tool_needs.filter(need => pack.needs[need].options.has(machine))
+    return (machine, uses.filter(use => use.input.is_tool and machine_needs.has(use.input.need)))
+  }
+
+  ingredient = uses[0].input.need.options.first_where(option => inside.has(:thing(option)))
+    else panic("a need in a loop has an option in it")
+  (ingredient, [uses[0]])
+}
+
+// A shortest way to the first use, and then one to the nearest, if there's a choice.
+fn ways_around(pack: Pack, blocked: Graph, start: ThingId, uses: [Use]) -> List<List<Hop>> {
+  var ways: List<List<Hop>> = [shortest_way(pack, blocked, start, uses[..1])]
+  if uses.size > 1 { ways.push(shortest_way(pack, blocked, start, uses)) }
+  ways
+}
+
+// The fewest hops from `start` to one of `uses`.
+fn shortest_way(pack: Pack, blocked: Graph, start: ThingId, uses: [Use]) -> List<Hop> {
   var last_inputs = Map<Part, Input>()
-  for (action, input) in uses { _ = last_inputs.get_or_insert(:action(action), input) }
+  for Use { action, input } in uses { _ = last_inputs.get_or_insert(:action(action), input) }
   path = blocked.shortest_path(
     Part.thing(start).number(pack),
     node => last_inputs.has(Part.at(pack, node)),
