@@ -78,9 +78,10 @@ fn Search.add_routes(edit self, stages: [StageId]) -> List<StageId> {
   leaking
 }
 
-// A player who skips the stage gets a `certain` node whatever is cut, and may not get a `doubtful`
-// one. A route to a node that's `beyond` would only repeat one to an early item before it.
-type Standing = certain | doubtful | beyond
+// A player who skips the stage gets a `certain` node whatever is cut, and a `stoppable` one by a
+// way that a plan might cut. A route to a node that's `beyond` would only repeat one to an early
+// item before it.
+type Standing = certain | stoppable | beyond
 
 // A route has the edges that lead on from what's certain, in the order that they're taken.
 fn Search.routes_past(self, stage: StageId) -> List<List<EdgeId>> {
@@ -94,7 +95,7 @@ fn Search.routes_past(self, stage: StageId) -> List<List<EdgeId>> {
     if not may_wait[node] { continue }
 
     standings[node] = @standing_of(node, reach, standings)
-    if standings[node] == :doubtful and @network.is_later(@pack, node, stage) {
+    if standings[node] == :stoppable and @network.is_later(@pack, node, stage) {
       standings[node] = :beyond
       routes.push(@route_to(node, reach, standings))
       if routes.size == routes_per_play { break }
@@ -115,7 +116,7 @@ fn Search.standing_of(
     if not reach.came_by(@network, edge) { continue }
     before = standings[@network.edges[edge].source]
     if before == :beyond { return :beyond }
-    if before == :doubtful or not @is_spared[edge] { standing = :doubtful }
+    if before == :stoppable or not @is_spared[edge] { standing = :stoppable }
   }
 
   standing
@@ -129,7 +130,7 @@ fn Search.route_to(
 ) -> List<EdgeId> {
   nodes = graph.reachable([item], node => {
     edges = @network.nodes[node].edges_in.filter(edge => reach.came_by(@network, edge))
-    edges.map(edge => @network.edges[edge].source).filter(source => standings[source] == :doubtful)
+    edges.map(edge => @network.edges[edge].source).filter(source => standings[source] == :stoppable)
   })
 
   reach.ways_in(@network, nodes.keys().sorted_by(node => reach.place(node)))

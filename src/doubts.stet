@@ -7,7 +7,7 @@ import ./pack { Pack, StageId }
 // stage. Such a node can still be had, so it has a way from the stage, through nothing that has to
 // stay.
 pub fn may_be_put_off(pack: Pack, network: Network, stage: StageId) -> SideTable<NodeId, Bool> {
-  reach = Reach.of(network, edge => network.keeps_out(pack, edge, stage))
+  reach = Reach.of(network, edge => network.may_take(pack, edge, stage))
   earlier = pack.things_before(stage).map(thing => node_of(pack, :thing(thing)))
   must_stay = needed_for(network, reach, earlier.filter(node => reach.has(node)))
 

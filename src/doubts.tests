@@ -3,7 +3,7 @@ import ./load
 import ./model { World, stage_count }
 
 // The items that might be put off until the second stage has been played.
-fn doubtful_in(file: Str) -> List<Text> {
+fn put_off_in(file: Str) -> List<Text> {
   pack = load.read(file)
   network = Network.of(pack)
   may_wait = may_be_put_off(pack, network, StageId(1))
@@ -31,11 +31,11 @@ const planks = """
   """
 
 test "only what follows from a way through the stage might be put off" {
-  expect doubtful_in(planks) == ["planks", "stick", "table"]
+  expect put_off_in(planks) == ["planks", "stick", "table"]
 }
 
 test "what an earlier stage can't do without isn't put off, nor is what's made of it" {
-  expect doubtful_in("{planks}\nquest: Sticks\n stage: Stone\n needs: stick").is_empty()
+  expect put_off_in("{planks}\nquest: Sticks\n stage: Stone\n needs: stick").is_empty()
 }
 
 test "cuts that lose nothing only put off what's marked" (seed: u64) {

@@ -15,7 +15,7 @@ pub fn all(pack: Pack, network: Network) -> List<Duty> {
   everything = network.nodes_where(node => node.part is not :action(_))
   var duties = Duty.each(network, [], rewards, everything)
   for stage in pack.skippable_stages() {
-    shut = network.edges_where(edge => not network.keeps_out(pack, edge, stage))
+    shut = network.edges_where(edge => not network.may_take(pack, edge, stage))
     earlier = pack.things_before(stage).map(thing => node_of(pack, :thing(thing)))
     if not earlier.is_empty() { duties += Duty.each(network, shut, rewards, earlier) }
   }

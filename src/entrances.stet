@@ -18,7 +18,7 @@ pub fn is_plain(network: Network, reach: Reach, edge: EdgeId) -> Bool {
 // Whether each edge is an entrance. Every edge to an action that's in reach is one.
 pub fn all(network: Network, reach: Reach) -> SideTable<EdgeId, Bool> {
   var is_entrance = SideTable<EdgeId, Bool>.filled(network.edges, false)
-  var doubtful = List<NodeId>()
+  var to_search = List<NodeId>()
   tiers = network.tiers(edge => reach.takes(network, edge))
   for node in reach.order {
     // An edge that's in no loop can't need the node that it leads to.
@@ -28,11 +28,11 @@ pub fn all(network: Network, reach: Reach) -> SideTable<EdgeId, Bool> {
     }
 
     if node.edges_in.any(edge => reach.takes(network, edge) and not is_entrance[edge]) {
-      doubtful.push(node)
+      to_search.push(node)
     }
   }
 
-  for found in find(network, reach, doubtful, []) {
+  for found in find(network, reach, to_search, []) {
     for edge in found.edges { is_entrance[edge] = true }
   }
 

@@ -71,7 +71,7 @@ pub fn Network.edges_where(self, is_wanted: fn(EdgeId) -> Bool) -> List<EdgeId> 
 }
 
 // Whether a player who skips the stage may go along the edge.
-pub fn Network.keeps_out(self, pack: Pack, edge: EdgeId, skipped: StageId) -> Bool {
+pub fn Network.may_take(self, pack: Pack, edge: EdgeId, skipped: StageId) -> Bool {
   match edge.source.part {
     :thing(thing) => pack.may_use(thing, skipped)
     :need(_) => true
@@ -131,7 +131,7 @@ pub fn Reach.past(
   stage: StageId,
   is_cut: SideTable<EdgeId, Bool>,
 ) -> Reach {
-  Reach.of(network, edge => not is_cut[edge] and network.keeps_out(pack, edge, stage))
+  Reach.of(network, edge => not is_cut[edge] and network.may_take(pack, edge, stage))
 }
 
 pub fn Reach.has_early_item(self, pack: Pack, network: Network, skipped: StageId) -> Bool {

@@ -8,7 +8,7 @@ test "a reach has just what the model's player can get, whichever stage they ski
   network = Network.of(pack)
   expect network.edges.filter_map(edge => edge.cut).size == world.allowed_snips().size
   for stage in 0..stage_count {
-    reach = Reach.of(network, edge => network.keeps_out(pack, edge, StageId(stage)))
+    reach = Reach.of(network, edge => network.may_take(pack, edge, StageId(stage)))
     names = reach.order.filter_map(node => network.thing(node)).map(id => pack.things[id].name)
     expect names.sorted() == world.rounds(stage).keys().sorted()
   }

@@ -24,7 +24,7 @@ pub fn search(pack: Pack, stages: [StageId]) -> List<Fix> {
     // These are slow to find. They're for the pack with no cuts, since any cut may be put back.
     choices = Choices.of(network, reliable_reach(pack, network))
     while planner.close_more(stages, choices) {
-      _ = planner.put_back_needless(planner.cut_edges(), stages)
+      planner.put_back_needless(planner.cut_edges(), stages)
     }
   }
 
@@ -61,7 +61,7 @@ fn Planner.is_later(self, node: NodeId, stage: StageId) -> Bool {
 fn Planner.cut_culprits(edit self, stages: [StageId]) {
   edges = culprits.find(@pack, @network, @duties, stages)
   for edge in edges { @is_cut[edge] = true }
-  _ = @put_back_needless(edges.reversed(), stages)
+  @put_back_needless(edges.reversed(), stages)
 }
 
 // Returns whether it closed anything. Later stages go first, since the way that's left for one of
@@ -164,7 +164,8 @@ data Outcome { has_closed: Bool, ways_back: List<EdgeId> = [] }
 // Makes those of the cuts that close an item past the stage, and that it can without loss.
 fn Planner.try_cuts(edit self, edges: [EdgeId], stage: StageId) -> Outcome {
   for edge in edges { @is_cut[edge] = true }
-  var needed = @put_back_needless(edges, [stage])
+  @put_back_needless(edges, [stage])
+  needed = @still_cut(edges)
   if needed.is_empty() { return Outcome { has_closed: false } }
 
   var ways_back = List<EdgeId>()
@@ -174,32 +175,29 @@ fn Planner.try_cuts(edit self, edges: [EdgeId], stage: StageId) -> Outcome {
     ways_back += way
   }
 
-  if not ways_back.is_empty() {
-    needed = @put_back_needless(needed.filter(edge => @is_cut[edge]), [stage])
-  }
-
-  Outcome { has_closed: not needed.is_empty(), ways_back }
+  if not ways_back.is_empty() { @put_back_needless(@still_cut(needed), [stage]) }
+  Outcome { has_closed: not @still_cut(needed).is_empty(), ways_back }
 }
 
-// Returns the cuts that are left. Going through them once is enough, since putting one back never
-// makes another needless.
-fn Planner.put_back_needless(edit self, edges: [EdgeId], stages: [StageId]) -> List<EdgeId> {
+fn Planner.still_cut(self, edges: [EdgeId]) -> List<EdgeId> { edges.filter(edge => @is_cut[edge]) }
+
+// Puts back, in order, each of these cuts that would reopen no item past these stages. Going
+// through them once is enough, since putting one back never makes another needless.
+fn Planner.put_back_needless(edit self, edges: [EdgeId], stages: [StageId]) {
   var reaches = parallel.map(stages, stage => @reach_past(stage))
   for edge in edges {
     if @is_needed(edge, stages, edit reaches) { continue }
 
     @is_cut[edge] = false
     for at, stage in stages {
-      if @network.keeps_out(@pack, edge, stage) { reaches[at].open(@network, edge) }
+      if @network.may_take(@pack, edge, stage) { reaches[at].open(@network, edge) }
     }
   }
-
-  edges.filter(edge => @is_cut[edge])
 }
 
 fn Planner.is_needed(self, edge: EdgeId, stages: [StageId], edit reaches: [Reach]) -> Bool {
   for at, stage in stages {
-    if not @network.keeps_out(@pack, edge, stage) { continue }
+    if not @network.may_take(@pack, edge, stage) { continue }
     gains = reaches[at].gains_by(@network, edge, node => @is_later(node, stage))
     if gains.any(node => @is_later(node, stage)) { return true }
   }
@@ -220,7 +218,7 @@ fn Planner.fixes(self, stages: [StageId]) -> List<Fix> {
 fn Planner.reopened_past(self, stage: StageId, edges: [EdgeId]) -> List<List<ThingId>> {
   var reach = @reach_past(stage)
   edges.map(edge => {
-    if not @network.keeps_out(@pack, edge, stage) { return [] }
+    if not @network.may_take(@pack, edge, stage) { return [] }
     early = reach.gains_by(@network, edge, _ => false).filter(node => @is_later(node, stage))
     early.filter_map(node => @network.thing(node))
   })
