@@ -6,8 +6,7 @@
 // sound recipes on each route, so those that no plan could put off are left out from the start.
 import graph
 import parallel
-import ./doubts
-import ./duties { Duty }
+import ./duties { Duty, may_be_put_off }
 import ./network { EdgeId, Network, NodeId, Reach }
 import ./pack { Pack, StageId }
 
@@ -28,7 +27,7 @@ pub fn find(pack: Pack, network: Network, duties: [Duty], stages: [StageId]) -> 
     network,
     duties,
     may_wait: Map.of_pairs(
-      parallel.map(stages, stage => (stage, doubts.may_be_put_off(pack, network, stage)))
+      parallel.map(stages, stage => (stage, may_be_put_off(pack, network, stage)))
     ),
     is_cut: SideTable.filled(network.edges, false),
     is_spared: SideTable.filled_by(network.edges, edge => {

@@ -1,4 +1,4 @@
-// What a plan has to leave within reach, in the network's terms.
+// What a plan has to leave within reach, and so what it might put off, in the network's terms.
 import bitset { BitSet }
 import ./entrances { Entrances }
 import ./network { EdgeId, Network, NodeId, Reach, node_of }
@@ -8,15 +8,20 @@ import ./pack { Pack, StageId }
 // cuts.
 pub type Duty { shut: BitSet, goals: List<NodeId> }
 
-// A player who skips nothing keeps everything, and one who skips a stage keeps the earlier stages'
-// quests and named items. That goes with item rewards, and without them.
+// The earlier stages' quests and named items, which a plan can't make wait for this stage.
+pub fn due_before(pack: Pack, stage: StageId) -> List<NodeId> {
+  pack.things_before(stage).map(thing => node_of(pack, :thing(thing)))
+}
+
+// A player who skips nothing keeps everything, and one who skips a stage keeps what's due before
+// it. That goes with item rewards, and without them.
 pub fn all(pack: Pack, network: Network) -> List<Duty> {
   rewards = network.edges_where(edge => network.is_reward(pack, edge))
   everything = network.nodes_where(node => node.part is not :action(_))
   var duties = Duty.each(network, [], rewards, everything)
   for stage in pack.skippable_stages() {
     shut = network.edges_where(edge => not network.may_take(pack, edge, stage))
-    earlier = pack.things_before(stage).map(thing => node_of(pack, :thing(thing)))
+    earlier = due_before(pack, stage)
     if not earlier.is_empty() { duties += Duty.each(network, shut, rewards, earlier) }
   }
 
@@ -77,4 +82,37 @@ pub fn retain_harmless(
       if is_vital and edges.all(edge => closures[node].has(edge)) { _ = closures.swap_remove(node) }
     }
   }
+}
+
+// Marks all that cuts which lose nothing could take from a player who skips the stage. Such a node
+// can still be had, so it has a way from the stage, through nothing that has to stay.
+pub fn may_be_put_off(pack: Pack, network: Network, stage: StageId) -> SideTable<NodeId, Bool> {
+  reach = Reach.of(network, edge => network.may_take(pack, edge, stage))
+  must_stay = needed_for(network, reach, due_before(pack, stage).filter(node => reach.has(node)))
+
+  var may_wait = SideTable<NodeId, Bool>.filled(network.nodes, false)
+  var pending = network.edges_where(edge => not reach.is_open[edge])
+  while pending.pop() is some(edge) {
+    node = edge.target
+    if must_stay[node] or may_wait[node] { continue }
+
+    may_wait[node] = true
+    pending.extend(node.edges_out)
+  }
+
+  may_wait
+}
+
+// The goals, and what they plainly can't do without. It looks no further where there's a choice.
+fn needed_for(network: Network, reach: Reach, take goals: List<NodeId>) -> SideTable<NodeId, Bool> {
+  var is_needed = SideTable<NodeId, Bool>.filled(network.nodes, false)
+  while goals.pop() is some(node) {
+    if is_needed[node] { continue }
+
+    is_needed[node] = true
+    ways = node.edges_in.filter(edge => reach.takes(network, edge))
+    if ways.size == 1 or node.part is :action(_) { goals += ways.map(edge => edge.source) }
+  }
+
+  is_needed
 }

@@ -145,7 +145,7 @@ pub fn Pack.comes_after(self, thing: ThingId, stage: StageId) -> Bool {
 
 // What the stages list, and what the quests need by name. Any other item that has a stage only has
 // it by a group that a quest needs, and another member may do as well.
-pub fn Pack.named_things(self) -> Set<ThingId> {
+fn Pack.named_things(self) -> Set<ThingId> {
   claim every thing: ThingId { result.has(thing) == is_named(self, thing) }
 
   Set.of(

@@ -115,16 +115,13 @@ fn Planner.close_together(edit self, stage: StageId, choices: Choices) -> Bool {
   has_closed
 }
 
-// The quickest ways to the named items that are meant to be had by this stage, and what takes
-// nothing.
+// The quickest ways to the items that are due before the next stage, and what takes nothing. That
+// takes in this stage's own items, which a plan may put off but would sooner not.
 fn Planner.basic_edges(self, stage: StageId) -> Set<EdgeId> {
   reach = @reach_past(stage)
-  named = @pack.named_things()
-  timely = reach.order.filter(node => {
-    node.part is :thing(thing) and named.has(thing) and thing.stage is some(own) and own <= stage
-  })
-
-  var edges = Set.of(reach.ways_in(@network, reach.route(@network, timely)))
+  due = duties.due_before(@pack, StageId(Int(stage) + 1))
+  items = due.filter(node => node.part is :thing(thing) and thing.kind is :item and reach.has(node))
+  var edges = Set.of(reach.ways_in(@network, reach.route(@network, items)))
   for node in reach.order {
     if node.edges_in.is_empty() { edges.extend(node.edges_out) }
   }
