@@ -4,7 +4,7 @@ import unicode
 import ./cuts { loses_nothing, without_item_rewards }
 import ./meaning { delays_no_stage, has_content, is_early, keeps_everything, listed }
 import ./pack { Pack, StageId, ThingId }
-import ./planner { Fix }
+import ./planner/planner { Fix }
 import ./play { play_through }
 import ./shortcuts { Shortcut }
 

@@ -5,12 +5,12 @@
 // that was put back may let it close more. Each time around leaves fewer items early, so it ends.
 import parallel
 import ./culprits
-import ./cuts { Cut }
+import ../cuts { Cut }
 import ./duties { Duty }
 import ./entrances
 import ./keepers { Choices }
 import ./network { EdgeId, Network, NodeId, Reach }
-import ./pack { Pack, StageId, ThingId }
+import ../pack { Pack, StageId, ThingId }
 
 // `reopens` has the items that putting the cut back would reopen past some stage.
 pub data Fix { cut: Cut, reopens: List<ThingId> }

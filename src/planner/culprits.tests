@@ -1,5 +1,5 @@
-import ./load
-import ./model { Snip, World }
+import ../load
+import ../model { Snip, World }
 
 fn culprits_in(file: Str) -> List<Snip> {
   pack = load.read(file)

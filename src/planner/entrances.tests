@@ -1,6 +1,6 @@
 import random
-import ./load
-import ./model { World }
+import ../load
+import ../model { World }
 
 fn ingot_entrances(file: Str) -> List<Int> {
   network = Network.of(load.read(file))

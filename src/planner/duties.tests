@@ -1,6 +1,6 @@
 import random
-import ./load
-import ./model { Snip, World, stage_count }
+import ../load
+import ../model { Snip, World, stage_count }
 
 fn is_lossy(world: World, pack: Pack, network: Network, is_cut: SideTable<EdgeId, Bool>) -> Bool {
   cuts = network.edges_where(edge => is_cut[edge]).filter_map(edge => network.edges[edge].cut)

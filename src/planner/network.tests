@@ -1,6 +1,6 @@
 import random
-import ./load
-import ./model { World, stage_count }
+import ../load
+import ../model { World, stage_count }
 
 test "a reach has just what the model's player can get, whichever stage they skip" (seed: u64) {
   world = World.from_seed(seed)

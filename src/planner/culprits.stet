@@ -8,7 +8,7 @@ import graph
 import parallel
 import ./duties { Duty, may_be_put_off }
 import ./network { EdgeId, Network, NodeId, Reach }
-import ./pack { Pack, StageId }
+import ../pack { Pack, StageId }
 
 // If a few cuts won't do, the search could go on for long. The planner has other ways to finish.
 const plays_per_search = 400

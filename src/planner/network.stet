@@ -2,9 +2,9 @@
 // Edges lead from an action to what it gives, from a thing to the needs that it meets, and from a
 // need to the actions that have it. An action takes all of its edges, and anything else takes one.
 import graph { Graph }
-import ./cuts { Cut, is_item_reward }
-import ./pack { ActionId, NeedId, Pack, StageId, ThingId }
-import ./parts { Part }
+import ../cuts { Cut, is_item_reward }
+import ../pack { ActionId, NeedId, Pack, StageId, ThingId }
+import ../parts { Part }
 
 pub type NodeId = index of Network.nodes
 pub type EdgeId = index of Network.edges

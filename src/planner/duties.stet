@@ -2,7 +2,7 @@
 import bitset { BitSet }
 import ./entrances { Entrances }
 import ./network { EdgeId, Network, NodeId, Reach, node_of }
-import ./pack { Pack, StageId }
+import ../pack { Pack, StageId }
 
 // A player who never takes the edges in `shut` gets to all of `goals`, and still has to after the
 // cuts.
