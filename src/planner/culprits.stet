@@ -6,9 +6,9 @@
 // sound recipes on each route, so those that no plan could put off are left out from the start.
 import graph
 import parallel
+import ../pack { Pack, StageId }
 import ./duties { Duty, may_be_put_off }
 import ./network { EdgeId, Network, NodeId, Reach }
-import ../pack { Pack, StageId }
 
 // If a few cuts won't do, the search could go on for long. The planner has other ways to finish.
 const plays_per_search = 400

@@ -1,12 +1,11 @@
 // What a plan has to leave within reach, and so what it might put off, in the network's terms.
 import bitset { BitSet }
-import ./entrances { Entrances }
-import ./network { EdgeId, Network, NodeId, Reach, node_of }
 import ../pack { Pack, StageId }
+import ./network { EdgeId, Network, NodeId, Reach, node_of }
 
 // A player who never takes the edges in `shut` gets to all of `goals`, and still has to after the
 // cuts.
-pub type Duty { shut: BitSet, goals: List<NodeId> }
+pub type Duty { shut: BitSet, pub readonly goals: List<NodeId> }
 
 // The earlier stages' quests and named items, which a plan can't make wait for this stage.
 pub fn due_before(pack: Pack, stage: StageId) -> List<NodeId> {
@@ -40,7 +39,7 @@ fn Duty.of(network: Network, edges: [EdgeId], wanted: [NodeId]) -> Duty {
   Duty { shut, goals: wanted.filter(node => reach.has(node)) }
 }
 
-fn Duty.reach(self, network: Network, is_cut: SideTable<EdgeId, Bool>) -> Reach {
+pub fn Duty.reach(self, network: Network, is_cut: SideTable<EdgeId, Bool>) -> Reach {
   Reach.of(network, edge => not is_cut[edge] and not @shut.has(Int(edge)))
 }
 
@@ -64,24 +63,6 @@ pub fn Duty.way_back(
   }
 
   reach.ways_in(network, reach.route(network, lost).filter(node => reach.place(node) >= kept))
-}
-
-// Leaves just the nodes that could each lose those edges, with no further loss.
-pub fn retain_harmless(
-  network: Network,
-  duties: [Duty],
-  is_cut: SideTable<EdgeId, Bool>,
-  edit closures: Map<NodeId, List<EdgeId>>,
-) {
-  for duty in duties {
-    if closures.is_empty() { return }
-
-    reach = duty.reach(network, is_cut)
-    nodes = closures.keys().filter(node => reach.has(node))
-    for Entrances { node, edges, is_vital } in entrances.find(network, reach, nodes, duty.goals) {
-      if is_vital and edges.all(edge => closures[node].has(edge)) { _ = closures.swap_remove(node) }
-    }
-  }
 }
 
 // Marks all that cuts which lose nothing could take from a player who skips the stage. Such a node

@@ -7,13 +7,17 @@
 //
 // Where nothing helps to obtain itself, a node is settled after all of its sources, so this closes
 // all that any cuts could. In a loop, it may have to guess which node to leave open.
+import ../pack { Pack, StageId }
+import ./draft { Draft }
+import ./duties
 import ./entrances
 import ./network { EdgeId, Network, NodeId, Reach }
 
+// `can_keep` has the entrances that a player can count on. Nodes are settled in order of `tiers`.
 pub type Choices { pub readonly can_keep: SideTable<EdgeId, Bool>, tiers: SideTable<NodeId, u32> }
 
-// `reliable` goes along the edges that a player can count on.
-pub fn Choices.of(network: Network, reliable: Reach) -> Choices {
+pub fn Choices.of(pack: Pack, network: Network) -> Choices {
+  reliable = reliable_reach(pack, network)
   can_keep = entrances.all(network, reliable)
   tiers = network.tiers(edge => {
     // An edge that can't be counted on still holds a node open, if it can't be cut.
@@ -22,6 +26,64 @@ pub fn Choices.of(network: Network, reliable: Reach) -> Choices {
   })
 
   Choices { can_keep, tiers }
+}
+
+// Goes along the edges that a player can count on. What can be had without item rewards has to stay
+// that way, and anything else may rely on them.
+fn reliable_reach(pack: Pack, network: Network) -> Reach {
+  unrewarded = Reach.of(network, edge => not network.is_reward(pack, edge))
+  Reach.of(network, edge => unrewarded.takes(network, edge) or not unrewarded.has(edge.target))
+}
+
+// In a large pack with loops, each proposal can run into a new way to hold up a stage.
+const max_proposals = 5
+
+// Returns whether it closed anything. Any early item could be closed at its very first ingredient,
+// if a later machine also makes that. A curator would sooner hear of the faulty recipe, so the
+// first try spares the basics.
+pub fn close(edit draft: Draft, stage: StageId, choices: Choices) -> Bool {
+  var has_closed = false
+  for spares_basics in [true, false] {
+    var spared = Set<EdgeId>()
+    if spares_basics {
+      spared = basic_edges(draft.pack, draft.network, draft.reach_past(stage), stage)
+    }
+
+    for _ in 0..max_proposals {
+      reach = draft.reach_past(stage)
+      if not reach.has_early_item(draft.pack, draft.network, stage) { return has_closed }
+
+      edges = propose(
+        draft.network,
+        choices,
+        draft.is_cut,
+        reach,
+        node => draft.is_later(node, stage),
+        edge => draft.network.edges[edge].cut is not none and not spared.has(edge),
+      )
+
+      // If some of that would hold up a stage, the next proposal spares a way to what it needs.
+      outcome = draft.try_cuts(edges, stage)
+      if outcome.has_closed { has_closed = true }
+      if outcome.ways_back.is_empty() { break }
+      spared.extend(outcome.ways_back)
+    }
+  }
+
+  has_closed
+}
+
+// The quickest ways to the items that are due before the next stage, and what takes nothing. That
+// takes in this stage's own items, which a plan may put off but would sooner not.
+fn basic_edges(pack: Pack, network: Network, reach: Reach, stage: StageId) -> Set<EdgeId> {
+  due = duties.due_before(pack, StageId(Int(stage) + 1))
+  items = due.filter(node => node.part is :thing(thing) and thing.kind is :item and reach.has(node))
+  var edges = Set.of(reach.ways_in(network, reach.route(network, items)))
+  for node in reach.order {
+    if node.edges_in.is_empty() { edges.extend(node.edges_out) }
+  }
+
+  edges
 }
 
 type State = unsettled | open | closed
@@ -33,7 +95,7 @@ Turn is Ordered
 
 // Returns cuts that leave everything obtainable, with many that are needless. They may hold up a
 // stage. `reach` is the skipping player's.
-pub fn propose(
+fn propose(
   network: Network,
   choices: Choices,
   is_cut: SideTable<EdgeId, Bool>,
