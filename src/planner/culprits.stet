@@ -10,14 +10,24 @@ import ../pack { Pack, StageId }
 import ./duties { Duty, may_be_put_off }
 import ./network { EdgeId, Network, NodeId, Reach }
 
-// If a few cuts won't do, the search could go on for long. The planner has other ways to finish.
+// These five are round numbers, and nothing derives them. Any one can be four times as large or as
+// small, and the packs with a dozen faults that test/ generates get plans that are just as short.
+// But a change to one changes which plan some packs get.
+
+// If a few cuts won't do, the search could go on for long, so it's limited to so many plays through
+// the pack. A pack of 20 stages with a dozen faults and recycling takes 50 to 400, of about 1,000.
 const plays_per_search = 400
 const plays_per_stage = 40
-const routes_per_play = 16
-const route_edges_per_play = 250_000  // Counting the blame along this many is charged as a play.
 
-// Any early item could be closed at its very first ingredient, if a later machine also makes that.
-// So a recipe gets this many times the blame of something that takes nothing.
+// More routes from each play save plays, but each route has to be walked and counted.
+const routes_per_play = 16
+
+// Counting the blame along this many edges is charged as a play. It only tells in a deep pack whose
+// routes stay long, where ten times as many nearly doubles the time.
+const route_edges_per_play = 250_000
+
+// A recipe gets this many times the blame of something that takes nothing, to spare the basics. At
+// 1, the gravel that a faulty recipe takes would be blamed as much as that recipe, and come first.
 const recipe_weight = 16
 
 // Returns cuts that lose nothing, with the most to blame first. Some may be needless.

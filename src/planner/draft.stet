@@ -1,4 +1,4 @@
-// The cuts that have been made so far, which each search adds to. They never lose anything.
+// The cuts that have been made so far, which each search adds to. Between calls, they lose nothing.
 import parallel
 import ../pack { Pack, StageId }
 import ./duties { Duty }

@@ -5,8 +5,10 @@
 // closed to the player who skips the stage, the node keeps that one, and is closed by cutting its
 // open ways.
 //
-// Where nothing helps to obtain itself, a node is settled after all of its sources, so this closes
-// all that any cuts could. In a loop, it may have to guess which node to leave open.
+// A node is settled after all of its sources where it can be, so this closes all that any cuts
+// could without loss, with README.md's two limits. In a loop, it may have to guess which node to
+// leave open. And a proposal only keeps everything obtainable, so it may make a stage wait. Those
+// cuts are given up, and the next few proposals go around them, but may not find the best way to.
 import ../pack { Pack, StageId }
 import ./draft { Draft }
 import ./duties
@@ -38,9 +40,7 @@ fn reliable_reach(pack: Pack, network: Network) -> Reach {
 // In a large pack with loops, each proposal can run into a new way to hold up a stage.
 const max_proposals = 5
 
-// Returns whether it closed anything. Any early item could be closed at its very first ingredient,
-// if a later machine also makes that. A curator would sooner hear of the faulty recipe, so the
-// first try spares the basics.
+// Returns whether it closed anything. It only cuts the basics if sparing them leaves an item early.
 pub fn close(edit draft: Draft, stage: StageId, choices: Choices) -> Bool {
   var has_closed = false
   for spares_basics in [true, false] {

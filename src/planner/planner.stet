@@ -1,8 +1,35 @@
-// Searches for cuts that close early items and lose nothing.
+// Searches for cuts that close early items and lose nothing. None of this folder is proved, so
+// fixes.stet judges what it finds, by the rules in cuts.stet.
 //
-// It starts with the few cuts that many shortcuts have in common, which are often enough. Then it
-// closes what it can, puts back each cut that has become needless, and starts again, since a way
-// that was put back may let it close more. Each time around leaves fewer items early, so it ends.
+// Three searches run in turn. Each is there for a different promise that README.md makes of a plan.
+//
+// 1. culprits.stet keeps plans short. It finds the few cuts that many shortcuts have in common,
+//    which are often enough. But it only does so much work, and may leave an item open.
+// 2. keepers.stet closes the rest, even an item that takes many cuts together. By itself it could
+//    cut thousands of sound recipes. It can also miss a cut, in a loop or where a stage would wait.
+// 3. bottlenecks.stet sees to it that no single further cut would close an item. It's the slowest,
+//    so it only runs when the second finds nothing.
+//
+// They stand on these:
+//
+// - network.stet has the pack as a graph, and what a player can reach in it. A cut is an edge.
+// - entrances.stet finds the edges by which a node could be had for the first time.
+// - duties.stet says what a plan has to leave within reach, and what it might put off.
+// - draft.stet has the cuts so far, and puts back those that are needless or harmful.
+//
+// **Sparing the basics.** Any early item could be closed at its very first ingredient, if a later
+// machine also makes that, but a curator would sooner hear of the faulty recipe. The first search
+// ranks edges, so it ranks the basics lower (`recipe_weight`). The second has no ranks, and can
+// only be told that an edge may be cut or not, so its first try rules them out (`basic_edges`).
+//
+// **Avoiding harm.** All three go by the same duties, but they meet harm at different times.
+//
+// - The first search chooses all of its cuts afresh each time, outside the draft. So it has to
+//   remember the harmful ones, and gives up as few as it can, one at a time (`spare_harmful`).
+// - The other two add to the draft through `Draft.try_cuts`, which puts back a whole way to what
+//   was lost at once, since a proposal can have thousands of cuts.
+// - That takes a play for each duty, and the third search has a separate try for each bottleneck.
+//   So to save time it first sifts out the harmful ones, 64 to a play (`retain_harmless`).
 import parallel
 import ../cuts { Cut }
 import ../pack { Pack, StageId, ThingId }
