@@ -1,5 +1,6 @@
 import ./load
 import ./model { Errand, Snip, World }
+import ./printed { Printed, bare_name, between, spoken_card, spoken_list, spoken_name }
 
 // A plan, in the model's terms.
 data Sketch { snips: List<Snip>, reopens: List<Set<Text>>, left: Set<(Text, Int)> }
@@ -124,4 +125,98 @@ test "the layered packs often need several cuts, and often keep an early item" {
   plans = List.filled_by(50, seed => sketch(World.layered(u64(seed), has_loops).file))
   expect plans.count(plan => plan.snips.size >= 2) >= 10
   expect plans.count(plan => not plan.snips.is_empty() and not plan.left.is_empty()) >= 10
+}
+
+fn printed_snips(printed: Printed) -> List<Snip> {
+  printed.lines("FIXES").filter(line => line.starts_with("Cut ")).map(line => Snip {
+    line: between(line, "(line ", ")").to_int() else panic("a cut has a line: {line}"),
+    name: bare_name(between(line, "Cut ", " from ")),
+  })
+}
+
+// What FIXES should say of these cuts, with items in the order of `early`.
+fn spoken_plan(world: World, snips: [Snip], early: [Text]) -> List<Text> {
+  left = world.snipped(snips).skips()
+  var lines = snips.sorted_by(snip => (snip.line, snip.name[..])).map(snip => {
+    source = if world.groups.first_where(group => group.line == snip.line) is some(group) {
+      "the group \"{group.label.trim_prefix("any ")}\" (line {group.line})"
+    } else {
+      spoken_card(world.card_at(snip.line))
+    }
+
+    skips = world.snipped(snips.filter(other => other != snip)).skips()
+    reopened = early.filter(item => skips.any(skip => skip.0 == item and not left.has(skip)))
+    "Cut {spoken_name(snip.name)} from {source}, for {spoken_list(reopened)}"
+  })
+
+  for item in early {
+    stages = left.filter(skip => skip.0 == item).map(skip => "stage{skip.1}")
+    if stages.is_empty() { continue }
+    own_stage = world.stage_of(item) else panic("an early item has a stage")
+    lines.push("Still early: {item} (stage{own_stage}), past {spoken_list(stages)}")
+  }
+
+  if left.is_empty() and not early.is_empty() { lines.push("No shortcuts would be left.") }
+  lines
+}
+
+test "a printed plan is the model's, line for line, and nothing else changes" (seed: u64) {
+  for world in [World.from_seed(seed), World.layered(seed, has_loops: true)] {
+    var printed = Printed.of(world.file, shows_fixes: true)
+    early = Set.of(printed.early_items().map(each => each.item)).keys()
+    expect printed.lines("FIXES") == spoken_plan(world, printed_snips(printed), early)
+
+    headings = printed.sections.keys()
+    expect headings.find("FIXES") == headings.find("SHORTCUTS").map(at => at + 1)
+    _ = printed.sections.swap_remove("FIXES")
+    expect printed == Printed.of(world.file)
+  }
+}
+
+// Returns how many cuts a second plan makes, once the first one's are made in the file.
+fn check_mended_file(world: World) -> Int {
+  before = Printed.of(world.file, shows_fixes: true)
+  after = Printed.of(world.snipped_file(printed_snips(before)), shows_fixes: true)
+  left = before.lines("FIXES").filter(line => line.starts_with("Still early: ")).sorted()
+  expect as_still_early(after) == left
+  expect obtained_in(after) == obtained_in(before)
+
+  // With loops, a plan only promises that no single further cut would close more.
+  further = printed_snips(after).size
+  if further < 2 { expect after.lines("FIXES").sorted() == left }
+  further
+}
+
+// What FIXES would say of the report's shortcuts, if it made no cut.
+fn as_still_early(printed: Printed) -> List<Text> {
+  var skips = Map<Text, Set<Text>>()
+  for early in printed.early_items() {
+    stages = early.skips.map(skip => "{skip[.."stage0".size]}")
+    skips.get_or_insert("{early.item} ({early.stage})", Set()).extend(stages)
+  }
+
+  skips
+    .map((item, stages) => "Still early: {item}, past {spoken_list(stages.keys().sorted())}")
+    .sorted()
+}
+
+test "once a plan's cuts are made in the file, just what it calls still early is left" (seed: u64) {
+  for world in [World.from_seed(seed), World.layered(seed, has_loops: true)] {
+    _ = check_mended_file(world)
+  }
+}
+
+// This is more than a plan promises, but it shows that several cuts are still looked for.
+test "a second plan hardly ever finds more to cut, even in a pack with loops" {
+  seeds = List.filled_by(200, seed => u64(seed))
+  expect seeds.count(seed => check_mended_file(World.layered(seed, has_loops: true)) > 0) <= 1
+
+  // This is one of the few where it has.
+  _ = check_mended_file(World.from_seed(832))
+}
+
+fn obtained_in(printed: Printed) -> Set<Text> {
+  Set.of(printed.lines("ROUNDS").flat_map(line => {
+    between(line, ": ", "\n").split_text(", ").map(name => "{name}")
+  }))
 }

@@ -42,6 +42,14 @@ pub fn Printed.lines(self, heading: Str) -> List<Text> {
 
 pub fn Block.all_lines(self) -> List<Text> { [@title] + @lines }
 
+// The text under one of the report's titles, or none if that section is left out.
+pub fn section_of(file: Str, title: Str) -> Text? {
+  blocks = report.write(load.read(file), false, true).text.trim().split_text("\n\n").list()
+  rest = blocks[1 + (try blocks.find(title))..]
+  end = rest.find_where(block => block == block.upper_ascii()) else rest.size
+  rest[..end].join("\n\n")
+}
+
 // The text from `opening` to the next `closing`.
 pub fn between(text: Str, opening: Str, closing: Str) -> Text {
   rest = text.cut_text(opening).1 else panic("there's no \"{opening}\" in: {text}")
