@@ -1,9 +1,6 @@
 import ./load
-import ./model { Snip, World, percent_of_worlds, stage_count }
-
-fn snips(pack: Pack, cuts: Set<Cut>) -> Set<Snip> {
-  Set.of(cuts.map(cut => Snip { line: cut.line, name: cut.thing.name }))
-}
+import ./model { World, percent_of_worlds, stage_count }
+import ./snips { snips_of }
 
 fn loses_by(file: Str, line: Int, name: Str) -> Bool {
   pack = load.read(file)
@@ -56,11 +53,11 @@ test "one cut takes out an item that a line gathers twice" {
 test "the cuts that are allowed, and those that lose something, are the model's" (seed: u64) {
   world = World.from_seed(seed)
   pack = load.read(world.file)
-  expect snips(pack, allowed(pack)) == Set.of(world.allowed_snips())
+  expect Set.of(snips_of(pack, allowed(pack).keys())) == Set.of(world.allowed_snips())
   for pair in allowed(pack).keys().chunks(2) {
     cuts = Set.of(pair)
     expect loses_nothing(pack, made(pack, cuts))
-      == not world.snipped(snips(pack, cuts).keys()).loses(world)
+      == not world.snipped(snips_of(pack, pair)).loses(world)
   }
 }
 
@@ -70,7 +67,7 @@ test "a cut that only puts off members of a quest's group is no loss, and packs 
     world = World.layered(u64(seed), has_loops: false, has_open_quest: true)
     pack = load.read(world.file)
     harmless = allowed(pack).filter(cut => {
-      mended = world.snipped(snips(pack, Set.of([cut])).keys())
+      mended = world.snipped(snips_of(pack, [cut]))
       puts_off_a_member(world, mended) and not mended.loses(world)
     })
 

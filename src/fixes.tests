@@ -1,18 +1,16 @@
 import ./load
 import ./model { Errand, Snip, World }
 import ./printed { Printed, bare_name, between, spoken_card, spoken_list, spoken_name }
+import ./snips { snips_of }
 
 // A plan, in the model's terms.
-data Sketch { snips: List<Snip>, reopens: List<Set<Text>>, left: Set<(Text, Int)> }
+data ModelPlan { snips: List<Snip>, reopens: List<Set<Text>>, left: Set<(Text, Int)> }
 
-fn sketch(file: Str) -> Sketch {
+fn plan_for(file: Str) -> ModelPlan {
   pack = load.read(file)
   plan = find(pack, shortcuts.find(pack))
-  Sketch {
-    snips: plan.fixes.map(fix => Snip {
-      line: fix.cut.line,
-      name: pack.things[fix.cut.thing].name,
-    }),
+  ModelPlan {
+    snips: snips_of(pack, plan.fixes.map(fix => fix.cut)),
     reopens: plan.fixes.map(fix => Set.of(fix.reopens.map(item => pack.things[item].name))),
     left: Set.of(plan.still_early.flat_map(early => {
       early.stages.map(stage => (pack.things[early.item].name, Int(stage)))
@@ -31,7 +29,7 @@ fn worlds(seed: u64) -> List<World> {
 
 test "a plan loses nothing, and leaves early just what it says" (seed: u64) {
   for world in worlds(seed) {
-    plan = sketch(world.file)
+    plan = plan_for(world.file)
     mended = world.snipped(plan.snips)
     expect Set.of(world.allowed_snips()).has_all(Set.of(plan.snips))
     expect mended.holdings() == world.holdings()
@@ -41,13 +39,13 @@ test "a plan loses nothing, and leaves early just what it says" (seed: u64) {
 
 test "a quest or a named item that could be had past a later stage still can" (seed: u64) {
   for world in worlds(seed) {
-    expect world.snipped(sketch(world.file).snips).timely() == world.timely()
+    expect world.snipped(plan_for(world.file).snips).timely() == world.timely()
   }
 }
 
 test "putting back any one cut reopens something, and just what the plan says" (seed: u64) {
   for world in worlds(seed) {
-    plan = sketch(world.file)
+    plan = plan_for(world.file)
     for at, snip in plan.snips {
       skips = world.snipped(plan.snips.filter(other => other != snip)).skips()
       reopened = skips.filter(skip => not plan.left.has(skip)).map(skip => skip.0)
@@ -58,7 +56,7 @@ test "putting back any one cut reopens something, and just what the plan says" (
 
 test "no single further cut would close an item past a stage without loss" (seed: u64) {
   for world in worlds(seed) {
-    plan = sketch(world.file)
+    plan = plan_for(world.file)
     if plan.left.is_empty() { continue }
     mended = world.snipped(plan.snips)
     for snip in mended.allowed_snips() {
@@ -106,7 +104,7 @@ fn can_delay(world: World) -> Bool {
 
 test "where nothing helps to obtain itself, no further cuts could close an item" (seed: u64) {
   world = World.layered(seed, has_loops: false)
-  plan = sketch(world.file)
+  plan = plan_for(world.file)
   expect not can_close_more(world.snipped(plan.snips)) or can_delay(world)
   expect plan.snips.is_empty() or can_close_more(world.snipped(plan.snips[1..]))
 }
@@ -117,12 +115,12 @@ test "where some cuts would make a stage wait, these packs still get all that co
   layered = List.filled_by(50, seed => World.layered(u64(seed), has_loops: false))
   delicate = layered.filter(world => can_delay(world))
   expect 10 <= delicate.size <= 25
-  expect not delicate.any(world => can_close_more(world.snipped(sketch(world.file).snips)))
+  expect not delicate.any(world => can_close_more(world.snipped(plan_for(world.file).snips)))
 }
 
 test "the layered packs often need several cuts, and often keep an early item" {
   has_loops = each(false, true)
-  plans = List.filled_by(50, seed => sketch(World.layered(u64(seed), has_loops).file))
+  plans = List.filled_by(50, seed => plan_for(World.layered(u64(seed), has_loops).file))
   expect plans.count(plan => plan.snips.size >= 2) >= 10
   expect plans.count(plan => not plan.snips.is_empty() and not plan.left.is_empty()) >= 10
 }

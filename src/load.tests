@@ -1,14 +1,10 @@
 import random
 import ./model { World, stage_count }
+import ./printed { mistake_in }
 import ./report
 
-fn mistake_in(file: Str) -> Text {
-  _ = read(file) catch mistake { return "{mistake.line}: {mistake.message}" }
-  "no mistake"
-}
-
 // Writes each action as "needs -> gives", with | between options and ! after a tool.
-fn sketch(file: Str) -> List<Text> {
+fn actions_in(file: Str) -> List<Text> {
   pack = read(file)
   pack.actions.map(action => {
     needs = action.inputs.map(input => {
@@ -45,7 +41,7 @@ test "gathering, recipes and quests become actions, whatever order they're decla
       members: flint pick, bronze pick
     stage: Stone
     """
-  expect sketch(file) == [
+  expect actions_in(file) == [
     "flint pick|bronze pick! -> tin",
     "flint pick|bronze pick! -> copper",
     "tin, copper, kiln!, unlock alloying, quest Heat -> bronze, slag, unlock casting",
@@ -54,13 +50,14 @@ test "gathering, recipes and quests become actions, whatever order they're decla
 }
 
 test "quantities, case and repeats are ignored" {
-  expect sketch("gather: Log\nrecipe: r\n makes: 4 plank, plank\n from: 2 LOG, log, 4x wire, 1 9 v")
-    == [" -> Log", "Log, 4x wire, 9 v -> plank"]
-  expect sketch("group: G\n members: a\nrecipe: r\n makes: b\n from: 8 Any g") == ["a -> b"]
+  expect actions_in(
+    "gather: Log\nrecipe: r\n makes: 4 plank, plank\n from: 2 LOG, log, 4x wire, 1 9 v"
+  ) == [" -> Log", "Log, 4x wire, 9 v -> plank"]
+  expect actions_in("group: G\n members: a\nrecipe: r\n makes: b\n from: 8 Any g") == ["a -> b"]
 }
 
 test "a full-width comma separates nothing, and names that only look alike are different" {
-  expect sketch("recipe: r\n makes: 钢，矿渣") == [" -> 钢，矿渣"]
+  expect actions_in("recipe: r\n makes: 钢，矿渣") == [" -> 钢，矿渣"]
   names = each("smith's, smith’s", "steel, steel\u{200b}", "ışık, IŞIK", "inci, İnci")
   expect read("gather: {names}").things.size == 2
 }
@@ -73,7 +70,7 @@ test "a quantity with a comma or a point in it doesn't become an item" {
 }
 
 test "a name can start with a number, if it has a quantity before it" {
-  expect sketch("recipe: r\n makes: 1 7.62 ammo, 1 264\n from: tier1,2 log, 35:14, - x")
+  expect actions_in("recipe: r\n makes: 1 7.62 ammo, 1 264\n from: tier1,2 log, 35:14, - x")
     == ["tier1, log, 35:14, - x -> 7.62 ammo, 264"]
 }
 
@@ -83,7 +80,8 @@ test "a comment with no space after its # doesn't become a part of a name" {
   expect mistake_in("recipe: sift #leaks, mend it\n makes: steel").starts_with(`1: "#leaks" can't`)
   expect mistake_in("recipe: sift\n makes: steel #, slag").starts_with(`2: "#" can't`)
   expect mistake_in("recipe: sift\n makes: steel,# slag").starts_with(`2: "#" can't`)
-  expect sketch("recipe: r #1\n makes: Chest #2, C#, mod:#ore") == [" -> Chest #2, C#, mod:#ore"]
+  expect actions_in("recipe: r #1\n makes: Chest #2, C#, mod:#ore")
+    == [" -> Chest #2, C#, mod:#ore"]
 }
 
 test "an item, an unlock and a quest with one name are three things" {
@@ -247,7 +245,7 @@ test "the order of the entries changes no action, and no item's stage" (seed: u6
   world = World.from_seed(seed)
   var rng = random.new(seed)
   file = shuffled(world.file, edit rng)
-  expect sketch(file).sorted() == sketch(world.file).sorted()
+  expect actions_in(file).sorted() == actions_in(world.file).sorted()
   expect stages_by_item(read(file))
     == Map.of(world.mentioned("item"), item => (item, world.stage_of(item)))
 }
@@ -258,7 +256,7 @@ test "a list with commas is the same as a line for each name" (size: u8) {
   last_line = file.cut_last('\n').1 else file
   one_line = file.replace("*", names.join(", "))
   many_lines = file.replace(last_line, names.map(name => last_line.replace("*", name)).join("\n"))
-  expect sketch(one_line) == sketch(many_lines)
+  expect actions_in(one_line) == actions_in(many_lines)
 }
 
 fn one_of(edit rng: random.Rng, choices: [Text]) -> Text { choices[rng.below(choices.size)] }

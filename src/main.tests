@@ -1,9 +1,9 @@
 // These tests run the real main on a simulated machine.
 import server/scenarios { CommandResult, run_command, start_command }
+import ./printed { no_faults }
 
 const example_pack: [u8] = embed "../examples/ironworks.pack"
 const example_report: [u8] = embed "../examples/ironworks.report"
-const no_faults = "Found 0 impossible quests, 0 loops and 0 shortcuts.\n"
 
 fn with_pack(pack: Str, scene: fn()) {
   scenarios.run(main, autostart: false, files: [("my.pack", pack)], scene)
@@ -12,11 +12,11 @@ fn with_pack(pack: Str, scene: fn()) {
 test "a pack is read from a file or from standard input" with scenarios {
   with_pack("gather: log, sand", () => {
     expect run_command("my.pack") == CommandResult {
-      stdout: "In 1 round, a new player can obtain 2 of 2 items and finish 0 of 0 quests.\n{no_faults}",
+      stdout: "In 1 round, a new player can obtain 2 of 2 items and finish 0 of 0 quests.\n{no_faults}\n",
     }
 
     expect run_command("-", input: "gather: log") == CommandResult {
-      stdout: "In 1 round, a new player can obtain 1 of 1 item and finish 0 of 0 quests.\n{no_faults}",
+      stdout: "In 1 round, a new player can obtain 1 of 1 item and finish 0 of 0 quests.\n{no_faults}\n",
     }
   })
 }
@@ -51,7 +51,7 @@ test "two files that each start with a byte-order mark can be joined" with scena
     + "\u{feff}recipe: chest\n  makes: Chest #2\n  from: log\n"
   with_pack(pack, () => {
     expect run_command("my.pack") == CommandResult {
-      stdout: "In 2 rounds, a new player can obtain 2 of 2 items and finish 0 of 0 quests.\n{no_faults}",
+      stdout: "In 2 rounds, a new player can obtain 2 of 2 items and finish 0 of 0 quests.\n{no_faults}\n",
     }
 
     // Here the first file's last line has no end.
@@ -148,7 +148,7 @@ test "--fixes adds a plan after the shortcuts, and leaves the exit code alone" w
   with_pack(pack, () => {
     expect run_command("--fixes my.pack") == CommandResult { exit_code: 1, stdout: expected }
     expect run_command("--fixes -", input: "{pack}, iron") == CommandResult {
-      stdout: "In 3 rounds, a new player can obtain 5 of 5 items and finish 2 of 2 quests.\n{no_faults}",
+      stdout: "In 3 rounds, a new player can obtain 5 of 5 items and finish 2 of 2 quests.\n{no_faults}\n",
     }
   })
 }

@@ -1,7 +1,4 @@
-fn mistake_in(file: [u8]) -> Text {
-  _ = read(file) catch mistake { return "{mistake.line}: {mistake.message}" }
-  "no mistake"
-}
+import ./printed { mistake_in }
 
 test "fields belong to the entry above them" {
   expect read("recipe: smelt\n  from: ore, coal\n\tMakes: mod:ingot\n  from: flux") == [

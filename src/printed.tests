@@ -42,6 +42,14 @@ pub fn Printed.lines(self, heading: Str) -> List<Text> {
 
 pub fn Block.all_lines(self) -> List<Text> { [@title] + @lines }
 
+pub const no_faults = "Found 0 impossible quests, 0 loops and 0 shortcuts."
+
+// What a curator is told of a file that's refused.
+pub fn mistake_in(file: [u8]) -> Text {
+  _ = load.read(file) catch mistake { return "{mistake.line}: {mistake.message}" }
+  "no mistake"
+}
+
 // The text under one of the report's titles, or none if that section is left out.
 pub fn section_of(file: Str, title: Str) -> Text? {
   blocks = report.write(load.read(file), false, true).text.trim().split_text("\n\n").list()

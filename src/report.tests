@@ -1,7 +1,7 @@
 import ./load
 import ./model { World, percent_of_worlds }
 import ./outline { Mistake }
-import ./printed { Printed, section_of, spoken_name }
+import ./printed { Printed, no_faults, section_of, spoken_name }
 
 test "an impossible quest is traced through every way to get what it lacks" {
   file = """
@@ -389,8 +389,6 @@ test "but for its shortcuts, a report is the same as if each key were listed as 
     if heading != "SHORTCUTS" { expect keyed.blocks(heading) == listed.blocks(heading) }
   }
 }
-
-const no_faults = "Found 0 impossible quests, 0 loops and 0 shortcuts."
 
 test "a pack has faults just if the report counts some" (seed: u64) {
   printed = Printed.of(World.from_seed(seed).file)

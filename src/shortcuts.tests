@@ -4,10 +4,10 @@ import ./model { World, percent_of_worlds }
 // Writes each shortcut as its items, each with the stages that it skips.
 fn shortcuts_in(file: Str) -> List<Text> {
   pack = load.read(file)
-  find(pack).map(shortcut => shortcut.items.map(early => sketch(pack, early)).join(", "))
+  find(pack).map(shortcut => shortcut.items.map(early => item_and_skips(pack, early)).join(", "))
 }
 
-fn sketch(pack: Pack, early: EarlyItem) -> Text {
+fn item_and_skips(pack: Pack, early: EarlyItem) -> Text {
   "{early.item.name} skips {early.skips.map(stage => stage.name).join("+")}"
 }
 

@@ -1,12 +1,12 @@
 import ../load
 import ../model { Snip, World }
+import ../snips { snips_along }
 
 fn culprits_in(file: Str) -> List<Snip> {
   pack = load.read(file)
   network = Network.of(pack)
   edges = find(pack, network, duties.all(pack, network), pack.skippable_stages())
-  cuts = edges.filter_map(edge => network.edges[edge].cut)
-  cuts.map(cut => Snip { line: cut.line, name: pack.things[cut.thing].name })
+  snips_along(pack, network, edges)
 }
 
 const leaking_dust = """

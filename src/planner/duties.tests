@@ -1,11 +1,10 @@
 import random
 import ../load
-import ../model { Snip, World, stage_count }
+import ../model { World, stage_count }
+import ../snips { snips_along }
 
 fn is_lossy(world: World, pack: Pack, network: Network, is_cut: SideTable<EdgeId, Bool>) -> Bool {
-  cuts = network.edges_where(edge => is_cut[edge]).filter_map(edge => network.edges[edge].cut)
-  snips = cuts.map(cut => Snip { line: cut.line, name: pack.things[cut.thing].name })
-  world.snipped(snips).loses(world)
+  world.snipped(snips_along(pack, network, network.edges_where(edge => is_cut[edge]))).loses(world)
 }
 
 test "cuts have a way back just if they lose something, and taking each ends the loss" (seed: u64) {
