@@ -1,5 +1,5 @@
 import ./load
-import ./model { World, percent_of_worlds, stage_count }
+import ./model { World, sample, stage_count }
 import ./snips { snips_of }
 
 fn loses_by(file: Str, line: Int, name: Str) -> Bool {
@@ -62,9 +62,7 @@ test "the cuts that are allowed, and those that lose something, are the model's"
 }
 
 test "a cut that only puts off members of a quest's group is no loss, and packs often have one" {
-  var count = 0
-  for seed in 0..50 {
-    world = World.layered(u64(seed), has_loops: false, has_open_quest: true)
+  with_such_a_cut = sample(:with_open_quest, 50).count(world => {
     pack = load.read(world.file)
     harmless = allowed(pack).filter(cut => {
       mended = world.snipped(snips_of(pack, [cut]))
@@ -72,10 +70,10 @@ test "a cut that only puts off members of a quest's group is no loss, and packs 
     })
 
     expect harmless.all(cut => loses_nothing(pack, made(pack, Set.of([cut]))))
-    if not harmless.is_empty() { count += 1 }
-  }
+    not harmless.is_empty()
+  })
 
-  expect count >= 10
+  expect with_such_a_cut >= 10
 }
 
 fn puts_off_a_member(world: World, mended: World) -> Bool {
@@ -88,7 +86,7 @@ fn puts_off_a_member(world: World, mended: World) -> Bool {
 }
 
 test "the random packs often have something that only a reward gives" {
-  expect percent_of_worlds(world => {
+  expect sample(:mixed).count(world => {
     (all, lasting) = world.holdings()
     all != lasting
   }) >= 10

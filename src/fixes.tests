@@ -1,5 +1,5 @@
 import ./load
-import ./model { Errand, Snip, World }
+import ./model { Errand, Kind, Snip, World, sample }
 import ./printed { Printed, bare_name, between, spoken_card, spoken_list, spoken_name }
 import ./snips { snips_of }
 
@@ -112,15 +112,13 @@ test "where nothing helps to obtain itself, no further cuts could close an item"
 // This is more than a plan promises, but it shows that several cuts are still looked for.
 test "where some cuts would make a stage wait, these packs still get all that could be closed" {
   set_time_limit(120s)
-  layered = List.filled_by(50, seed => World.layered(u64(seed), has_loops: false))
-  delicate = layered.filter(world => can_delay(world))
+  delicate = sample(:layered, 50).filter(world => can_delay(world))
   expect 10 <= delicate.size <= 25
   expect not delicate.any(world => can_close_more(world.snipped(plan_for(world.file).snips)))
 }
 
 test "the layered packs often need several cuts, and often keep an early item" {
-  has_loops = each(false, true)
-  plans = List.filled_by(50, seed => plan_for(World.layered(u64(seed), has_loops).file))
+  plans = sample(each(Kind.layered, Kind.with_loops), 50).map(world => plan_for(world.file))
   expect plans.count(plan => plan.snips.size >= 2) >= 10
   expect plans.count(plan => not plan.snips.is_empty() and not plan.left.is_empty()) >= 10
 }
@@ -206,8 +204,7 @@ test "once a plan's cuts are made in the file, just what it calls still early is
 
 // This is more than a plan promises, but it shows that several cuts are still looked for.
 test "a second plan hardly ever finds more to cut, even in a pack with loops" {
-  seeds = List.filled_by(200, seed => u64(seed))
-  expect seeds.count(seed => check_mended_file(World.layered(seed, has_loops: true)) > 0) <= 1
+  expect sample(:with_loops, 200).count(world => check_mended_file(world) > 0) <= 1
 
   // This is one of the few where it has.
   _ = check_mended_file(World.from_seed(832))

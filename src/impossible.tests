@@ -1,4 +1,4 @@
-import ./model { Card, Want, World, percent_of_worlds }
+import ./model { Card, Want, World, sample }
 import ./printed { Printed, spoken_card, spoken_list, spoken_name, spoken_need }
 
 fn lacking(world: World, card: Card) -> Text {
@@ -70,11 +70,11 @@ test "a member that's listed twice is named once" {
 }
 
 test "the random packs often have impossible quests with many needs, and large groups" {
-  expect percent_of_worlds(world => {
+  worlds = sample(:mixed)
+  expect worlds.count(world => {
     world.impossible_quests()
       .any(quest => own_lacks(world, quest).any(lack => lack.options.size >= 3))
   }) >= 5
 
-  expect percent_of_worlds(world => world.impossible_quests().any(quest => quest.needs.size >= 4))
-    >= 10
+  expect worlds.count(world => world.impossible_quests().any(quest => quest.needs.size >= 4)) >= 10
 }

@@ -1,6 +1,6 @@
 import random
 import ./load
-import ./model { Card, World, percent_of_worlds }
+import ./model { Card, World, sample }
 import ./play { play_through }
 import ./printed { Block, Printed, bare_name, between, spoken_card, spoken_name, spoken_need }
 
@@ -373,8 +373,7 @@ test "a loop that's named for a machine is shown by a shortest way around" (seed
 
 test "the knotted packs often have a machine with ways around of different lengths" {
   heading = each("MISSING LINKS", stranded_heading)
-  worlds = List.filled_by(100, seed => World.knotted(u64(seed)))
-  expect worlds.count(world => {
+  expect sample(:knotted).count(world => {
     Printed.of(world.file).blocks(heading).any(block => {
       block.title.contains("its own product")
         and Set.of(ways_around(world, block, is_link: heading != stranded_heading)).size > 1
@@ -384,7 +383,7 @@ test "the knotted packs often have a machine with ways around of different lengt
 
 test "the random packs often have a loop whose tools aren't equally to blame" {
   heading = each("MISSING LINKS", stranded_heading)
-  expect percent_of_worlds(world => {
+  expect sample(:mixed).count(world => {
     Printed.of(world.file).blocks(heading).any(block => {
       Set.of(openings(world, block, is_link: heading != stranded_heading).values()).size > 1
     })
@@ -545,11 +544,12 @@ test "an anvil's loop goes by its steel, and not around by the hammers that are 
 }
 
 test "the random packs often have several loops of each kind" {
-  expect percent_of_worlds(world => {
+  expect sample(:mixed).count(world => {
     Printed.of(world.file).blocks("MISSING LINKS").count(block => hop_lines(block).size > 0) >= 2
   }) >= 5
 
-  expect percent_of_worlds(world => Printed.of(world.file).blocks(stranded_heading).size >= 2) >= 5
+  expect sample(:mixed).count(world => Printed.of(world.file).blocks(stranded_heading).size >= 2)
+    >= 5
 }
 
 // A pack with no way to get any item, and the items that are behind each of its quests. A quest

@@ -98,14 +98,19 @@ pub fn World.layered(seed: u64, has_loops: Bool, has_open_quest: Bool = false) -
   take dealer.world
 }
 
-// How many of a hundred random packs have something. A test of what's rare would show nothing.
-pub fn percent_of_worlds<E>(has_it: fn(World) -> Bool fails E) -> Int {
-  var count = 0
-  for seed in 0..100 {
-    if has_it(World.from_seed(u64(seed))) { count += 1 }
-  }
+// A `mixed` pack has any of the shapes. The last three are all layered.
+pub type Kind = mixed | knotted | layered | with_loops | with_open_quest
 
-  count
+// The first packs of a kind, for counting how many have something. A test of what's rare would show
+// nothing.
+pub fn sample(kind: Kind, count: Size = 100) -> List<World> {
+  List.filled_by(count, seed => match kind {
+    :mixed => World.from_seed(u64(seed))
+    :knotted => World.knotted(u64(seed))
+    :layered => World.layered(u64(seed), has_loops: false)
+    :with_loops => World.layered(u64(seed), has_loops: true)
+    :with_open_quest => World.layered(u64(seed), has_loops: false, has_open_quest: true)
+  })
 }
 
 pub fn World.stage_of(self, item: Str) -> Int? {
@@ -603,13 +608,13 @@ fn Dealer.finish(edit self, take card: Card) {
 }
 
 test "the random packs often have long lists and long chains" {
-  expect percent_of_worlds(world => {
+  expect sample(:mixed).count(world => {
     world.cards.any(card => card.stage is not none and card.needs.size >= 5)
   }) >= 10
 
-  expect percent_of_worlds(world => {
+  expect sample(:mixed).count(world => {
     world.cards.any(card => card.needs.any(need => need.options.size >= 4))
   }) >= 10
 
-  expect percent_of_worlds(world => world.rounds().values().has(7)) >= 10
+  expect sample(:mixed).count(world => world.rounds().values().has(7)) >= 10
 }

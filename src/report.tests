@@ -1,5 +1,5 @@
 import ./load
-import ./model { World, percent_of_worlds }
+import ./model { World, sample }
 import ./outline { Mistake }
 import ./printed { Printed, no_faults, section_of, spoken_name }
 
@@ -396,7 +396,7 @@ test "a pack has faults just if the report counts some" (seed: u64) {
 }
 
 test "some of the random packs have no faults" {
-  expect percent_of_worlds(world => not Printed.of(world.file).has_faults) >= 1
+  expect sample(:mixed).count(world => not Printed.of(world.file).has_faults) >= 1
 }
 
 test "a line of quests that each lack something has a report in proportion to it" {

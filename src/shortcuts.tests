@@ -1,5 +1,5 @@
 import ./load
-import ./model { World, percent_of_worlds }
+import ./model { World, sample }
 
 // Writes each shortcut as its items, each with the stages that it skips.
 fn shortcuts_in(file: Str) -> List<Text> {
@@ -249,7 +249,7 @@ test "the model can follow every shortcut, without the stages that it skips" (se
 }
 
 test "the random packs often have shortcuts of several steps" {
-  expect percent_of_worlds(world => {
+  expect sample(:mixed).count(world => {
     find(load.read(world.file)).any(shortcut => shortcut.steps.size >= 3)
   }) >= 20
 }

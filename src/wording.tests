@@ -1,6 +1,6 @@
 // A player has only the printed steps, so these tests read them back from the text.
 import ./load
-import ./model { Card, Want, World, percent_of_worlds }
+import ./model { Card, Want, World, sample }
 import ./printed { Brought, Instruction, Printed, read_instruction, spoken_stage }
 
 fn is_condition(need: Want) -> Bool {
@@ -129,31 +129,26 @@ test "a step of each kind names every need, in every role" {
 
 test "the random shortcuts often have each kind of step" {
   verb = each("Gather", "Make", "Finish")
-  expect percent_of_worlds(world => {
+  expect sample(:mixed).count(world => {
     Printed.of(world.file).early_items().any(early => early.steps.any(told => told.verb == verb))
   }) >= 5
 }
 
 test "the random shortcuts often have a gathering with needs, both at the top and below it" {
   is_at_top = each(true, false)
-  var count = 0
-  for seed in 0..100 {
-    steps = Printed.of(World.layered(u64(seed), has_loops: true).file)
-      .early_items()
-      .flat_map(early => {
-        top = early.top_size()
-        if is_at_top { early.steps[early.start..top] } else { early.steps[top..] }
-      })
+  expect sample(:with_loops).count(world => {
+    steps = Printed.of(world.file).early_items().flat_map(early => {
+      top = early.top_size()
+      if is_at_top { early.steps[early.start..top] } else { early.steps[top..] }
+    })
 
-    if steps.any(told => told.verb == "Gather" and not told.brought().is_empty()) { count += 1 }
-  }
-
-  expect count >= 5
+    steps.any(told => told.verb == "Gather" and not told.brought().is_empty())
+  }) >= 5
 }
 
 test "the random shortcuts often skip each kind of stage" {
   kind = each("'s gate ", "'s key \"item", "'s key \"any ")
-  expect percent_of_worlds(world => {
+  expect sample(:mixed).count(world => {
     Printed.of(world.file).early_items().any(early => early.skips.any(skip => skip.contains(kind)))
   }) >= 5
 }
