@@ -274,36 +274,41 @@ test "a plan doesn't leave an early stage's item to a reward and a later stage" 
 }
 
 // Mining takes either pickaxe, which makes the iron one an item of the stage Stone.
-const any_pickaxe = """
-  stage: Stone
-  stage: Bronze
-    key: bronze
-  stage: Iron
-    items: iron
-  group: pickaxe
-    members: stone pickaxe, iron pickaxe
-  gather: cobblestone
-  recipe: knap
-    makes: stone pickaxe
-    from: cobblestone
-  gather: bronze, gravel
-    after: Mining
-  gather: iron
-    tools: bronze
-  recipe: sift
-    makes: iron
-    from: gravel
-  recipe: forge
-    makes: iron pickaxe
-    from: iron
-  quest: Mining
-    stage: Stone
-    needs: any pickaxe
+fn any_pickaxe(
+  stone_lists: Str = "",
+  stone_pickaxe: Str = "recipe: knap\n  makes: stone pickaxe\n  from: cobblestone",
+  digging_takes: Str = "after: Mining",
+) -> Text {
   """
+    stage: Stone
+      {stone_lists}
+    stage: Bronze
+      key: bronze
+    stage: Iron
+      items: iron
+    group: pickaxe
+      members: stone pickaxe, iron pickaxe
+    gather: cobblestone
+    {stone_pickaxe}
+    gather: bronze, gravel
+      {digging_takes}
+    gather: iron
+      tools: bronze
+    recipe: sift
+      makes: iron
+      from: gravel
+    recipe: forge
+      makes: iron pickaxe
+      from: iron
+    quest: Mining
+      stage: Stone
+      needs: any pickaxe
+    """
+}
 
 test "a plan may put off an item that only has its stage by a group that a quest needs" {
-  expect section_of(any_pickaxe, "FIXES")
-    == "Cut iron from the recipe \"sift\" (line 16), for iron\nNo shortcuts would be left."
+  expect section_of(any_pickaxe(), "FIXES")
+    == "Cut iron from the recipe \"sift\" (line 17), for iron\nNo shortcuts would be left."
 }
 
 test "a plan cuts the faulty recipe, and doesn't take such an item out of another group" {
@@ -355,24 +360,22 @@ test "a plan doesn't put off a group's member that a stage lists, or that a ques
       from: bronze
     """
   file = each(
-    any_pickaxe.replace("Stone\nstage", "Stone\n  items: iron pickaxe\nstage"),
-    any_pickaxe.replace("Stone\nstage", "Stone\n  key: any pickaxe\nstage"),
-    "{any_pickaxe}\n{better_mining}",
+    any_pickaxe(stone_lists: "items: iron pickaxe"),
+    any_pickaxe(stone_lists: "key: any pickaxe"),
+    "{any_pickaxe()}\n{better_mining}",
   )
   expect section_of(file, "FIXES") == "Still early: iron (Iron), past Bronze"
 }
 
 test "a quest that takes a group keeps a way to some member, even if that's a shortcut" {
-  no_quest_first = any_pickaxe
-    .replace("Stone\nstage", "Stone\n  items: cobblestone\nstage")
-    .replace("after: Mining", "tools: cobblestone")
   stone_pickaxe = each(
     "recipe: knap\n  makes: stone pickaxe\n  from: bronze",
     "quest: Welcome\n  stage: Stone\n  rewards: stone pickaxe",
   )
-  file = no_quest_first.replace(
-    "recipe: knap\n  makes: stone pickaxe\n  from: cobblestone",
-    stone_pickaxe,
+  file = any_pickaxe(
+    stone_lists: "items: cobblestone",
+    stone_pickaxe: stone_pickaxe,
+    digging_takes: "tools: cobblestone",
   )
   expect section_of(file, "FIXES") == "Still early: iron (Iron), past Bronze"
 }
