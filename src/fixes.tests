@@ -169,6 +169,9 @@ test "a printed plan is the model's, line for line, and nothing else changes" (s
   }
 }
 
+// Whether one of README.md's two limits applies, so that several further cuts might close more.
+fn is_under_a_limit(world: World) -> Bool { world.has_loop() or can_delay(world) }
+
 // Returns how many cuts a second plan makes, once the first one's are made in the file.
 fn check_mended_file(world: World) -> Int {
   before = Printed.of(world.file, shows_fixes: true)
@@ -177,9 +180,9 @@ fn check_mended_file(world: World) -> Int {
   expect as_still_early(after) == left
   expect obtained_in(after) == obtained_in(before)
 
-  // With loops, a plan only promises that no single further cut would close more.
   further = printed_snips(after).size
-  if further < 2 { expect after.lines("FIXES").sorted() == left }
+  is_excused = further >= 2 and is_under_a_limit(world)
+  if not is_excused { expect after.lines("FIXES").sorted() == left }
   further
 }
 
@@ -197,9 +200,13 @@ fn as_still_early(printed: Printed) -> List<Text> {
 }
 
 test "once a plan's cuts are made in the file, just what it calls still early is left" (seed: u64) {
-  for world in [World.from_seed(seed), World.layered(seed, has_loops: true)] {
-    _ = check_mended_file(world)
-  }
+  for world in worlds(seed) { _ = check_mended_file(world) }
+}
+
+test "the layered packs are often under neither limit, and only have a loop if they're meant to" {
+  expect sample(:layered, 20).count(world => not is_under_a_limit(world)) >= 10
+  expect not sample(:layered).any(world => world.has_loop())
+  expect sample(:with_loops).count(world => world.has_loop()) >= 50
 }
 
 // This is more than a plan promises, but it shows that several cuts are still looked for.

@@ -183,6 +183,18 @@ pub fn World.unmet_needs(self, card: Card) -> List<Want> {
   card.needs.filter(need => not need.is_met_by(obtainable))
 }
 
+// Whether something that can be had helps to obtain itself, as ingots do by way of blocks.
+pub fn World.has_loop(self) -> Bool {
+  var cards = @cards.filter(card => @unmet_needs(card).is_empty())
+  loop {
+    // A card is in no loop if it takes nothing from those that are left.
+    given = cards.flat_map(card => card.gives)
+    rest = cards.filter(card => card.needs.any(need => need.is_met_by(given)))
+    if rest.size == cards.size { return not rest.is_empty() }
+    cards = rest
+  }
+}
+
 // Earlier stages come first.
 pub fn World.impossible_quests(self) -> List<Card> {
   obtainable = @rounds()
