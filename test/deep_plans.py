@@ -1,7 +1,8 @@
 #!/usr/bin/env python3
 """A plan for a deep pack with a dozen faults is short, and takes a few times the report's work."""
 import resource
-from generators import deep, disguised, plan, report, with_open_quests, with_recycling
+from packs import deep, disguised, with_open_quests, with_recycling
+from runner import plan, report
 
 
 def cpu_seconds():
@@ -12,12 +13,12 @@ def cpu_seconds():
 def check(name, entries, early=0, limit=20):
     """Processor time is compared, so that it's as strict on a fast machine as on a busy one."""
     start = cpu_seconds()
-    report(f"{name}, the report", entries, 60)
+    report(f"{name}, the report", entries)
     middle = cpu_seconds()
     cuts, still_early = plan(name, entries)
     ratio = (cpu_seconds() - middle) / (middle - start)
     print(f"{name}: {ratio:.1f} times the report's work")
-    assert cuts <= 12 and still_early == early, (name, cuts, still_early)
+    assert len(cuts) <= 12 and len(still_early) == early, (name, cuts, still_early)
     assert ratio < limit, (name, ratio)
 
 

@@ -1,10 +1,11 @@
 #!/usr/bin/env python3
 """A very large loop with many tools is named for the right machine within seconds."""
-from generators import disguised, hammers, report
+from packs import disguised, hammers
+from runner import report
 
 
 def check(name, entries, expected="[1] anvil needs its own product"):
-    assert expected in report(name, entries, seconds=20), name
+    assert expected in report(name, entries, seconds=20).splitlines(), name
 
 
 for count in [300, 1000, 1500, 2000, 10_000]:

@@ -1,14 +1,15 @@
 #!/usr/bin/env python3
 """Where deleting a dozen recipes would close everything, a plan is short enough to make by hand."""
-from generators import disguised, plan, recycling
+from packs import disguised, recycling
+from runner import plan
 
 failures = []
 
 
 def check(name, entries):
     cuts, still_early = plan(name, entries)
-    if cuts > 50 or still_early > 0:
-        failures.append(f"{name}: {cuts} cuts, and {still_early} still early")
+    if len(cuts) > 50 or still_early:
+        failures.append(f"{name}: {len(cuts)} cuts, and {len(still_early)} still early")
 
 
 for size, seeds in [(33, 40), (100, 20), (333, 24)]:

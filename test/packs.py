@@ -1,9 +1,31 @@
-"""Packs for the scripts beside this file."""
-import os
+"""Generates large packs for the scripts beside this file. Each is a list of entries."""
 import random
 import re
-import subprocess
-import time
+
+
+def chain(length):
+    """Each link is made from the one before. The last comes first, which is the slowest order."""
+    return [f"recipe: r{n}\n makes: link{n + 1}\n from: link{n}" for n in reversed(range(length))]
+
+
+def tiers(first_machine_from, size=2500):
+    """20 stages, each with a machine, 2,500 items, a group of 500, 10,000 recipes and 200 quests.
+    A smaller size has fewer of each."""
+    rng = random.Random(1)
+    lines = ["gather: base", f"recipe: start\n makes: machine0\n from: {first_machine_from}"]
+    for tier in range(20):
+        items = [f"item{tier}_{n}" for n in range(size)]
+        lines.append(f"stage: tier{tier}\n items: machine{tier}")
+        lines.append(f"group: group{tier}\n members: {', '.join(items[:size // 5])}")
+        lines.append(f"recipe: first\n makes: {items[0]}\n tools: machine{tier}")
+        lines.append(f"recipe: next\n makes: machine{tier + 1}\n from: {items[-1]}")
+        for n in range(1, size):
+            for _ in range(4):
+                parts = ", ".join(items[rng.randrange(n)] for _ in range(3))
+                lines.append(f"recipe: r\n makes: {items[n]}\n from: {parts}, any group{tier}")
+        for n in range(size * 2 // 25):
+            lines.append(f"quest: q{tier}_{n}\n stage: tier{tier}\n needs: {rng.choice(items)}")
+    return lines
 
 
 def recycling(size, seed):
@@ -122,25 +144,3 @@ def disguised(entries, seed):
     others = [entry for entry in entries if not entry.startswith("stage:")]
     random.Random(seed).shuffle(others)
     return stages + [re.sub(r"^recipe: \w+", "recipe: r", entry) for entry in others]
-
-
-def report(name, entries, seconds, *options):
-    """Returns the lines of the report on a pack with faults, which has to come in time."""
-    start = time.monotonic()
-    run = subprocess.run(
-        [os.environ["PROGRAM"], *options, "-"],
-        input="\n".join(entries),
-        capture_output=True,
-        text=True,
-        timeout=seconds,
-    )
-    print(f"{name}: {time.monotonic() - start:.1f} s")
-    assert (run.returncode, run.stderr) == (1, ""), (name, run.returncode, run.stderr)
-    return run.stdout.splitlines()
-
-
-def plan(name, entries, seconds=60):
-    """Returns how many cuts a plan has, and how many items it leaves early."""
-    lines = report(name, entries, seconds, "--fixes")
-    assert "FIXES" in lines, name
-    return [sum(line.startswith(start) for line in lines) for start in ["Cut ", "Still early: "]]
