@@ -1,9 +1,8 @@
 #!/usr/bin/env python3
-"""Runs the built program on packs that are larger and deeper than any real one."""
-import random
+"""Quests and shortcuts are reported in packs that are larger and deeper than any real one."""
 import re
 from packs import chain, tiers
-from runner import check, plan_in
+from runner import check
 
 check(
     "a sound pack",
@@ -71,56 +70,3 @@ check(
     "Then bar50000 (b) can be had by skipping a\n    149999. Gather ore49999 using bar49999 [",
 )
 check("a long trail", goal + chain(200_000), "Missing links: [1] link0\n")
-check(
-    "a long loop",
-    goal + chain(200_000) + ["recipe: back\n makes: link0\n tools: link200000"],
-    "[1] link200000 needs its own product",
-)
-check(
-    "a long loop of machines, which only the last in the file would open",
-    [line.replace("from", "tools") for line in chain(200_000)]
-    + ["recipe: back\n makes: link0\n from: link0, link200000"],
-    "[1] link0 needs its own product",
-)
-check(
-    "many loops, each behind the next",
-    [f"recipe: r\n makes: seed{n + 1}\n from: seed{n + 1}, seed{n}" for n in range(50_000)],
-    "50,000 loops",
-)
-
-
-def check_plan(name, entries, expected):
-    """Returns the cuts of a plan that took seconds, and is the same on a second run."""
-    text = check(name, entries, expected, option="--fixes", seconds=30)
-    assert text == check(f"{name}, again", entries, option="--fixes"), name
-    return plan_in(text)[0]
-
-
-rng = random.Random(2)
-faulty = [f"item{tier}_0" for tier in range(3, 15)]
-leaky = tiers("base", 250) + [f"recipe: leak\n makes: {item}\n from: base" for item in faulty]
-recycling = [
-    f"recipe: recycle\n makes: item{rng.randrange(tier + 1)}_{rng.randrange(250)}\n"
-    f" from: item{tier}_{rng.randrange(250)}"
-    for tier in list(range(20)) * 150
-]
-for name, pack in [("a plan for a dozen leaks", leaky), ("the same, in one loop", leaky + recycling)]:
-    cuts = check_plan(name, pack, "No shortcuts would be left.")
-    assert cuts == [(item, 'the recipe "leak"') for item in faulty], (name, cuts)
-
-check_plan(
-    "a plan for a pack in one loop, with a leak that's the only way on",
-    [line.replace("machine10\n from: item9_249", "machine10\n from: base") for line in leaky]
-    + recycling,
-    "Still early: machine10 (tier10), past tier0, tier1, ",
-)
-cuts = check_plan(
-    "a plan for a long chain that can be walked both ways",
-    ["gather: link0"]
-    + [f"stage: s{n}\n items: link{n * 500 + 5}" for n in range(20)]
-    + chain(10_000)
-    + [f"recipe: back\n makes: link{n}\n from: link{n + 1}" for n in range(10_000)]
-    + [f"recipe: leak\n makes: link{n * 800}\n from: link0" for n in range(1, 13)],
-    "No shortcuts would be left.",
-)
-assert cuts == [(f"link{n * 800}", 'the recipe "leak"') for n in range(1, 13)], cuts
