@@ -43,8 +43,8 @@
 - Where two lines clash, the later one is refused. That goes for an item that two stages list, a
   listed item that's also common, a stage's second key or gate, and a quest's second stage, even if
   it's the same one again. Of several such lines for common items, it's the first.
-- A key whose group is empty, and a gate that isn't one of its stage's own quests, are refused at
-  that field's line. A quest with no stage is refused at its own first line.
+- A key whose group is empty or undeclared, and a gate that isn't one of its stage's own quests, are
+  refused at that field's line. A quest with no stage is refused at its own first line.
 - A pack with no entries is refused as empty, at line 1. Comments and blank lines aren't entries.
 - An item that starts with `#`, as in `#logs` or `4 #logs`, is refused with advice to write a group.
   The digit that lets any other word start with `#` is one of 0 to 9, as in a quantity.

@@ -1,18 +1,105 @@
 # packcheck
 
-Plays through a mod pack's recipes and unlocks on paper. It finds machines that need their own
-products, impossible quests with the missing links behind them, and shortcuts that skip whole stages.
+Players of sandbox games often combine many add-ons, called mods, into one mod pack. The person who
+puts a pack together is its curator, and means it to be played in stages, such as a bronze age and
+then an iron age. But the mods weren't written for each other. Together they can leave a furnace
+that's made of a metal which only that furnace can make, or a cheap recipe that lets a player skip a
+whole age.
 
-    stet build -o tmp/packcheck
-    tmp/packcheck examples/ironworks.pack
-    tmp/packcheck --rounds examples/ironworks.pack    # also lists what each round adds
-    tmp/packcheck --fixes examples/ironworks.pack     # also plans cuts that close the shortcuts
+packcheck is for curators who want to find such faults before their players do. You describe your
+pack in a text file, and it plays through the pack on paper, as a new player who starts with
+nothing. It tells you which quests nobody can finish and why, which machines need their own
+products, and which items can be had too soon, with the steps that get them.
 
-[examples/ironworks.report](examples/ironworks.report) is what the first run prints. Give `-` to read
-standard input. The exit code is 1 if there's an impossible quest, a loop or a shortcut, 2 if the
-pack is empty or couldn't be checked, and otherwise 0.
+## Checking a pack
+
+This small pack is in [examples/small.pack](examples/small.pack). Its `key` line says that nothing
+from a later stage should be possible without using bronze.
+
+```
+stage: Bronze Age
+  key: bronze
+stage: Iron Age
+  items: iron
+
+gather: copper, gravel
+gather: iron
+  tools: bronze
+
+recipe: alloy
+  makes: bronze
+  from: copper
+recipe: sift
+  makes: iron
+  from: gravel
+recipe: build a furnace
+  makes: furnace
+  from: 4 steel
+recipe: smelt
+  makes: steel
+  from: iron
+  tools: furnace
+
+quest: Steelworks
+  stage: Iron Age
+  needs: steel
+```
+
+From the top of this project, build the program with the Stet compiler, and then check the pack.
+
+```
+stet build -o tmp/packcheck
+tmp/packcheck examples/small.pack
+```
+
+The second command prints this report.
+
+```
+In 2 rounds, a new player can obtain 4 of 6 items and finish 0 of 1 quest.
+Found 1 impossible quest, 1 loop and 1 shortcut.
+
+MISSING LINKS
+
+[1] furnace needs its own product
+  furnace: the recipe "build a furnace" (line 16) needs steel
+  steel: the recipe "smelt" (line 19) needs furnace as a tool
+  It stands behind 1 impossible quest.
+
+IMPOSSIBLE QUESTS
+
+"Steelworks" (Iron Age, line 24) lacks steel
+  steel: the recipe "smelt" (line 19) lacks furnace as a tool
+  furnace: the recipe "build a furnace" (line 16) lacks steel
+  Missing links: [1] furnace
+
+SHORTCUTS
+
+iron (Iron Age) can be had by skipping Bronze Age's key "bronze"
+    1. Gather gravel [line 6]
+    2. Make iron from gravel [recipe "sift", line 13]
+
+ITEMS NOBODY CAN MAKE
+
+furnace (line 17)
+steel (line 18)
+```
+
+The furnace and its steel each need the other, which is called a loop. That loop is the missing link
+behind the quest, which means that it's the fault to mend. Sifting gravel gives iron without any
+bronze, which is called a shortcut.
+
+- Add `--fixes` to get a plan for closing the shortcuts. Here it says to cut iron from "sift".
+- Add `--rounds` to see what a player gains in each round of play.
+- Give `-` in place of the file's name to read the pack from standard input.
+
+The exit code is 1 if there's an impossible quest, a loop or a shortcut, 2 if the pack is empty or
+couldn't be checked, and otherwise 0. There's a larger pack in
+[examples/ironworks.pack](examples/ironworks.pack), and its report is in
+[examples/ironworks.report](examples/ironworks.report).
 
 ## Writing a pack
+
+A pack is a list of entries. Each starts at the margin, and has its fields indented below it.
 
 ```
 # Stages are in the order that they're meant to be played. All else can be in any order.
@@ -176,7 +263,14 @@ each item that the plan can't close, with every stage that it could still be had
 
 ## What's proved, and what's only tested
 
-These are proved for every pack, as it stands once it has been read. src/meaning.stet has the terms.
+In short, it's proved that packcheck finds just the impossible quests, misses no early item, and
+only shows shortcuts that a player can follow. Reading your file, finding the missing links and
+loops, choosing a plan's cuts and wording the report are only tested.
+
+### What's proved
+
+The compiler proves these for every pack, as it stands once it has been read. The terms that the
+proofs use are defined in src/meaning.stet.
 
 **What can be had**
 
@@ -211,50 +305,59 @@ describes. So an item with no stage is never early, and one cheap item can still
 
 - With all of a plan's cuts made, just the items that it calls still early are early, past just the
   stages named. A different plan might close them.
-- That a player loses nothing by the cuts, and that no quest, and no item that a stage lists or a
-  quest names, has to wait for a later stage than its own, with item rewards or without, is checked
-  whenever a plan is made. The program would crash rather than print a plan that loses something.
+- Every plan is checked as it's made, and the program would crash rather than print one that loses
+  something. The check is that all that could be had still can, and that no quest has to wait for a
+  later stage than its own. Nor does an item that a stage lists or a quest names, unless it's
+  common. All of that goes with item rewards and without them.
 - The whole input goes to be checked, and a pack that's refused gets no report.
 - A pack with an impossible quest or an early item exits with 1 once its report is printed. No pack
   exits with 0 or 1 unless all of its report was printed.
 
+### What's only tested
+
 The proofs start after the file is read, and stop before the findings are put into words. So they
 can't tell that a misspelled name was meant for another item. They're about runs that finish, and
 don't rule out a crash. The rest is only tested, mostly by reading the printed report back and
-comparing it with a slow model, on small random packs:
+comparing it with a slow model, on small random packs.
 
-- Reading the file, refusing an empty pack or a mistake at its line, and working out an item's stage
-  and which items a key stands for. So it's also only tested that writing a `key` line for one of a
-  stage's own items, or a `common` line, changes nothing else that could hide an early item, and
-  that a common item is never early.
-- That a plan is found, that every cut is needed and is for just the items named, that it leaves
-  common items and protected groups alone, and that no further cuts could close more. The model
-  tries every single further cut, and every set of them where neither limit applies.
-- That plans are short. On 84 generated packs of 2,000 to 20,000 recipes, with recycling and a dozen
-  faulty ones, a plan has to close everything with at most 50 cuts, in two orders of the file. On
-  26 deep packs of 20,000 to 200,000 recipes, it has to close all that can be with at most 12.
-- The missing links: that each is real, that none is left out, that a quest names or counts just
-  those behind it, and that supplying them, with every member of a loop, makes it possible. That
-  every impossible quest has one is also checked on every run, which would crash without it.
-- Which machine a loop is named for, that it's shown by a way around with the fewest lines, the
-  loops whose way in is blocked, that a loop exits with 1, and that a sound pack exits with 0.
-- The report's text: the counts, the rounds, the order of the quests, every line of a trail or
-  a plan, and that each step of a shortcut names all that it needs.
-- That each heading's gathering is at its top unless it has to wait, and that the steps that move
-  and those that stay each keep their order.
-- That a shortcut names every earlier stage that its steps skip, and which it's the quickest past.
-- Size, with times for four cores:
-  - A pack of 200,000 recipes, 20 stages and 4,000 quests takes about a second. So does one that's
-    all one loop, with 300 to 2,000 tools that stand in for each other, and 10,000 such tools take
-    two or three seconds.
-  - Each shortcut is printed from its first step, so thousands that each take thousands of steps need
-    gigabytes, and thousands of loops that are nested in one another take several seconds.
-  - With recycling and a dozen faulty recipes, a plan takes under a second for 20,000 recipes, and
-    six to twelve seconds for 200,000, or twenty to forty if some item has to stay early.
-  - In a deep pack, where an item rests on thousands of others, such a plan takes about half a second
-    for 20,000 recipes, two or three seconds for 60,000 and seven to eleven for 200,000, or twenty if
-    some item has to stay early. If it also has recycling, and its quests all take groups, 60,000
-    recipes take about eight seconds.
-  - A plan that runs to thousands of cuts is much slower. With recycling, and a fault that's the only
-    way to a stage's key, it takes five to ten seconds for 20,000 recipes, and a minute or more for
-    60,000. One for 200,000 was stopped after a quarter of an hour.
+- **Reading the file** is tested. That takes in refusing an empty pack or a mistake at its line, and
+  working out an item's stage and which items a key stands for. So it's also only tested that
+  writing a `key` line for one of a stage's own items, or a `common` line, changes nothing else that
+  could hide an early item, and that a common item is never early.
+- **The missing links** are tested to be real, with none left out. A quest has to name or count just
+  those behind it, and supplying them, with every member of a loop, has to make it possible. Every
+  run also checks that each impossible quest has one, and would crash without it.
+- **A loop with tools in it** is tested to be named for the right machine, and shown by a way around
+  with the fewest lines. The tests also cover the loops whose way in is blocked, and check that any
+  loop exits with 1 and a sound pack with 0.
+- **A shortcut** is tested to name every earlier stage that its steps skip, and to be the quickest
+  past the right one. Each heading's gathering has to be at its top unless it has to wait, and the
+  steps that move and those that stay each have to keep their order.
+- **A plan** is tested to be found, and to leave common items and protected groups alone. Every cut
+  has to be needed, for just the items named, and no further cuts may close more. The model tries
+  every single further cut, and every set of them where neither limit applies.
+- **Plans are tested to be short.** On 84 generated packs of 2,000 to 20,000 recipes, with recycling
+  and a dozen faulty ones, a plan has to close everything with at most 50 cuts, in two orders of the
+  file. On 26 deep packs of 20,000 to 200,000 recipes, it has to close all that can be with at most
+  12.
+- **The report's text** is tested for its counts, its rounds, the order of its quests and every line
+  of a trail or a plan. Each step of a shortcut has to name all that it needs.
+
+## How long it takes
+
+These times were measured on four cores.
+
+- A pack of 200,000 recipes, 20 stages and 4,000 quests takes about a second. So does one that's all
+  one loop, with 300 to 2,000 tools that stand in for each other, and 10,000 such tools take two or
+  three seconds.
+- Each shortcut is printed from its first step, so thousands that each take thousands of steps need
+  gigabytes, and thousands of loops that are nested in one another take several seconds.
+- With recycling and a dozen faulty recipes, a plan takes under a second for 20,000 recipes, and six
+  to twelve seconds for 200,000, or twenty to forty if some item has to stay early.
+- In a deep pack, where an item rests on thousands of others, such a plan takes about half a second
+  for 20,000 recipes, two or three seconds for 60,000 and seven to eleven for 200,000, or twenty if
+  some item has to stay early. If it also has recycling, and its quests all take groups, 60,000
+  recipes take about eight seconds.
+- A plan that runs to thousands of cuts is much slower. With recycling, and a fault that's the only
+  way to a stage's key, it takes five to ten seconds for 20,000 recipes, and a minute or more for
+  60,000. One for 200,000 was stopped after a quarter of an hour.

@@ -4,6 +4,8 @@ import ./printed { no_faults }
 
 const example_pack: [u8] = embed "../examples/ironworks.pack"
 const example_report: [u8] = embed "../examples/ironworks.report"
+const small_pack: [u8] = embed "../examples/small.pack"
+const readme: [u8] = embed "../README.md"
 
 fn with_pack(pack: Str, scene: fn()) {
   scenarios.run(main, autostart: false, files: [("my.pack", pack)], scene)
@@ -424,6 +426,14 @@ test "the example pack gives the example report" with scenarios {
   with_pack("", () => {
     expect run_command("-", input: example_pack)
       == CommandResult { exit_code: 1, stdout: example_report.utf8_lossy() }
+  })
+}
+
+test "README.md shows the small pack and its report just as they are" with scenarios {
+  with_pack(small_pack.utf8_lossy(), () => {
+    run = run_command("my.pack")
+    blocks = readme.utf8_lossy().split_text("```\n").map(block => "{block}")
+    expect blocks.has(small_pack.utf8_lossy()) and blocks.has(run.stdout) and run.exit_code == 1
   })
 }
 
